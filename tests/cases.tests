@@ -1,0 +1,32 @@
+// Small generated problems. There are few groups, weights and labels, so that they often tie.
+
+import roughvote { Item, Label, Model, WeightedRule }
+
+pub const label_count = 3
+
+pub type Small = Int where 0 <= it <= 2
+pub type SmallWeight = u32 where it <= 5
+pub type SmallMargin = Int where 0 <= it <= 6
+
+// A rule, with its vote on one item.
+pub data Voter { group: Small, weight: SmallWeight, vote: Small? }
+
+pub fn model_of(voters: [Voter]) -> Model {
+  rules =
+    voters.map(voter => WeightedRule { name: "rule", group: "{voter.group}", weight: voter.weight })
+
+  Model.new(label_count, rules)
+}
+
+pub fn item_of(voters: [Voter]) -> Item {
+  Item { votes: voters.map(voter => as_label(voter.vote)) }
+}
+
+pub fn as_label(small: Small?) -> Label? { small.map(number => Int(number)) }
+
+// Inserts a copy of one of the items. The two numbers pick which one, and where it goes.
+pub fn with_copy<T: Copy + Owned>(items: [T], which: u8, place: u8) -> List<T> {
+  var longer = copy items
+  longer.insert(Int(place) % (items.size + 1), items[Int(which) % items.size])
+  longer
+}
