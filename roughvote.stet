@@ -2,7 +2,7 @@
 
 pub module
 
-part model
+part model, definitions
 
 // Labels are numbered from 0. A variant's cases can stand for them, by `Int(case)`.
 pub type Label = Int
@@ -29,6 +29,8 @@ pub Problem is Shown {
 }
 
 fn Item.check(self, rule_count: Size, label_count: LabelCount) fails Problem {
+  claim succeeds == @fits(rule_count, label_count)
+
   if @votes.size != rule_count {
     fail :wrong_vote_count(expected: rule_count, found: @votes.size)
   }

@@ -1,0 +1,104 @@
+// What the claims mean by a score and a right verdict. None of this is compiled, and it calls none
+// of the code that it judges.
+
+part of roughvote
+
+spec fn are_in_range(votes: [Label?], label_count: Int) -> Bool {
+  every vote in votes {
+    if vote is some(label) { 0 <= label < label_count }
+  }
+}
+
+pub spec fn Item.fits(self, rule_count: Int, label_count: Int) -> Bool {
+  @votes.size == rule_count
+    and are_in_range(@votes, label_count)
+    and if @known is some(label) { 0 <= label < label_count } else { true }
+}
+
+// The greatest weight with which a group votes for a label, among the first `count` rules.
+spec fn strongest(
+  rules: [WeightedRule],
+  votes: [Label?],
+  group: Str,
+  label: Int,
+  count: Int,
+) -> Int {
+  claim result >= 0
+
+  if count <= 0 or count > rules.size or count > votes.size { return 0 }
+  last = count - 1
+  earlier = strongest(rules, votes, group, label, last)
+  is_backer = rules[last].group == group and votes[last] is some(vote) and vote == label
+  if is_backer { max(earlier, Int(rules[last].weight)) } else { earlier }
+}
+
+spec fn starts_group(rules: [WeightedRule], at: Int) -> Bool {
+  0 <= at < rules.size and every earlier in 0..at { rules[earlier].group != rules[at].group }
+}
+
+spec fn is_first(names: [Text], at: Int, name: Str) -> Bool {
+  0 <= at < names.size and names[at] == name and every earlier in 0..at { names[earlier] != name }
+}
+
+// Each group is counted once, at its first rule.
+spec fn added_at(rules: [WeightedRule], votes: [Label?], label: Int, at: Int) -> Int {
+  if starts_group(rules, at) {
+    strongest(rules, votes, rules[at].group, label, rules.size)
+  } else {
+    0
+  }
+}
+
+spec fn total_score(rules: [WeightedRule], votes: [Label?], label: Int) -> Int {
+  range_list(0, rules.size).sum(at => added_at(rules, votes, label, at))
+}
+
+// No label scores more than this one, and the next best scores exactly `margin` less.
+spec fn Model.leads_by(self, votes: [Label?], label: Int, margin: Int) -> Bool {
+  next_best = total_score(@rules, votes, label) - margin
+  0 <= label < @label_count
+    and margin >= 0
+    and (every other in 0..@label_count {
+      other == label or total_score(@rules, votes, other) <= next_best
+    })
+    and any other in 0..@label_count {
+      other != label and total_score(@rules, votes, other) == next_best
+    }
+}
+
+pub spec fn Model.is_right(self, verdict: Verdict, item: Item, min_margin: Int) -> Bool {
+  is_silent = every vote in item.votes { vote is none }
+  is_contest = item.known is none and not is_silent
+  match verdict {
+    :known(label) => item.known == label
+    :no_votes => item.known is none and is_silent
+    :labeled(label, margin) =>
+      is_contest and @leads_by(item.votes, label, margin) and margin >= max(min_margin, 1)
+    :too_close(margin) => is_contest
+      and margin < max(min_margin, 1)
+      and any label in 0..@label_count { @leads_by(item.votes, label, margin) }
+  }
+}
+
+proof fn unvoted_scores_nothing(rules: [WeightedRule], votes: [Label?], label: Int) {
+  claim (any vote in votes { vote is some(given) and given == label })
+    or total_score(rules, votes, label) == 0
+
+  if every vote in votes { not (vote is some(given) and given == label) } {
+    prove every at in 0..rules.size { added_at(rules, votes, label, at) == 0 } by {
+      unvoted_has_no_backer(rules, votes, rules[at].group, label, rules.size)
+    }
+  }
+}
+
+proof fn unvoted_has_no_backer(
+  rules: [WeightedRule],
+  votes: [Label?],
+  group: Str,
+  label: Int,
+  count: Int,
+) {
+  require every vote in votes { not (vote is some(given) and given == label) }
+
+  claim strongest(rules, votes, group, label, count) == 0
+}
