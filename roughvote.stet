@@ -2,7 +2,7 @@
 
 pub module
 
-part model, definitions
+part model, definitions, copies
 
 // Labels are numbered from 0. A variant's cases can stand for them, by `Int(case)`.
 pub type Label = Int
