@@ -2,7 +2,7 @@
 
 pub module
 
-part model, definitions, copies
+part model, report, definitions, copies
 
 // Labels are numbered from 0. A variant's cases can stand for them, by `Int(case)`.
 pub type Label = Int
@@ -26,6 +26,13 @@ pub Problem is Shown {
       :known_out_of_range(label) => "the known answer is {label}, which isn't a label"
     }
   }
+}
+
+// The first item in a list that was refused. Indexes start at 0.
+pub data BadItem { index: Size, problem: Problem }
+
+pub BadItem is Shown {
+  fn text(self) -> Text { "item {@index}: {@problem}" }
 }
 
 fn Item.check(self, rule_count: Size, label_count: LabelCount) fails Problem {

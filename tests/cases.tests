@@ -30,3 +30,25 @@ pub fn with_copy<T: Copy + Owned>(items: [T], which: u8, place: u8) -> List<T> {
   longer.insert(Int(place) % (items.size + 1), items[Int(which) % items.size])
   longer
 }
+
+pub const item_count = 5
+
+// A rule, with its votes on several items.
+pub data Column { group: Small, weight: SmallWeight, votes: [Small?; item_count] }
+
+// The known answers of those items.
+pub type Answers = [Small?; item_count]
+
+pub fn voters_on(columns: [Column], index: Int) -> List<Voter> {
+  columns.map(column => Voter {
+    group: column.group,
+    weight: column.weight,
+    vote: column.votes[index],
+  })
+}
+
+pub fn items_of(columns: [Column], answers: Answers) -> List<Item> {
+  List.filled_by(item_count, index => {
+    Item { ..item_of(voters_on(columns, index)), known: as_label(answers[index]) }
+  })
+}

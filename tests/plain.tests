@@ -1,7 +1,7 @@
 // A slow, obvious version of the count. It calls none of the package's code.
 
-import roughvote { Label, Verdict }
-import ./cases { Voter, label_count }
+import roughvote { Label, RuleReport, Verdict }
+import ./cases { Answers, Column, Voter, label_count, voters_on }
 
 fn score(voters: [Voter], label: Label) -> Int {
   var total = 0
@@ -22,4 +22,26 @@ pub fn verdict(voters: [Voter], min_margin: Int) -> Verdict {
   } else {
     :labeled(ranked[0].1, margin)
   }
+}
+
+// Withdraws the vote, along with those that are just like it, and counts again.
+fn is_decisive(voters: [Voter], voter: Voter, min_margin: Int) -> Bool {
+  :labeled(label, _) = verdict(voters, min_margin) else return false
+  without = verdict(voters.filter(other => other != voter), min_margin)
+  voter.vote == label and not (without is :labeled(still, _) and still == label)
+}
+
+pub fn report(columns: [Column], answers: Answers, min_margin: Int) -> List<RuleReport> {
+  List.filled_by(columns.size, at => {
+    var counts = RuleReport { name: "rule" }
+    for index, answer in answers {
+      voters = voters_on(columns, index)
+      vote = voters[at].vote else continue
+      counts.coverage += 1
+      if voters.any(other => other.vote is some(label) and label != vote) { counts.conflicts += 1 }
+      if answer is none and is_decisive(voters, voters[at], min_margin) { counts.decisive += 1 }
+    }
+
+    counts
+  })
 }
