@@ -2,7 +2,9 @@
 
 pub module
 
-part model, report, definitions, copies
+part model, fit, report, definitions, copies
+
+import ./estimate
 
 // Labels are numbered from 0. A variant's cases can stand for them, by `Int(case)`.
 pub type Label = Int

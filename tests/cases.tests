@@ -1,6 +1,6 @@
 // Small generated problems. There are few groups, weights and labels, so that they often tie.
 
-import roughvote { Item, Label, Model, WeightedRule }
+import roughvote { Item, Label, Model, Rule, WeightedRule }
 
 pub const label_count = 3
 
@@ -51,4 +51,8 @@ pub fn items_of(columns: [Column], answers: Answers) -> List<Item> {
   List.filled_by(item_count, index => {
     Item { ..item_of(voters_on(columns, index)), known: as_label(answers[index]) }
   })
+}
+
+pub fn rules_of(columns: [Column]) -> List<Rule> {
+  columns.map(column => Rule { name: "rule", group: "{column.group}" })
 }

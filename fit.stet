@@ -1,0 +1,46 @@
+// Learns a model from votes. The arithmetic is in estimate.stet.
+
+part of roughvote
+
+// Rules with the same group share a source, and so aren't independent evidence.
+pub data Rule { name: Text, group: Text }
+
+pub type RoundLimit = Int where it >= 1
+
+pub data Fit {
+  model: Model,
+  // The estimated share of each rule's votes that are right, in the rules' order.
+  accuracies: List<F64>,
+  rounds: RoundLimit,
+  // This is false if the estimates were still moving when the rounds ran out.
+  is_settled: Bool,
+}
+
+// Estimates how reliable each rule is, and freezes that as a whole-number weight. Each 1000 of
+// weight doubles the odds of the label voted for, and a rule that's no better than chance gets 0.
+pub fn fit(
+  label_count: LabelCount,
+  rules: [Rule],
+  items: [Item],
+  max_rounds: RoundLimit = 500,
+) -> Fit fails BadItem {
+  claim succeeds == every item in items { item.fits(rules.size, label_count) }
+
+  for index, item in items {
+    item.check(rules.size, label_count) catch problem { fail BadItem { index, problem } }
+  }
+
+  group_numbers = number_groups(rules.map(rule => rule.group))
+  found = estimate.run(label_count, group_numbers, items, max_rounds)
+  weighted = List.filled_by(rules.size, at => {
+    weight = found.records[at].weight(label_count)
+    WeightedRule { name: rules[at].name, group: rules[at].group, weight }
+  })
+
+  Fit {
+    model: Model.new(label_count, weighted),
+    accuracies: found.records.map(record => record.accuracy(label_count)),
+    rounds: found.rounds,
+    is_settled: found.is_settled,
+  }
+}

@@ -1,0 +1,115 @@
+import roughvote { BadItem, Fit, Item, Rule, fit }
+import ./cases { Answers, Column, items_of, label_count, rules_of, with_copy }
+import ./worlds { Habit, invent }
+
+fn rules_named(names: [Str]) -> List<Rule> { names.map(name => Rule { name, group: name }) }
+
+fn weights(fitted: Fit) -> List<Int> { fitted.model.rules.map(rule => Int(rule.weight)) }
+
+test "with nothing to go on, a rule is taken to be halfway between chance and perfect" {
+  fitted = fit(2, rules_named(["a"]), [])
+  expect fitted.accuracies == [0.75] and weights(fitted) == [1585]  // The odds are 3 to 1.
+  expect weights(fit(3, rules_named(["a"]), [Item { votes: [none] }])) == [2000]
+  expect fit(2, [], [Item { votes: [] }]).model.rules.is_empty()
+}
+
+test "known answers are counted as they were given, however many rules disagree" {
+  items = List.filled(12, Item { votes: [1, 0, 0, 0], known: 1 })
+  fitted = fit(2, rules_named(["a", "b", "c", "d"]), items)
+  expect fitted.accuracies == [15.0 / 16.0, 3.0 / 16.0, 3.0 / 16.0, 3.0 / 16.0]
+  expect weights(fitted) == [3907, 0, 0, 0]
+  expect fitted.model.label(Item { votes: [1, 0, 0, 0] }, 0) == :labeled(1, 3907)
+}
+
+test "a fit says which item it refused" {
+  items = [Item { votes: [1] }, Item { votes: [1], known: 2 }]
+  expect fit(2, rules_named(["a"]), items) fails BadItem {
+    index: 1,
+    problem: :known_out_of_range(2),
+  }
+}
+
+const one_expert: List<Habit> = [
+  :general(0.8, 0.95),
+  :general(0.7, 0.65),
+  :general(0.7, 0.65),
+  :general(0.7, 0.65),
+  :general(0.7, 0.6),
+]
+
+test "agreement alone finds the expert, who then beats the majority" {
+  shares = each(copy [1.0, 1.0][..], copy [4.0, 1.0][..], copy [1.0, 1.0, 1.0, 1.0][..])
+  world = invent(shares, one_expert, 3000, each(0..3))
+  fitted = world.fit()
+  expect fitted.is_settled and world.worst_error(fitted) < 0.05
+
+  unseen = invent(shares, one_expert, 3000, 99)
+  expect unseen.success(fitted.model) > unseen.majority_success() + 0.04
+}
+
+test "near copies in a group don't vouch for each other" {
+  habits = one_expert + List.filled(6, Habit.echo(4))
+  world = invent([1.0, 1.0], habits, 3000, each(0..3))
+  fitted = world.fit()
+  expect world.worst_error(fitted) < 0.05
+  expect world.success(fitted.model) > world.majority_success() + 0.15
+}
+
+test "a few known answers overrule a majority that's usually wrong" {
+  habits: List<Habit> =
+    [:general(0.9, 0.9), :general(0.9, 0.85)] + List.filled(3, Habit.general(0.9, 0.15))
+  var world = invent([1.0, 1.0], habits, 2000, each(0..3))
+  world.tell(12)
+  fitted = world.fit()
+  expect weights(fitted)[2..] == [0, 0, 0]
+  expect world.success(fitted.model) > 0.85
+}
+
+test "a fit says when its rounds ran out" {
+  world = invent([1.0, 1.0], one_expert, 500, 0)
+  fitted = fit(2, world.rules, world.items, max_rounds: 2)
+  expect fitted.rounds == 2 and not fitted.is_settled
+}
+
+test "hundreds of unanimous rules don't overflow the odds" {
+  rules = List.filled_by(600, at => Rule { name: "{at}", group: "{at}" })
+  items = List.filled_by(60, index => Item { votes: List.filled(600, some(index % 2)) })
+  expect fit(2, rules, items).accuracies.all(accuracy => accuracy == 63.0 / 64.0)
+}
+
+fn fit_to(columns: [Column], answers: Answers) -> Fit {
+  fit(label_count, rules_of(columns), items_of(columns, answers))
+}
+
+test "a copy gets its original's weight, and changes no bit of any other" (
+  columns: List<Column>,
+  answers: Answers,
+  which: u8,
+  place: u8,
+) {
+  if columns.is_empty() { return }
+  known = each(answers, [none; 5])
+  before = fit_to(columns, known)
+  after = fit_to(with_copy(columns, which, place), known)
+  expect after.model.rules == with_copy(before.model.rules, which, place)
+  expect after.accuracies == with_copy(before.accuracies, which, place)
+  expect after.rounds == before.rounds
+}
+
+test "the order of the rules changes no estimate" (columns: List<Column>, answers: Answers) {
+  known = each(answers, [none; 5])
+  expect fit_to(columns.reversed(), known).accuracies
+    == fit_to(columns, known).accuracies.reversed()
+}
+
+test "a weight is the logarithm of its accuracy's odds, or 0" (
+  columns: List<Column>,
+  answers: Answers,
+) {
+  fitted = fit_to(columns, answers)
+  for at, accuracy in fitted.accuracies {
+    expect 0.0 < accuracy < 1.0
+    exact = 1000.0 * (2.0 * accuracy / (1.0 - accuracy)).ln() / (2.0).ln()
+    expect (F64(weights(fitted)[at]) - max(exact, 0.0)).abs() <= 0.501
+  }
+}

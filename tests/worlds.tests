@@ -1,0 +1,100 @@
+// Invented data whose true labels are known, so that estimates can be compared with the truth.
+
+import random
+import roughvote
+import roughvote { Fit, Item, Label, Model, Rule, WeightedRule }
+
+pub type Habit =
+  // It votes on a share of all items, for any label.
+  | general(coverage: F64, accuracy: F64)
+  // It votes for just one label, on a share of that label's items and a share of the others.
+  | keyword(label: Label, hits: F64, false_alarms: F64)
+  // It votes as an earlier rule does, in that rule's group, but sometimes abstains.
+  | echo(rule: Size)
+
+pub data World { label_count: Int, rules: List<Rule>, items: List<Item>, truths: List<Label> }
+
+// `shares` says how common each label is. No answers are known.
+pub fn invent(shares: [F64], habits: [Habit], size: Size, seed: Int) -> World {
+  var rng = random.new(seed), items = List<Item>(), truths = List<Label>()
+  for _ in 0..size {
+    truth = rng.weighted(shares) else panic("some label has a share")
+    var votes = List<Label?>()
+    for habit in habits { votes.push(vote(habit, truth, shares.size, votes, edit rng)) }
+    items.push(Item { votes })
+    truths.push(truth)
+  }
+
+  rules = List.filled_by(habits.size, at => {
+    source = if habits[at] is :echo(rule) { rule } else { at }
+    Rule { name: "rule {at}", group: "source {source}" }
+  })
+
+  World { label_count: shares.size, rules, items, truths }
+}
+
+fn vote(
+  habit: Habit,
+  truth: Label,
+  label_count: Int,
+  earlier: [Label?],
+  edit rng: random.Rng,
+) -> Label? {
+  match habit {
+    :general(coverage, accuracy) => {
+      if not rng.chance(coverage) { return none }
+      if rng.chance(accuracy) { return truth }
+      (truth + 1 + rng.below(label_count - 1)) % label_count
+    }
+    :keyword(label, hits, false_alarms) => if rng.chance(
+      if label == truth { hits } else { false_alarms }
+    ) {
+      label
+    } else {
+      none
+    }
+    :echo(rule) => if rng.chance(0.9) { earlier[rule] } else { none }
+  }
+}
+
+pub fn World.tell(edit self, count: Size) {
+  for index in 0..count { @items[index].known = @truths[index] }
+}
+
+pub fn World.fit(self) -> Fit { roughvote.fit(@label_count, @rules, @items) }
+
+// The largest difference between a rule's estimated accuracy and its real one.
+pub fn World.worst_error(self, fitted: Fit) -> F64 {
+  var worst = 0.0
+  for rule, estimated in fitted.accuracies {
+    var votes = 0, right = 0
+    for index, item in @items {
+      if item.votes[rule] is not none { votes += 1 }
+      if item.votes[rule] == @truths[index] { right += 1 }
+    }
+
+    worst = max(worst, (estimated - F64(right) / F64(votes)).abs())
+  }
+
+  worst
+}
+
+// The share of items with votes that a model labels rightly. A tie counts as a blind guess.
+pub fn World.success(self, model: Model) -> F64 {
+  var right = 0.0, total = 0.0
+  for index, item in @items {
+    verdict = model.label(item, 0)
+    if verdict is :no_votes { continue }
+    total += 1.0
+    if verdict is :too_close(_) { right += 1.0 / F64(@label_count) }
+    if verdict.label() == @truths[index] { right += 1.0 }
+  }
+
+  right / total
+}
+
+// The success of giving every rule one vote.
+pub fn World.majority_success(self) -> F64 {
+  equals = @rules.map(rule => WeightedRule { name: rule.name, group: rule.name, weight: 1 })
+  @success(Model.new(@label_count, equals))
+}
