@@ -31,7 +31,10 @@ pub fn Record.accuracy(self, label_count: LabelCount) -> F64 {
 // The logarithm of the odds that the rule's vote is right, against any one other label.
 pub fn Record.weight(self, label_count: LabelCount) -> Weight {
   record = @smoothed(label_count)
-  odds = record.right * F64(label_count - 1) / record.wrong
+  weight_of(record.right * F64(label_count - 1) / record.wrong)
+}
+
+fn weight_of(odds: F64) -> Weight {
   if odds <= 1.0 { return 0 }
   Weight((weight_per_doubling * odds.log2()).round().to_int() else panic("the odds are finite"))
 }
@@ -48,33 +51,46 @@ pub fn run(
   evidence = Evidence.new(label_count, group_numbers, items)
 
   // The known answers choose the starting point, so a few can overrule a majority that's wrong.
-  var strengths = evidence.known_records().map(record => record.weight(label_count))
+  var belief = Belief {
+    strengths: evidence.known_records().map(record => record.weight(label_count)),
+    head_starts: List.filled(label_count, 0),
+  }
+
   var rounds = 1
   loop {
     decreases max_rounds - rounds
 
-    tally = evidence.tally(strengths)
-    next = List.filled_by(strengths.size, rule => tally.record(rule).weight(label_count))
-
-    // Rounding can keep a strength flipping between two neighbors.
-    is_settled = List
-      .filled_by(next.size, rule => Int(next[rule]) - Int(strengths[rule]))
-      .all(change => change.abs() <= 1)
+    tally = evidence.tally(belief)
+    next = tally.belief(group_numbers)
+    is_settled =
+      are_near(next.strengths, belief.strengths) and are_near(next.head_starts, belief.head_starts)
     if is_settled or rounds >= max_rounds {
-      records = List.filled_by(next.size, rule => tally.record(rule))
-      return Estimate { records, rounds, is_settled }
+      return Estimate { records: tally.records.map(combined), rounds, is_settled }
     }
 
-    strengths = next
+    belief = next
     rounds += 1
   }
+}
+
+// What a guess is made from: how much each rule's vote says, and how common each label is.
+data Belief { strengths: List<Weight>, head_starts: List<Weight> }
+
+// Rounding can keep a number flipping between two neighbors, so those count as settled.
+fn are_near(next: [Weight], last: [Weight]) -> Bool {
+  for at, weight in next {
+    if (Int(weight) - Int(last[at])).abs() > 1 { return false }
+  }
+
+  true
 }
 
 // A vote that isn't an abstention.
 data Cast { group: Size, label: Label, rule: Size }
 
-// An item that has at least one vote. Its casts are sorted by group, and then by label.
-data Ballot { casts: List<Cast>, known: Label? }
+// An item that has at least one vote. Its casts are sorted by group, and then by label, and
+// `groups` has each of their groups once.
+data Ballot { casts: List<Cast>, groups: List<Size>, known: Label? }
 
 fn Ballot.of(item: Item, group_numbers: [Size]) -> Ballot? {
   var casts = List<Cast>()
@@ -84,20 +100,22 @@ fn Ballot.of(item: Item, group_numbers: [Size]) -> Ballot? {
 
   if casts.is_empty() { return none }
   casts.sort_by(cast => (cast.group, cast.label))
-  Ballot { casts, known: item.known }
+  var groups = casts.map(cast => cast.group)
+  groups.dedup()
+  Ballot { casts, groups, known: item.known }
 }
 
 // Returns the probability of each label. As in a model, a group backs a label only as much as its
 // strongest rule that voted for it.
-fn Ballot.guess(self, strengths: [Weight], label_count: LabelCount) -> List<F64> {
+fn Ballot.guess(self, belief: Belief, label_count: LabelCount) -> List<F64> {
   if @known is some(answer) {
     return List.filled_by(label_count, label => if label == answer { 1.0 } else { 0.0 })
   }
 
-  var scores = List.filled(label_count, 0)
+  var scores = belief.head_starts.map(start => Int(start))
   for bloc in @casts.chunks_by(cast => (cast.group, cast.label)) {
     var strongest: Weight = 0
-    for cast in bloc { strongest = max(strongest, strengths[cast.rule]) }
+    for cast in bloc { strongest = max(strongest, belief.strengths[cast.rule]) }
     scores[bloc[0].label] += strongest
   }
 
@@ -131,19 +149,67 @@ fn Record.add(edit self, is_right: Bool, amount: F64) {
   if is_right { @right += amount } else { @wrong += amount }
 }
 
-// The result of scoring every vote against one round's guesses.
-data Tally { records: List<Record> }
+// The result of scoring every vote against one round's guesses. Each innermost list has an entry
+// for each label, which covers the items that were guessed to have that label.
+data Tally {
+  label_count: LabelCount,
+  records: List<List<Record>>,
+  // How often each group voted, by its number, and how often all of them did.
+  group_turnouts: List<List<F64>>,
+  turnout: List<F64>,
+  item_counts: List<F64>,
+}
 
-fn Evidence.tally(self, strengths: [Weight]) -> Tally {
-  var records = List.filled(strengths.size, Record {})
+fn Evidence.tally(self, belief: Belief) -> Tally {
+  rule_count = @group_numbers.size
+  var tally = Tally {
+    label_count: @label_count,
+    records: List.filled(rule_count, List.filled(@label_count, Record {})),
+    group_turnouts: List.filled(rule_count, List.filled(@label_count, 0.0)),
+    turnout: List.filled(@label_count, 0.0),
+    item_counts: List.filled(@label_count, 0.0),
+  }
+
   for ballot in @ballots {
-    guess = ballot.guess(strengths, @label_count)
-    for cast in ballot.casts {
-      for label, share in guess { records[cast.rule].add(cast.label == label, share) }
+    for label, share in ballot.guess(belief, @label_count) {
+      for cast in ballot.casts {
+        tally.records[cast.rule][label].add(cast.label == label, share)
+      }
+
+      for group in ballot.groups { tally.group_turnouts[group][label] += share }
+      tally.turnout[label] += share * F64(ballot.groups.size)
+      tally.item_counts[label] += share
     }
   }
 
-  Tally { records }
+  tally
 }
 
-fn Tally.record(self, rule: Size) -> Record { @records[rule] }
+fn Tally.belief(self, group_numbers: [Size]) -> Belief {
+  Belief {
+    strengths: List.filled_by(group_numbers.size, rule => @strength(rule, group_numbers[rule])),
+    head_starts: @item_counts.map(count => weight_of(1.0 + count)),
+  }
+}
+
+// A rule's strength in the next guess is the weight that it would have if the other groups voted
+// equally often on each label's items. Its plain accuracy won't do: a rule that only ever votes for
+// one label would gain whenever that label was guessed more, until it was the only one guessed.
+fn Tally.strength(self, rule: Size, group: Size) -> Weight {
+  // The 1 stands in for a label on whose items no other group voted.
+  others =
+    List.filled_by(@label_count, label => { 1.0 + @turnout[label] - @group_turnouts[group][label] })
+
+  mean = others.sum() / F64(@label_count)
+  balanced =
+    List.filled_by(@label_count, label => @records[rule][label].scaled(mean / others[label]))
+  combined(balanced).weight(@label_count)
+}
+
+fn Record.scaled(self, factor: F64) -> Record {
+  Record { right: @right * factor, wrong: @wrong * factor }
+}
+
+fn combined(records: [Record]) -> Record {
+  Record { right: records.sum(record => record.right), wrong: records.sum(record => record.wrong) }
+}

@@ -113,3 +113,33 @@ test "a weight is the logarithm of its accuracy's odds, or 0" (
     expect (F64(weights(fitted)[at]) - max(exact, 0.0)).abs() <= 0.501
   }
 }
+
+// Each of these votes for one label only. Scored by plain agreement, one label's rules end up
+// winning every conflict, and the other's get no weight.
+const keywords: List<Habit> = [
+  :keyword(0, 0.5, 0.05),
+  :keyword(0, 0.3, 0.1),
+  :keyword(0, 0.4, 0.2),
+  :keyword(0, 0.25, 0.03),
+  :keyword(1, 0.45, 0.04),
+  :keyword(1, 0.35, 0.15),
+  :keyword(1, 0.5, 0.25),
+  :keyword(1, 0.3, 0.06),
+]
+
+test "rules that vote for only one label are weighed fairly" {
+  shares = [each(1.0, 2.0), 1.0]
+  fitted = invent(shares, keywords, 3000, each(0..3)).fit()
+  unseen = invent(shares, keywords, 3000, 99)
+  expect fitted.is_settled and unseen.worst_error(fitted) < 0.12
+  expect unseen.success(fitted.model) > unseen.majority_success()
+}
+
+test "one keyword rule for each label is enough" {
+  count = each(2, 4)
+  habits = List.filled_by(count, label => Habit.keyword(label, 0.5, 0.03 * F64(label + 1)))
+  world = invent(List.filled(count, 1.0), habits, 2000, each(0..3))
+  fitted = world.fit()
+  expect weights(fitted).all(weight => weight > 1000)
+  expect world.success(fitted.model) > world.majority_success() - 0.02
+}
