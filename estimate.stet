@@ -128,11 +128,35 @@ fn Ballot.guess(self, belief: Belief, label_count: LabelCount) -> List<F64> {
 }
 
 // What stays the same from one round to the next.
-data Evidence { label_count: LabelCount, group_numbers: List<Size>, ballots: List<Ballot> }
+data Evidence {
+  label_count: LabelCount,
+  group_numbers: List<Size>,
+  ballots: List<Ballot>,
+  checked_shares: List<F64>,
+}
 
 fn Evidence.new(label_count: LabelCount, group_numbers: [Size], items: [Item]) -> Evidence {
   ballots = items.filter_map(item => Ballot.of(item, group_numbers))
-  Evidence { label_count, group_numbers, ballots }
+  checked_shares = checked_shares_of(ballots, group_numbers.size)
+  Evidence { label_count, group_numbers, ballots, checked_shares }
+}
+
+// Returns the share of each rule's votes on unknown items that another group also voted on. Its
+// votes on guessed items only count for that much, or a source could vouch for itself: where it
+// votes alone, the guess just repeats its vote.
+fn checked_shares_of(ballots: [Ballot], rule_count: Size) -> List<F64> {
+  var votes = List.filled(rule_count, 0), checked = List.filled(rule_count, 0)
+  for ballot in ballots {
+    if ballot.known is not none { continue }
+    for cast in ballot.casts {
+      votes[cast.rule] += 1
+      if ballot.groups.size > 1 { checked[cast.rule] += 1 }
+    }
+  }
+
+  List.filled_by(rule_count, rule => {
+    if votes[rule] == 0 { 0.0 } else { F64(checked[rule]) / F64(votes[rule]) }
+  })
 }
 
 fn Evidence.known_records(self) -> List<Record> {
@@ -173,7 +197,8 @@ fn Evidence.tally(self, belief: Belief) -> Tally {
   for ballot in @ballots {
     for label, share in ballot.guess(belief, @label_count) {
       for cast in ballot.casts {
-        tally.records[cast.rule][label].add(cast.label == label, share)
+        worth = if ballot.known is none { @checked_shares[cast.rule] } else { 1.0 }
+        tally.records[cast.rule][label].add(cast.label == label, share * worth)
       }
 
       for group in ballot.groups { tally.group_turnouts[group][label] += share }

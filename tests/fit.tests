@@ -1,5 +1,5 @@
 import roughvote { BadItem, Fit, Item, Rule, fit }
-import ./cases { Answers, Column, items_of, label_count, rules_of, with_copy }
+import ./cases { Answers, Column, Small, as_label, items_of, label_count, rules_of, with_copy }
 import ./worlds { Habit, invent }
 
 fn rules_named(names: [Str]) -> List<Rule> { names.map(name => Rule { name, group: name }) }
@@ -142,4 +142,32 @@ test "one keyword rule for each label is enough" {
   fitted = world.fit()
   expect weights(fitted).all(weight => weight > 1000)
   expect world.success(fitted.model) > world.majority_success() - 0.02
+}
+
+test "a source that nothing checks can't vouch for itself" {
+  rules = [Rule { name: "a", group: "only" }, Rule { name: "b", group: "only" }]
+  fitted = fit(2, rules, List.filled(1000, Item { votes: [1, 1] }))
+  expect fitted.is_settled and fitted.accuracies == [0.75, 0.75]
+}
+
+test "a few known answers aren't drowned out by votes that nothing checks" {
+  unchecked = List.filled(1000, Item { votes: [1, none] })
+  refuted = List.filled(12, Item { votes: [1, none], known: 0 })
+  checked = List.filled(each(0, 1, 3), Item { votes: [1, 1] })
+  expect weights(fit(2, rules_named(["a", "b"]), unchecked + refuted + checked))[0] == 0
+
+  // It's right on 20 of the 32 known answers.
+  confirmed = List.filled(20, Item { votes: [1, none], known: 1 })
+  fitted = fit(2, rules_named(["a", "b"]), unchecked + refuted + confirmed + checked)
+  expect (fitted.accuracies[0] - 20.0 / 32.0).abs() < 0.05
+}
+
+test "items on which every rule abstains change no estimate" (
+  columns: List<Column>,
+  answers: Answers,
+  known: Small?,
+) {
+  silent = Item { votes: List.filled(columns.size, none), known: as_label(known) }
+  padded = fit(label_count, rules_of(columns), [silent] + items_of(columns, answers))
+  expect padded.accuracies == fit_to(columns, answers).accuracies
 }
