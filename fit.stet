@@ -25,6 +25,13 @@ pub fn fit(
   max_rounds: RoundLimit = 500,
 ) -> Fit fails BadItem {
   claim succeeds == every item in items { item.fits(rules.size, label_count) }
+  claim if succeeds {
+    result.model.label_count == label_count
+      and result.model.rules.size == rules.size
+      and every at, rule in result.model.rules {
+        rule.name == rules[at].name and rule.group == rules[at].group
+      }
+  }
 
   for index, item in items {
     item.check(rules.size, label_count) catch problem { fail BadItem { index, problem } }

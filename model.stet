@@ -5,7 +5,7 @@ part of roughvote
 
 pub type Weight = u32
 
-// Rules with the same group share a source, and so aren't independent evidence.
+// A rule as a model holds it. A weight of 0 gives its votes no say.
 pub data WeightedRule { name: Text, group: Text, weight: Weight }
 
 pub type Model {
