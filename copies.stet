@@ -25,22 +25,6 @@ pub proof fn a_copy_changes_no_verdict(
 
   claim larger.label(longer, min_margin) == model.label(item, min_margin)
 
-  prove every at in 0..model.rules.size {
-    is_among(model.rules[at], item.votes[at], larger.rules, longer.votes)
-  } by {
-    moved = if at < place { at } else { at + 1 }
-    prove larger.rules[moved] == model.rules[at] and longer.votes[moved] == item.votes[at]
-  }
-
-  prove every at in 0..larger.rules.size {
-    is_among(larger.rules[at], longer.votes[at], model.rules, item.votes)
-  } by {
-    source = if at < place { at } else if at == place { original } else { at - 1 }
-    prove larger.rules[at].group == model.rules[source].group
-      and larger.rules[at].weight == model.rules[source].weight
-      and longer.votes[at] == item.votes[source]
-  }
-
   repeats_and_order_change_no_verdict(model, item, larger, longer, min_margin)
 }
 
@@ -59,13 +43,13 @@ pub proof fn repeats_and_order_change_no_verdict(
 
   claim b.label(b_item, min_margin) == a.label(a_item, min_margin)
 
-  same_votes(a.rules, a_item.votes, b.rules, b_item.votes)
-  same_votes(b.rules, b_item.votes, a.rules, a_item.votes)
   prove b_item.fits(b.rules.size, b.label_count)
   prove every label in 0..a.label_count {
     total_score(a.rules, a_item.votes, label) == total_score(b.rules, b_item.votes, label)
   } by {
     score_is_no_less(a.rules, a_item.votes, b.rules, b_item.votes, label)
+
+    // The same holds the other way around, so the two scores are equal.
     score_is_no_less(b.rules, b_item.votes, a.rules, a_item.votes, label)
   }
 }
@@ -92,14 +76,6 @@ pub spec fn are_among(
     and every at in 0..a.size { is_among(a[at], a_votes[at], b, b_votes) }
 }
 
-proof fn same_votes(a: [WeightedRule], a_votes: [Label?], b: [WeightedRule], b_votes: [Label?]) {
-  require are_among(a, a_votes, b, b_votes)
-
-  claim every at in 0..a.size {
-    any other in 0..b.size { b_votes[other] == a_votes[at] }
-  }
-}
-
 proof fn score_is_no_less(
   a: [WeightedRule],
   a_votes: [Label?],
@@ -112,11 +88,6 @@ proof fn score_is_no_less(
   claim total_score(a, a_votes, label) <= total_score(b, b_votes, label)
 
   start_is_no_less(a, a_votes, b, b_votes, label, a.size)
-  sum_le(
-    range_list(0, b.size),
-    at => added_if_seen(b, b_votes, label, at, a, a.size),
-    at => added_at(b, b_votes, label, at),
-  )
 }
 
 // What a group of `b` adds, if that group is among the first `count` rules of `a`.
@@ -150,16 +121,8 @@ proof fn start_is_no_less(
   last = count - 1
   start_is_no_less(a, a_votes, b, b_votes, label, last)
   if starts_group(a, last) {
-    prove is_among(a[last], a_votes[last], b, b_votes)
-    prove b.find_where(rule => rule.group == a[last].group) is not none
     if b.find_where(rule => rule.group == a[last].group) is some(first) {
-      prove starts_group(b, first)
       strongest_is_no_less(a, a_votes, b, b_votes, a[last].group, label, a.size)
-      prove every at in 0..b.size {
-        at == first
-          or added_if_seen(b, b_votes, label, at, a, last)
-            == added_if_seen(b, b_votes, label, at, a, count)
-      }
 
       sum_differs_at(
         range_list(0, b.size),
@@ -168,12 +131,6 @@ proof fn start_is_no_less(
         at => added_if_seen(b, b_votes, label, at, a, count),
       )
     }
-  } else {
-    sum_le(
-      range_list(0, b.size),
-      at => added_if_seen(b, b_votes, label, at, a, last),
-      at => added_if_seen(b, b_votes, label, at, a, count),
-    )
   }
 }
 
@@ -192,22 +149,4 @@ proof fn strongest_is_no_less(
 
   if count == 0 { return }
   strongest_is_no_less(a, a_votes, b, b_votes, group, label, count - 1)
-  no_backer_is_stronger(b, b_votes, group, label, b.size)
-  prove is_among(a[count - 1], a_votes[count - 1], b, b_votes)
-}
-
-proof fn no_backer_is_stronger(
-  rules: [WeightedRule],
-  votes: [Label?],
-  group: Str,
-  label: Int,
-  count: Int,
-) {
-  require 0 <= count <= rules.size and rules.size == votes.size
-
-  claim every at in 0..count {
-    if rules[at].group == group and votes[at] is some(vote) and vote == label {
-      rules[at].weight <= strongest(rules, votes, group, label, count)
-    }
-  }
 }

@@ -85,20 +85,6 @@ proof fn unvoted_scores_nothing(rules: [WeightedRule], votes: [Label?], label: I
     or total_score(rules, votes, label) == 0
 
   if every vote in votes { not (vote is some(given) and given == label) } {
-    prove every at in 0..rules.size { added_at(rules, votes, label, at) == 0 } by {
-      unvoted_has_no_backer(rules, votes, rules[at].group, label, rules.size)
-    }
+    prove every at in 0..rules.size { added_at(rules, votes, label, at) == 0 }
   }
-}
-
-proof fn unvoted_has_no_backer(
-  rules: [WeightedRule],
-  votes: [Label?],
-  group: Str,
-  label: Int,
-  count: Int,
-) {
-  require every vote in votes { not (vote is some(given) and given == label) }
-
-  claim strongest(rules, votes, group, label, count) == 0
 }

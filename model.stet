@@ -48,10 +48,8 @@ fn number_groups(groups: [Text]) -> List<Size> {
 
   var firsts = Map<Text, Size>(), numbers = List<Size>()
   for at, group in groups {
-    invariant numbers.size == at
     invariant every i in 0..at { firsts.has(groups[i]) }
     invariant every name, number in firsts { number < at and is_first(groups, number, name) }
-    invariant every i, number in numbers { number <= i and is_first(groups, number, groups[i]) }
 
     numbers.push(firsts.get_or_insert(group, at))
   }
@@ -159,7 +157,6 @@ fn Model.supports(self, votes: [Label?], label: Label) -> List<Int> {
 
   var supports = List.filled(@rules.size, 0)
   for at, rule in @rules {
-    invariant supports.size == @rules.size
     invariant every number, added in supports {
       added
         == if starts_group(@rules, number) {
