@@ -17,3 +17,7 @@
 - Rules' names are only for reports, and needn't differ. Groups are the same only if their names are spelled exactly alike.
 - The order of the rules changes no result.
 - An item whose only votes have weight 0 is `:too_close(0)`, and not `:no_votes`.
+- An item on which every rule abstains has no effect on a fit, even if its answer is known.
+- Each rule starts with four imaginary votes, whose accuracy is halfway between a blind guess and perfect. A rule that nothing checks keeps that accuracy, which with two labels is 75%, or a weight of 1585.
+- A rule that's worse than a blind guess isn't reversed. It has no say, and its low accuracy is reported.
+- A fit whose rounds run out still returns its latest weights.
