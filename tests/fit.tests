@@ -1,5 +1,7 @@
+import random
 import roughvote { BadItem, Fit, Item, Rule, fit }
 import ./cases { Answers, Column, Small, as_label, items_of, label_count, rules_of, with_copy }
+import ./polls
 import ./worlds { Habit, invent }
 
 fn rules_named(names: [Str]) -> List<Rule> { names.map(name => Rule { name, group: name }) }
@@ -170,4 +172,22 @@ test "items on which every rule abstains change no estimate" (
   silent = Item { votes: List.filled(columns.size, none), known: as_label(known) }
   padded = fit(label_count, rules_of(columns), [silent] + items_of(columns, answers))
   expect padded.accuracies == fit_to(columns, answers).accuracies
+}
+
+test "shuffling and copying rules changes no bit of a fit or its report, at any size" (seed: u64) {
+  var rng = random.new(Int.wrap(seed))
+  poll = polls.draw(edit rng)
+  var picks = List.filled_by(poll.rules.size, at => at)
+  for _ in 0..each(0, 1, 5) { picks.push(rng.below(poll.rules.size)) }
+  rng.shuffle(edit picks)
+
+  picked = poll.picking(picks)
+  before = poll.fit()
+  after = picked.fit()
+  expect after.model.rules == picks.map(at => before.model.rules[at])
+  expect after.accuracies == picks.map(at => before.accuracies[at])
+  expect after.rounds == before.rounds and after.is_settled == before.is_settled
+
+  reports = before.model.report(poll.items, 1000)
+  expect after.model.report(picked.items, 1000) == picks.map(at => reports[at])
 }
