@@ -191,3 +191,36 @@ test "shuffling and copying rules changes no bit of a fit or its report, at any 
   reports = before.model.report(poll.items, 1000)
   expect after.model.report(picked.items, 1000) == picks.map(at => reports[at])
 }
+
+test "a known answer stands against unanimous groups, whichever label it is" {
+  answer = each(0..4)
+  vote = (answer + each(1..4)) % 4
+  rules = rules_named(["a", "b", "c", "d", "e"][..each(1, 2, 5)])
+  item = Item { votes: List.filled(rules.size, some(vote)), known: answer }
+
+  // The only right votes are 2.5 of the four imaginary ones.
+  fitted = fit(4, rules, List.filled(12, item))
+  expect fitted.accuracies == List.filled(rules.size, 2.5 / 16.0)
+  expect weights(fitted) == List.filled(rules.size, 0)
+}
+
+// The bounds are what a rule would get if all its other votes were wrong, or all were right. So
+// they meet if it only voted on items with known answers.
+test "no guess takes back a right or a wrong vote on a known answer" (seed: u64) {
+  var rng = random.new(Int.wrap(seed))
+  var poll = polls.draw(edit rng)
+  if each(false, true) {
+    for edit item in poll.items {
+      if item.known is none { item.votes[0] = none }
+    }
+  }
+
+  for rule, accuracy in poll.fit().accuracies {
+    voted = poll.items.filter(item => item.votes[rule] is not none)
+    guessed = F64(voted.count(item => item.known is none))
+    confirmed = F64(voted.count(item => item.known == item.votes[rule]))
+    right = confirmed + 2.0 + 2.0 / F64(poll.label_count)
+    all = F64(voted.size) + 4.0
+    expect right / all - 1e-12 <= accuracy <= (right + guessed) / all + 1e-12
+  }
+}
