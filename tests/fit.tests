@@ -1,6 +1,7 @@
 import random
 import roughvote { BadItem, Fit, Item, Rule, fit }
 import ./cases { Answers, Column, Small, as_label, items_of, label_count, rules_of, with_copy }
+import ./plain_fit
 import ./polls
 import ./worlds { Habit, invent }
 
@@ -222,5 +223,18 @@ test "no guess takes back a right or a wrong vote on a known answer" (seed: u64)
     right = confirmed + 2.0 + 2.0 / F64(poll.label_count)
     all = F64(voted.size) + 4.0
     expect right / all - 1e-12 <= accuracy <= (right + guessed) / all + 1e-12
+  }
+}
+
+test "a fit matches the plain version to the last bit, wherever it's stopped" (seed: u64) {
+  var rng = random.new(Int.wrap(seed))
+  poll = polls.draw(edit rng)
+  max_rounds = each(1, 2 + rng.below(5), 500)
+  fitted = fit(poll.label_count, poll.rules, poll.items, max_rounds)
+  expect plain_fit.fit(poll, max_rounds) == plain_fit.Outcome {
+    weights: weights(fitted),
+    accuracies: fitted.accuracies,
+    rounds: fitted.rounds,
+    is_settled: fitted.is_settled,
   }
 }

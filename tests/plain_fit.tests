@@ -1,0 +1,103 @@
+// A slow, obvious version of the fit. It calls none of the package's code, and works each number
+// out from the items when it's needed. Floats are added in the items' order, so the bits match.
+
+import roughvote { Item, Label }
+import ./polls { Poll }
+
+pub data Outcome { weights: List<Int>, accuracies: List<F64>, rounds: Int, is_settled: Bool }
+
+// An item that some rule voted on, with the groups that did, and the chance of each label.
+data Guess { item: Item, groups: Set<Text>, chances: List<F64> }
+
+pub fn fit(poll: Poll, max_rounds: Int) -> Outcome {
+  rules = numbers(poll.rules.size)
+  voted = poll.items.filter(item => item.votes.any(vote => vote is not none))
+  evenly = List.filled(poll.label_count, 1.0)
+  known = voted.filter(item => item.known is not none).map(item => guess(poll, item, [], []))
+  var strengths = rules.map(rule => weight(poll, record(poll, known, rule, evenly)))
+  var head_starts = List.filled(poll.label_count, 0), rounds = 0
+  loop {
+    rounds += 1
+    last = strengths + head_starts
+    guesses = voted.map(item => guess(poll, item, strengths, head_starts))
+    strengths =
+      rules.map(rule => weight(poll, record(poll, guesses, rule, balance(poll, guesses, rule))))
+    head_starts = numbers(poll.label_count)
+      .map(label => { points(1.0 + guesses.sum(guessed => guessed.chances[label])) })
+
+    next = strengths + head_starts
+    is_settled = numbers(next.size).all(at => last[at] - 1 <= next[at] <= last[at] + 1)
+    if is_settled or rounds == max_rounds {
+      records = rules.map(rule => record(poll, guesses, rule, evenly))
+      return Outcome {
+        weights: records.map(counts => weight(poll, counts)),
+        accuracies: records.map(((right, wrong)) => right / (right + wrong)),
+        rounds,
+        is_settled,
+      }
+    }
+  }
+}
+
+fn numbers(count: Int) -> List<Int> { List.filled_by(count, at => at) }
+
+fn guess(poll: Poll, item: Item, strengths: [Int], head_starts: [Int]) -> Guess {
+  labels = numbers(poll.label_count)
+  voters = numbers(poll.rules.size).filter(rule => item.votes[rule] is not none)
+  groups = Set.of(voters.map(rule => poll.rules[rule].group))
+  if item.known is some(answer) {
+    return Guess { item, groups, chances: labels.map(label => F64(Int(label == answer))) }
+  }
+
+  scores = labels.map(
+    label => head_starts[label] + groups.keys().sum(group => {
+      backers = voters.filter(rule => poll.rules[rule].group == group and item.votes[rule] == label)
+      backers.map(rule => strengths[rule]).max() else 0
+    })
+  )
+
+  best = scores.sorted()[scores.size - 1]
+  odds = scores.map(score => (F64(score - best) / 1000.0).exp2())
+  Guess { item, groups, chances: odds.map(part => part / odds.sum()) }
+}
+
+// A rule's right and wrong votes, with its imaginary ones. Each label's items count by its factor.
+fn record(poll: Poll, guesses: [Guess], rule: Int, factors: [F64]) -> (F64, F64) {
+  voted = guesses.filter(guessed => guessed.item.votes[rule] is not none)
+  unknown = voted.filter(guessed => guessed.item.known is none)
+  checked = F64(unknown.count(guessed => guessed.groups.size >= 2)) / F64(unknown.size)
+  var right = 0.0, wrong = 0.0
+  for label, factor in factors {
+    var hits = 0.0, misses = 0.0
+    for guessed in voted {
+      amount = guessed.chances[label] * if guessed.item.known is none { checked } else { 1.0 }
+      if guessed.item.votes[rule] == label { hits += amount } else { misses += amount }
+    }
+
+    right += hits * factor
+    wrong += misses * factor
+  }
+
+  halfway = (1.0 + 1.0 / F64(poll.label_count)) / 2.0
+  (right + 4.0 * halfway, wrong + 4.0 * (1.0 - halfway))
+}
+
+// The factors that would make the other groups vote equally often on each label's items.
+fn balance(poll: Poll, guesses: [Guess], rule: Int) -> List<F64> {
+  own = guesses.filter(guessed => guessed.groups.has(poll.rules[rule].group))
+  others = numbers(poll.label_count).map(label => {
+    all = guesses.sum(guessed => guessed.chances[label] * F64(guessed.groups.size))
+    1.0 + all - own.sum(guessed => guessed.chances[label])
+  })
+
+  others.map(count => others.sum() / F64(poll.label_count) / count)
+}
+
+fn weight(poll: Poll, counts: (F64, F64)) -> Int {
+  (right, wrong) = counts
+  points(right * F64(poll.label_count - 1) / wrong)
+}
+
+fn points(odds: F64) -> Int {
+  max((1000.0 * odds.log2()).round().to_int() else panic("the odds are positive and finite"), 0)
+}
