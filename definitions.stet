@@ -15,6 +15,24 @@ pub spec fn Item.fits(self, rule_count: Int, label_count: Int) -> Bool {
     and if @known is some(label) { 0 <= label < label_count } else { true }
 }
 
+// The problem is one that the item really has.
+pub spec fn Item.has_problem(self, problem: Problem, rule_count: Int, label_count: Int) -> Bool {
+  match problem {
+    :wrong_vote_count(expected, found) =>
+      expected == rule_count and found == @votes.size and found != expected
+    :vote_out_of_range(rule, label) =>
+      rule < @votes.size and @votes[rule] == label and not (0 <= label < label_count)
+    :known_out_of_range(label) => @known == label and not (0 <= label < label_count)
+  }
+}
+
+// It names the first item that doesn't fit, and a problem that the item has.
+pub spec fn BadItem.is_right(self, items: [Item], rule_count: Int, label_count: Int) -> Bool {
+  @index < items.size
+    and items[@index].has_problem(@problem, rule_count, label_count)
+    and every earlier in 0..@index { items[earlier].fits(rule_count, label_count) }
+}
+
 // The greatest weight with which a group votes for a label, among the first `count` rules.
 spec fn strongest(
   rules: [WeightedRule],

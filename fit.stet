@@ -25,6 +25,7 @@ pub fn fit(
   max_rounds: RoundLimit = 500,
 ) -> Fit fails BadItem {
   claim succeeds == every item in items { item.fits(rules.size, label_count) }
+  claim if fails refusal { refusal.is_right(items, rules.size, label_count) }
   claim if succeeds {
     result.model.label_count == label_count
       and result.model.rules.size == rules.size

@@ -61,6 +61,7 @@ fn number_groups(groups: [Text]) -> List<Size> {
 // has to be at least `min_margin` ahead, and a tie is too close even if that's 0.
 pub fn Model.label(self, item: Item, min_margin: Size) -> Verdict fails Problem {
   claim succeeds == item.fits(@rules.size, @label_count)
+  claim if fails problem { item.has_problem(problem, @rules.size, @label_count) }
   claim if succeeds { @is_right(result, item, min_margin) }
 
   // Whatever the scores are, these harms never happen.

@@ -17,6 +17,9 @@ pub data RuleReport {
 
 // Returns a report for each rule, in the rules' order.
 pub fn Model.report(self, items: [Item], min_margin: Size) -> List<RuleReport> fails BadItem {
+  claim succeeds == every item in items { item.fits(@rules.size, @label_count) }
+  claim if fails refusal { refusal.is_right(items, @rules.size, @label_count) }
+
   var reports = @rules.map(rule => RuleReport { name: rule.name })
   for index, item in items {
     verdict = @label(item, min_margin) catch problem { fail BadItem { index, problem } }

@@ -39,6 +39,7 @@ pub BadItem is Shown {
 
 fn Item.check(self, rule_count: Size, label_count: LabelCount) fails Problem {
   claim succeeds == @fits(rule_count, label_count)
+  claim if fails problem { @has_problem(problem, rule_count, label_count) }
 
   if @votes.size != rule_count {
     fail :wrong_vote_count(expected: rule_count, found: @votes.size)
