@@ -33,6 +33,10 @@ pub spec fn BadItem.is_right(self, items: [Item], rule_count: Int, label_count: 
     and every earlier in 0..@index { items[earlier].fits(rule_count, label_count) }
 }
 
+spec fn backs(rule: WeightedRule, vote: Label?, group: Str, label: Int) -> Bool {
+  rule.group == group and vote is some(given) and given == label
+}
+
 // The greatest weight with which a group votes for a label, among the first `count` rules.
 spec fn strongest(
   rules: [WeightedRule],
@@ -42,11 +46,21 @@ spec fn strongest(
   count: Int,
 ) -> Int {
   claim result >= 0
+  claim if count <= rules.size and count <= votes.size {
+    every at in 0..count {
+      not backs(rules[at], votes[at], group, label) or rules[at].weight <= result
+    }
+  }
+
+  claim result == 0
+    or (count <= rules.size and count <= votes.size and any at in 0..count {
+      backs(rules[at], votes[at], group, label) and rules[at].weight == result
+    })
 
   if count <= 0 or count > rules.size or count > votes.size { return 0 }
   last = count - 1
   earlier = strongest(rules, votes, group, label, last)
-  is_backer = rules[last].group == group and votes[last] is some(vote) and vote == label
+  is_backer = backs(rules[last], votes[last], group, label)
   if is_backer { max(earlier, Int(rules[last].weight)) } else { earlier }
 }
 

@@ -63,6 +63,11 @@ pub fn Model.label(self, item: Item, min_margin: Size) -> Verdict fails Problem 
   claim succeeds == item.fits(@rules.size, @label_count)
   claim if fails problem { item.has_problem(problem, @rules.size, @label_count) }
   claim if succeeds { @is_right(result, item, min_margin) }
+  claim if succeeds and item.known is none {
+    every label in 0..@label_count {
+      (result.label() == label) == @gives(item.votes, label, min_margin)
+    }
+  }
 
   // Whatever the scores are, these harms never happen.
   claim if succeeds and item.known is some(answer) { result.label() == answer }

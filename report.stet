@@ -19,19 +19,44 @@ pub data RuleReport {
 pub fn Model.report(self, items: [Item], min_margin: Size) -> List<RuleReport> fails BadItem {
   claim succeeds == every item in items { item.fits(@rules.size, @label_count) }
   claim if fails refusal { refusal.is_right(items, @rules.size, @label_count) }
+  claim if succeeds {
+    result.size == @rules.size
+      and every at, report in result { @is_right_report(report, at, items, min_margin) }
+  }
 
   var reports = @rules.map(rule => RuleReport { name: rule.name })
   for index, item in items {
+    invariant every at, report in reports {
+      @is_right_report(report, at, items[..index], min_margin)
+    }
+
     verdict = @label(item, min_margin) catch problem { fail BadItem { index, problem } }
     is_disputed = voted_labels(item.votes).size > 1
+    prove every at, vote in item.votes { item.is_opposed(at) == (vote is not none and is_disputed) }
+    spec before = reports
     for at, vote in item.votes {
+      invariant every i, report in reports {
+        report.name == before[i].name
+          and report.decisive == before[i].decisive
+          and report.coverage == before[i].coverage + Int(i < at and item.vote_of(i) is not none)
+          and report.conflicts == before[i].conflicts + Int(i < at and item.is_opposed(i))
+      }
+
       if vote is none { continue }
       reports[at].coverage += 1
       if is_disputed { reports[at].conflicts += 1 }
     }
 
     if verdict is :labeled(label, margin) {
+      spec counted = reports
       for at, loss in @losses(item.votes, label) {
+        invariant every i, report in reports {
+          report == RuleReport { ..counted[i], decisive: report.decisive }
+            and report.decisive
+              == counted[i].decisive + Int(i < at and @is_decisive(item, i, min_margin))
+        }
+
+        proof decisive_by_loss(self, item, at, label, margin, min_margin)
         if not is_enough(margin - loss, min_margin) { reports[at].decisive += 1 }
       }
     }
@@ -45,13 +70,38 @@ pub fn Model.report(self, items: [Item], min_margin: Size) -> List<RuleReport> f
 fn Model.losses(self, votes: [Label?], label: Label) -> List<Int> {
   proved require votes.size == @rules.size
 
+  claim result.size == @rules.size
+  claim every at, loss in result {
+    loss
+      == total_score(@rules, votes, label)
+        - total_score(@rules, withdrawn(@rules, votes, at), label)
+  }
+
   supports = @supports(votes, label)
   var fallbacks = List.filled(@rules.size, 0)
   for at, rule in @rules {
+    invariant every i, number in @group_numbers {
+      if votes[i] == label and @rules[i].weight == supports[number] {
+        fallbacks[number]
+          == strongest(@rules, withdrawn(@rules, votes, i), @rules[i].group, label, at)
+      }
+    }
+
     group = @group_numbers[at]
     if votes[at] == label and rule.weight < supports[group] {
       fallbacks[group] = max(fallbacks[group], Int(rule.weight))
     }
+  }
+
+  prove every at, number in @group_numbers {
+    total_score(@rules, votes, label) - total_score(@rules, withdrawn(@rules, votes, at), label)
+      == if votes[at] == label and @rules[at].weight == supports[number] {
+        supports[number] - fallbacks[number]
+      } else {
+        0
+      }
+  } by {
+    withdrawing_moves_one_group(@rules, votes, at, number, label)
   }
 
   List.filled_by(@rules.size, at => {
