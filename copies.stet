@@ -76,6 +76,59 @@ pub spec fn are_among(
     and every at in 0..a.size { is_among(a[at], a_votes[at], b, b_votes) }
 }
 
+// The picks are positions of rules. They can be in any order and can repeat, but leave none out.
+pub spec fn cover(picks: [Int], rule_count: Int) -> Bool {
+  (every pick in picks { 0 <= pick < rule_count })
+    and every rule in 0..rule_count { picks.has(rule) }
+}
+
+// Each rule has the group and the weight of the one that it was picked from.
+spec fn are_picked_rules(rules: [WeightedRule], from: [WeightedRule], picks: [Int]) -> Bool {
+  cover(picks, from.size) and rules.size == picks.size and every at, pick in picks {
+    rules[at].group == from[pick].group and rules[at].weight == from[pick].weight
+  }
+}
+
+spec fn are_picked_votes(votes: [Label?], from: [Label?], picks: [Int]) -> Bool {
+  votes.size == picks.size
+    and every at, pick in picks { 0 <= pick < from.size and votes[at] == from[pick] }
+}
+
+pub spec fn Model.is_picked_from(self, from: Model, picks: [Int]) -> Bool {
+  @label_count == from.label_count and are_picked_rules(@rules, from.rules, picks)
+}
+
+pub spec fn Item.is_picked_from(self, from: Item, picks: [Int]) -> Bool {
+  @known == from.known and are_picked_votes(@votes, from.votes, picks)
+}
+
+pub spec fn are_picked_from(items: [Item], from: [Item], picks: [Int]) -> Bool {
+  items.size == from.size and every index, item in items { item.is_picked_from(from[index], picks) }
+}
+
+proof fn picked_item_fits(a: Item, b: Item, picks: [Int], rule_count: Int, label_count: Int) {
+  require a.fits(rule_count, label_count) and b.is_picked_from(a, picks)
+
+  claim b.fits(picks.size, label_count)
+}
+
+proof fn picked_score_is_equal(
+  a: [WeightedRule],
+  a_votes: [Label?],
+  b: [WeightedRule],
+  b_votes: [Label?],
+  picks: [Int],
+  label: Int,
+) {
+  require are_picked_rules(b, a, picks) and are_picked_votes(b_votes, a_votes, picks)
+  require a_votes.size == a.size
+
+  claim total_score(a, a_votes, label) == total_score(b, b_votes, label)
+
+  score_is_no_less(a, a_votes, b, b_votes, label)
+  score_is_no_less(b, b_votes, a, a_votes, label)
+}
+
 proof fn score_is_no_less(
   a: [WeightedRule],
   a_votes: [Label?],
