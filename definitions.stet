@@ -15,6 +15,10 @@ pub spec fn Item.fits(self, rule_count: Int, label_count: Int) -> Bool {
     and if @known is some(label) { 0 <= label < label_count } else { true }
 }
 
+internal spec fn Item.vote_of(self, rule: Int) -> Label? {
+  if 0 <= rule < @votes.size { @votes[rule] } else { none }
+}
+
 // The problem is one that the item really has.
 pub spec fn Item.has_problem(self, problem: Problem, rule_count: Int, label_count: Int) -> Bool {
   match problem {
@@ -68,7 +72,7 @@ spec fn starts_group(rules: [WeightedRule], at: Int) -> Bool {
   0 <= at < rules.size and every earlier in 0..at { rules[earlier].group != rules[at].group }
 }
 
-spec fn is_first(names: [Text], at: Int, name: Str) -> Bool {
+internal spec fn is_first(names: [Text], at: Int, name: Str) -> Bool {
   0 <= at < names.size and names[at] == name and every earlier in 0..at { names[earlier] != name }
 }
 

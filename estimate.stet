@@ -4,7 +4,9 @@
 // A copy of a rule must change no bit of the result. So whatever is added up across rules is a
 // whole number, with one term for each group, and floats are only added up across items and labels.
 
-import ./roughvote { Item, Label, LabelCount, RoundLimit, Weight }
+part estimate/definitions, estimate/ballots
+
+import ./roughvote { Item, Label, LabelCount, RoundLimit, Weight, is_first }
 
 const weight_per_doubling = 1000.0
 
@@ -41,14 +43,18 @@ fn weight_of(odds: F64) -> Weight {
 
 pub data Estimate { records: List<Record>, rounds: RoundLimit, is_settled: Bool }
 
-// The items have to have been checked. A group's number is less than the number of rules.
+// The groups' names are only for the claims, since their numbers change with the rules' order.
 pub fn run(
   label_count: LabelCount,
+  groups: ProofOnly<List<Text>>,
   group_numbers: [Size],
   items: [Item],
   max_rounds: RoundLimit,
 ) -> Estimate {
-  evidence = Evidence.new(label_count, group_numbers, items)
+  proved require are_numbers_of(group_numbers, groups)
+  proved require every item in items { item.fits(groups.size, label_count) }
+
+  evidence = Evidence.new(label_count, groups, group_numbers, items)
 
   // The known answers choose the starting point, so a few can overrule a majority that's wrong.
   var belief = Belief {
@@ -93,6 +99,9 @@ data Cast { group: Size, label: Label, rule: Size }
 data Ballot { casts: List<Cast>, groups: List<Size>, known: Label? }
 
 fn Ballot.of(item: Item, group_numbers: [Size]) -> Ballot? {
+  claim (result is not none) == has_votes(item)
+  claim if result is some(ballot) { ballot.is_of(item, group_numbers) }
+
   var casts = List<Cast>()
   for rule, vote in item.votes {
     if vote is some(label) { casts.push(Cast { group: group_numbers[rule], label, rule }) }
@@ -108,6 +117,13 @@ fn Ballot.of(item: Item, group_numbers: [Size]) -> Ballot? {
 // Returns the probability of each label. As in a model, a group backs a label only as much as its
 // strongest rule that voted for it.
 fn Ballot.guess(self, belief: Belief, label_count: LabelCount) -> List<F64> {
+  // A known answer is certain, whatever the votes are and whatever is believed of the rules.
+  claim if @known is some(answer) {
+    result.size == label_count and every label, share in result {
+      share == if label == answer { 1.0 } else { 0.0 }
+    }
+  }
+
   if @known is some(answer) {
     return List.filled_by(label_count, label => if label == answer { 1.0 } else { 0.0 })
   }
@@ -128,17 +144,44 @@ fn Ballot.guess(self, belief: Belief, label_count: LabelCount) -> List<F64> {
 }
 
 // What stays the same from one round to the next.
-data Evidence {
+type Evidence {
   label_count: LabelCount,
   group_numbers: List<Size>,
   ballots: List<Ballot>,
   checked_shares: List<F64>,
+  poll: ProofOnly<Poll>,
 }
+  claim @label_count == @poll.label_count and are_numbers_of(@group_numbers, @poll.groups)
+  claim @ballots.size == @poll.items.size
+  claim every index, item in @poll.items {
+    item.fits(@group_numbers.size, @label_count)
+      and @ballots[index].is_of(item, @group_numbers)
+      and @ballots[index].groups.size == @poll.group_count(item)
+  }
 
-fn Evidence.new(label_count: LabelCount, group_numbers: [Size], items: [Item]) -> Evidence {
+fn Evidence.new(
+  label_count: LabelCount,
+  groups: ProofOnly<List<Text>>,
+  group_numbers: [Size],
+  items: [Item],
+) -> Evidence {
+  proved require are_numbers_of(group_numbers, groups)
+  proved require every item in items { item.fits(groups.size, label_count) }
+
+  claim result.poll == Poll.of(label_count, groups, items) and result.group_numbers == group_numbers
+
+  spec poll = Poll.of(label_count, groups, items)
   ballots = items.filter_map(item => Ballot.of(item, group_numbers))
+  prove ballots.size == poll.items.size
+    and every index, item in poll.items { ballots[index].is_of(item, group_numbers) }
+  prove every index, item in poll.items {
+    ballots[index].groups.size == poll.group_count(item)
+  } by {
+    ballot_has_the_voting_groups(ballots[index], item, poll, group_numbers)
+  }
+
   checked_shares = checked_shares_of(ballots, group_numbers.size)
-  Evidence { label_count, group_numbers, ballots, checked_shares }
+  Evidence { label_count, group_numbers, ballots, checked_shares, poll: proof_only(poll) }
 }
 
 // Returns the share of each rule's votes on unknown items that another group also voted on. Its

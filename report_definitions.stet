@@ -17,10 +17,6 @@ pub spec fn Model.is_right_report(
     and report.decisive == items.count(item => @is_decisive(item, rule, min_margin))
 }
 
-spec fn Item.vote_of(self, rule: Int) -> Label? {
-  if 0 <= rule < @votes.size { @votes[rule] } else { none }
-}
-
 spec fn Item.is_opposed(self, rule: Int) -> Bool {
   @vote_of(rule) is some(label) and any vote in @votes { vote is some(other) and other != label }
 }
