@@ -68,7 +68,7 @@ spec fn strongest(
   if is_backer { max(earlier, Int(rules[last].weight)) } else { earlier }
 }
 
-spec fn starts_group(rules: [WeightedRule], at: Int) -> Bool {
+internal spec fn starts_group(rules: [WeightedRule], at: Int) -> Bool {
   0 <= at < rules.size and every earlier in 0..at { rules[earlier].group != rules[at].group }
 }
 
@@ -77,7 +77,7 @@ internal spec fn is_first(names: [Text], at: Int, name: Str) -> Bool {
 }
 
 // Each group is counted once, at its first rule.
-spec fn added_at(rules: [WeightedRule], votes: [Label?], label: Int, at: Int) -> Int {
+internal spec fn added_at(rules: [WeightedRule], votes: [Label?], label: Int, at: Int) -> Int {
   if starts_group(rules, at) {
     strongest(rules, votes, rules[at].group, label, rules.size)
   } else {
@@ -85,7 +85,7 @@ spec fn added_at(rules: [WeightedRule], votes: [Label?], label: Int, at: Int) ->
   }
 }
 
-spec fn total_score(rules: [WeightedRule], votes: [Label?], label: Int) -> Int {
+internal spec fn total_score(rules: [WeightedRule], votes: [Label?], label: Int) -> Int {
   range_list(0, rules.size).sum(at => added_at(rules, votes, label, at))
 }
 

@@ -6,7 +6,9 @@
 
 part estimate/definitions, estimate/ballots
 
-import ./roughvote { Item, Label, LabelCount, RoundLimit, Weight, is_first }
+import ./roughvote {
+  Item, Label, LabelCount, RoundLimit, Weight, Rule, added_at, starts_group, total_score,
+}
 
 const weight_per_doubling = 1000.0
 
@@ -43,18 +45,18 @@ fn weight_of(odds: F64) -> Weight {
 
 pub data Estimate { records: List<Record>, rounds: RoundLimit, is_settled: Bool }
 
-// The groups' names are only for the claims, since their numbers change with the rules' order.
+// The rules are only for the claims, which go by the groups' names and not their numbers.
 pub fn run(
   label_count: LabelCount,
-  groups: ProofOnly<List<Text>>,
+  rules: ProofOnly<List<Rule>>,
   group_numbers: [Size],
   items: [Item],
   max_rounds: RoundLimit,
 ) -> Estimate {
-  proved require are_numbers_of(group_numbers, groups)
-  proved require every item in items { item.fits(groups.size, label_count) }
+  proved require are_numbers_of(group_numbers, rules)
+  proved require every item in items { item.fits(rules.size, label_count) }
 
-  evidence = Evidence.new(label_count, groups, group_numbers, items)
+  evidence = Evidence.new(label_count, rules, group_numbers, items)
 
   // The known answers choose the starting point, so a few can overrule a majority that's wrong.
   var belief = Belief {
@@ -120,26 +122,57 @@ fn Ballot.guess(self, belief: Belief, label_count: LabelCount) -> List<F64> {
   // A known answer is certain, whatever the votes are and whatever is believed of the rules.
   claim if @known is some(answer) {
     result.size == label_count and every label, share in result {
-      share == if label == answer { 1.0 } else { 0.0 }
+      identical(share, if label == answer { 1.0 } else { 0.0 })
     }
   }
+
+  claim if @known is none { identical(result, chances_of(@scores(belief))) }
 
   if @known is some(answer) {
     return List.filled_by(label_count, label => if label == answer { 1.0 } else { 0.0 })
   }
 
   var scores = belief.head_starts.map(start => Int(start))
-  for bloc in @casts.chunks_by(cast => (cast.group, cast.label)) {
+  blocs = @casts.chunks_by(cast => (cast.group, cast.label))
+  for at, bloc in blocs {
+    invariant every label, score in scores {
+      score
+        == belief.head_starts[label]
+          + blocs[..at].sum(done => added_by(done, belief.strengths, label))
+    }
+
     var strongest: Weight = 0
     for cast in bloc { strongest = max(strongest, belief.strengths[cast.rule]) }
+    prove every cast in bloc { cast.group == bloc[0].group and cast.label == bloc[0].label }
+    prove every label in 0..scores.size {
+      added_by(bloc, belief.strengths, label) == if label == bloc[0].label { strongest } else { 0 }
+    }
+
     scores[bloc[0].label] += strongest
   }
+
+  prove scores == @scores(belief)
+  probabilities(scores)
+}
+
+fn probabilities(scores: [Int]) -> List<F64> {
+  claim identical(result, chances_of(scores))
 
   // Odds are taken against the best score, so that they can't overflow.
   best = scores.max() else panic("there are at least two labels")
   var odds = scores.map(score => (F64(score - best) / weight_per_doubling).exp2())
+  prove best == greatest(scores)
+  spec before = odds
+  prove identical(
+    odds,
+    scores.map(score => (F64(max(score - greatest(scores), Int.min_value())) / 1000.0).exp2()),
+  )
   total = odds.sum()
   for edit share in odds { share /= total }
+  prove every label, share in odds { identical(share, before[label] / total) }
+  prove identical(total, before.sum())
+  proof unfold chances_of(scores)
+  prove every label, share in odds { identical(share, chances_of(scores)[label]) }
   odds
 }
 
@@ -151,7 +184,7 @@ type Evidence {
   checked_shares: List<F64>,
   poll: ProofOnly<Poll>,
 }
-  claim @label_count == @poll.label_count and are_numbers_of(@group_numbers, @poll.groups)
+  claim @label_count == @poll.label_count and are_numbers_of(@group_numbers, @poll.rules)
   claim @ballots.size == @poll.items.size
   claim every index, item in @poll.items {
     item.fits(@group_numbers.size, @label_count)
@@ -161,16 +194,16 @@ type Evidence {
 
 fn Evidence.new(
   label_count: LabelCount,
-  groups: ProofOnly<List<Text>>,
+  rules: ProofOnly<List<Rule>>,
   group_numbers: [Size],
   items: [Item],
 ) -> Evidence {
-  proved require are_numbers_of(group_numbers, groups)
-  proved require every item in items { item.fits(groups.size, label_count) }
+  proved require are_numbers_of(group_numbers, rules)
+  proved require every item in items { item.fits(rules.size, label_count) }
 
-  claim result.poll == Poll.of(label_count, groups, items) and result.group_numbers == group_numbers
+  claim result.poll == Poll.of(label_count, rules, items) and result.group_numbers == group_numbers
 
-  spec poll = Poll.of(label_count, groups, items)
+  spec poll = Poll.of(label_count, rules, items)
   ballots = items.filter_map(item => Ballot.of(item, group_numbers))
   prove ballots.size == poll.items.size
     and every index, item in poll.items { ballots[index].is_of(item, group_numbers) }
@@ -228,6 +261,11 @@ data Tally {
 }
 
 fn Evidence.tally(self, belief: Belief) -> Tally {
+  proved require belief.head_starts.size == @label_count
+
+  claim result.item_counts.size == @label_count
+
+  spec round = belief.about(@poll)
   rule_count = @group_numbers.size
   var tally = Tally {
     label_count: @label_count,
@@ -237,8 +275,17 @@ fn Evidence.tally(self, belief: Belief) -> Tally {
     item_counts: List.filled(@label_count, 0.0),
   }
 
-  for ballot in @ballots {
-    for label, share in ballot.guess(belief, @label_count) {
+  for index, ballot in @ballots {
+    spec item = @poll.items[index]
+    shares = ballot.guess(belief, @label_count)
+
+    // Each guess is the one that the item calls for.
+    prove shares.size == @label_count
+        and every label, share in shares { identical(share, round.share(item, label)) } by {
+      ballot_scores_as_its_item(ballot, item, belief, @poll, @group_numbers)
+    }
+
+    for label, share in shares {
       for cast in ballot.casts {
         worth = if ballot.known is none { @checked_shares[cast.rule] } else { 1.0 }
         tally.records[cast.rule][label].add(cast.label == label, share * worth)

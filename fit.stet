@@ -38,8 +38,8 @@ pub fn fit(
     item.check(rules.size, label_count) catch problem { fail BadItem { index, problem } }
   }
 
-  groups = rules.map(rule => rule.group)
-  found = estimate.run(label_count, proof_only(groups), number_groups(groups), items, max_rounds)
+  group_numbers = number_groups(rules.map(rule => rule.group))
+  found = estimate.run(label_count, proof_only(rules), group_numbers, items, max_rounds)
   weighted = List.filled_by(rules.size, at => {
     weight = found.records[at].weight(label_count)
     WeightedRule { name: rules[at].name, group: rules[at].group, weight }

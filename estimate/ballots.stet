@@ -3,9 +3,9 @@
 part of estimate
 
 // As `number_groups` numbers them.
-pub spec fn are_numbers_of(numbers: [Size], groups: [Text]) -> Bool {
-  numbers.size == groups.size
-    and every at, number in numbers { is_first(groups, number, groups[at]) }
+pub spec fn are_numbers_of(numbers: [Size], rules: [Rule]) -> Bool {
+  numbers.size == rules.size
+    and every at, number in numbers { is_first(rules, number, rules[at].group) }
 }
 
 // There's one cast for each vote, and no other.
@@ -53,21 +53,17 @@ proof fn ballot_has_the_voting_groups(
   poll: Poll,
   group_numbers: [Size],
 ) {
-  require are_numbers_of(group_numbers, poll.groups) and ballot.is_of(item, group_numbers)
+  require are_numbers_of(group_numbers, poll.rules) and ballot.is_of(item, group_numbers)
 
-  claim every at in 0..poll.groups.size {
-    ballot.groups.has(at) == poll.stands_for_voters(at, item)
-  }
+  claim every at in 0..poll.rules.size { ballot.groups.has(at) == poll.stands_for_voters(at, item) }
 
   claim ballot.groups.size == poll.group_count(item)
 
-  prove every at in 0..poll.groups.size {
-    ballot.groups.has(at) == poll.stands_for_voters(at, item)
-  }
+  prove every at in 0..poll.rules.size { ballot.groups.has(at) == poll.stands_for_voters(at, item) }
 
-  rising_numbers_are_counted_once(ballot.groups, poll.groups.size)
+  rising_numbers_are_counted_once(ballot.groups, poll.rules.size)
   count_same(
-    range_list(0, poll.groups.size),
+    range_list(0, poll.rules.size),
     at => ballot.groups.any(number => number == at),
     at => poll.stands_for_voters(at, item),
   )
@@ -92,4 +88,153 @@ proof fn rising_numbers_are_counted_once(numbers: [Size], limit: Int) {
     at => rest.any(number => number == at),
     at => numbers.any(number => number == at),
   )
+}
+
+// The greatest strength with which a group's casts back a label.
+spec fn backing(casts: [Cast], strengths: [Weight], group: Int, label: Int) -> Int {
+  claim result >= 0 and every cast in casts { cast.backing(strengths, group, label) <= result }
+  claim result == 0 or any cast in casts { cast.backing(strengths, group, label) == result }
+
+  last = casts.last() else return 0
+  max(
+    backing(casts[..casts.size - 1], strengths, group, label),
+    last.backing(strengths, group, label),
+  )
+}
+
+spec fn Cast.backing(self, strengths: [Weight], group: Int, label: Int) -> Int {
+  if @group == group and @label == label { strengths.get(@rule) else 0 } else { 0 }
+}
+
+// What a run of casts with one group and one label adds to a label's score.
+spec fn added_by(bloc: [Cast], strengths: [Weight], label: Int) -> Int {
+  first = bloc.first() else return 0
+  backing(bloc, strengths, first.group, label)
+}
+
+// The casts are in order, so a group's votes for a label are all in one bloc.
+proof fn blocs_count_each_group_once(casts: [Cast], strengths: [Weight], label: Int, limit: Int) {
+  require are_in_order(casts) and every cast in casts { cast.group < limit }
+  decreases casts.size
+
+  spec blocs = casts.chunks_by(cast => (cast.group, cast.label))
+  claim blocs.sum(bloc => added_by(bloc, strengths, label))
+    == range_list(0, limit).sum(group => backing(casts, strengths, group, label))
+
+  if casts.is_empty() { return }
+  first = blocs[0]
+  rest = casts[first.size..]
+  prove first == casts[..first.size]
+    and blocs == [first] + rest.chunks_by(cast => (cast.group, cast.label))
+  prove every cast in first {
+    cast.group == casts[0].group and cast.label == casts[0].label
+  }
+
+  prove every cast in rest { cast.group != casts[0].group or cast.label != casts[0].label }
+  prove every group in 0..limit {
+    backing(casts, strengths, group, label)
+      == backing(rest, strengths, group, label)
+        + if group == casts[0].group { added_by(first, strengths, label) } else { 0 }
+  }
+
+  blocs_count_each_group_once(rest, strengths, label, limit)
+  sum_differs_at(
+    range_list(0, limit),
+    casts[0].group,
+    group => backing(casts, strengths, group, label),
+    group => backing(rest, strengths, group, label),
+  )
+}
+
+proof fn blocs_add_up_to_the_score(
+  ballot: Ballot,
+  item: Item,
+  round: Round,
+  group_numbers: [Size],
+  label: Int,
+) {
+  require are_numbers_of(group_numbers, round.poll.rules) and ballot.is_of(item, group_numbers)
+  require item.votes.size == group_numbers.size
+
+  spec blocs = ballot.casts.chunks_by(cast => (cast.group, cast.label))
+  claim blocs.sum(bloc => added_by(bloc, round.strengths, label))
+    == total_score(round.rules(), item.votes, label)
+
+  blocs_count_each_group_once(ballot.casts, round.strengths, label, group_numbers.size)
+  prove every group in 0..group_numbers.size {
+    backing(ballot.casts, round.strengths, group, label)
+      == added_at(round.rules(), item.votes, label, group)
+  } by {
+    group_backs_as_in_a_model(ballot.casts, item, round, group_numbers, group, label)
+  }
+
+  sum_same(
+    range_list(0, group_numbers.size),
+    group => backing(ballot.casts, round.strengths, group, label),
+    at => added_at(round.rules(), item.votes, label, at),
+  )
+}
+
+proof fn group_backs_as_in_a_model(
+  casts: [Cast],
+  item: Item,
+  round: Round,
+  group_numbers: [Size],
+  group: Int,
+  label: Int,
+) {
+  require are_numbers_of(group_numbers, round.poll.rules)
+    and are_casts_of(casts, item, group_numbers)
+  require item.votes.size == group_numbers.size and 0 <= group < group_numbers.size
+
+  spec rules = round.rules()
+  spec backed = backing(casts, round.strengths, group, label)
+  claim backed == added_at(rules, item.votes, label, group)
+
+  prove every at, rule in rules {
+    rule.group == round.poll.rules[at].group and rule.weight == (round.strengths.get(at) else 0)
+  }
+
+  prove every at, number in group_numbers {
+    (number == group) == (starts_group(rules, group) and rules[at].group == rules[group].group)
+  }
+
+  prove every at, vote in item.votes {
+    if vote is some(given) and given == label and group_numbers[at] == group {
+      rules[at].weight <= backed
+    }
+  }
+
+  prove backed <= added_at(rules, item.votes, label, group)
+}
+
+// What `Ballot.guess` adds up, before it's put in terms of the item.
+spec fn Ballot.scores(self, belief: Belief) -> List<Int> {
+  blocs = @casts.chunks_by(cast => (cast.group, cast.label))
+  range_list(0, belief.head_starts.size).map(label => {
+    belief.head_starts[label] + blocs.sum(bloc => added_by(bloc, belief.strengths, label))
+  })
+}
+
+spec fn Belief.about(self, poll: Poll) -> Round {
+  Round { poll, strengths: @strengths, head_starts: @head_starts }
+}
+
+proof fn ballot_scores_as_its_item(
+  ballot: Ballot,
+  item: Item,
+  belief: Belief,
+  poll: Poll,
+  group_numbers: [Size],
+) {
+  require are_numbers_of(group_numbers, poll.rules) and ballot.is_of(item, group_numbers)
+  require item.votes.size == group_numbers.size and belief.head_starts.size == poll.label_count
+
+  claim ballot.scores(belief) == belief.about(poll).scores(item)
+
+  prove every label in 0..poll.label_count {
+    ballot.scores(belief)[label] == belief.about(poll).scores(item)[label]
+  } by {
+    blocs_add_up_to_the_score(ballot, item, belief.about(poll), group_numbers, label)
+  }
 }
