@@ -4,7 +4,7 @@
 // A copy of a rule must change no bit of the result. So whatever is added up across rules is a
 // whole number, with one term for each group, and floats are only added up across items and labels.
 
-part estimate/definitions, estimate/ballots
+part estimate/definitions, estimate/ballots, estimate/tallies
 
 import ./roughvote {
   Item, Label, LabelCount, RoundLimit, Weight, Rule, added_at, starts_group, total_score,
@@ -106,13 +106,19 @@ fn Ballot.of(item: Item, group_numbers: [Size]) -> Ballot? {
 
   var casts = List<Cast>()
   for rule, vote in item.votes {
+    invariant are_distinct(casts) and every cast in casts { cast.rule < rule }
+
     if vote is some(label) { casts.push(Cast { group: group_numbers[rule], label, rule }) }
   }
 
   if casts.is_empty() { return none }
+  prove are_casts_of(casts, item, group_numbers)
   casts.sort_by(cast => (cast.group, cast.label))
+  prove are_casts_of(casts, item, group_numbers)
+  prove are_in_order(casts)
   var groups = casts.map(cast => cast.group)
   groups.dedup()
+  prove is_rising(groups)
   Ballot { casts, groups, known: item.known }
 }
 
@@ -163,10 +169,7 @@ fn probabilities(scores: [Int]) -> List<F64> {
   var odds = scores.map(score => (F64(score - best) / weight_per_doubling).exp2())
   prove best == greatest(scores)
   spec before = odds
-  prove identical(
-    odds,
-    scores.map(score => (F64(max(score - greatest(scores), Int.min_value())) / 1000.0).exp2()),
-  )
+  prove identical(odds, scores.map(score => (float(score - greatest(scores)) / 1000.0).exp2()))
   total = odds.sum()
   for edit share in odds { share /= total }
   prove every label, share in odds { identical(share, before[label] / total) }
@@ -185,6 +188,8 @@ type Evidence {
   poll: ProofOnly<Poll>,
 }
   claim @label_count == @poll.label_count and are_numbers_of(@group_numbers, @poll.rules)
+  claim @checked_shares.size == @group_numbers.size
+  claim every rule, share in @checked_shares { identical(share, @poll.checked_share(rule)) }
   claim @ballots.size == @poll.items.size
   claim every index, item in @poll.items {
     item.fits(@group_numbers.size, @label_count)
@@ -214,6 +219,10 @@ fn Evidence.new(
   }
 
   checked_shares = checked_shares_of(ballots, group_numbers.size)
+  prove every rule, share in checked_shares { identical(share, poll.checked_share(rule)) } by {
+    ballots_count_as_their_items(ballots, poll.items, poll, group_numbers, rule)
+  }
+
   Evidence { label_count, group_numbers, ballots, checked_shares, poll: proof_only(poll) }
 }
 
@@ -221,10 +230,37 @@ fn Evidence.new(
 // votes on guessed items only count for that much, or a source could vouch for itself: where it
 // votes alone, the guess just repeats its vote.
 fn checked_shares_of(ballots: [Ballot], rule_count: Size) -> List<F64> {
+  proved require every ballot in ballots { are_distinct(ballot.casts) }
+
+  claim result.size == rule_count
+  claim every rule, share in result {
+    identical(
+      share,
+      fraction(
+        ballots.count(ballot => ballot.checks(rule)),
+        ballots.count(ballot => ballot.is_guessed_with(rule)),
+      ),
+    )
+  }
+
   var votes = List.filled(rule_count, 0), checked = List.filled(rule_count, 0)
-  for ballot in ballots {
+  for index, ballot in ballots {
+    invariant every rule in 0..rule_count {
+      votes[rule] == ballots[..index].count(done => done.is_guessed_with(rule))
+        and checked[rule] == ballots[..index].count(done => done.checks(rule))
+    }
+
     if ballot.known is not none { continue }
-    for cast in ballot.casts {
+    spec earlier_votes = votes
+    spec earlier_checked = checked
+    for at, cast in ballot.casts {
+      invariant every rule in 0..rule_count {
+        votes[rule] == earlier_votes[rule] + Int(has_rule(ballot.casts[..at], rule))
+          and checked[rule]
+            == earlier_checked[rule]
+              + Int(has_rule(ballot.casts[..at], rule) and ballot.groups.size >= 2)
+      }
+
       votes[cast.rule] += 1
       if ballot.groups.size > 1 { checked[cast.rule] += 1 }
     }
@@ -263,9 +299,9 @@ data Tally {
 fn Evidence.tally(self, belief: Belief) -> Tally {
   proved require belief.head_starts.size == @label_count
 
-  claim result.item_counts.size == @label_count
-
   spec round = belief.about(@poll)
+  claim result.is_of(round, @poll.items.size)
+
   rule_count = @group_numbers.size
   var tally = Tally {
     label_count: @label_count,
@@ -276,28 +312,66 @@ fn Evidence.tally(self, belief: Belief) -> Tally {
   }
 
   for index, ballot in @ballots {
+    invariant tally.is_of(round, index)
+
     spec item = @poll.items[index]
     shares = ballot.guess(belief, @label_count)
 
-    // Each guess is the one that the item calls for.
     prove shares.size == @label_count
         and every label, share in shares { identical(share, round.share(item, label)) } by {
       ballot_scores_as_its_item(ballot, item, belief, @poll, @group_numbers)
     }
 
     for label, share in shares {
-      for cast in ballot.casts {
-        worth = if ballot.known is none { @checked_shares[cast.rule] } else { 1.0 }
-        tally.records[cast.rule][label].add(cast.label == label, share * worth)
+      invariant tally.has_room_for(@poll)
+      invariant every other in 0..@label_count {
+        tally.has_totals(round, other, index + Int(other < label))
       }
 
-      for group in ballot.groups { tally.group_turnouts[group][label] += share }
-      tally.turnout[label] += share * F64(ballot.groups.size)
-      tally.item_counts[label] += share
+      spec before = tally
+      tally.add(ballot, label, share, @checked_shares)
+      proof adding_counts_one_more_item(self, round, before, tally, index, label)
     }
   }
 
   tally
+}
+
+// Counts this share of a ballot as having the label.
+fn Tally.add(edit self, ballot: Ballot, label: Label, share: F64, checked_shares: [F64]) {
+  proved require are_distinct(ballot.casts) and is_rising(ballot.groups)
+
+  claim @is_after_adding(old self, ballot, label, share, checked_shares)
+
+  for at, cast in ballot.casts {
+    invariant has_casts_added(
+      @records,
+      old @records,
+      ballot.casts[..at],
+      ballot.known,
+      label,
+      share,
+      checked_shares,
+    )
+
+    worth = if ballot.known is none { checked_shares[cast.rule] } else { 1.0 }
+    @records[cast.rule][label].add(cast.label == label, share * worth)
+  }
+
+  for at, group in ballot.groups {
+    invariant has_groups_added(
+      @group_turnouts,
+      old @group_turnouts,
+      ballot.groups[..at],
+      label,
+      share,
+    )
+
+    @group_turnouts[group][label] += share
+  }
+
+  @turnout[label] += share * F64(ballot.groups.size)
+  @item_counts[label] += share
 }
 
 fn Tally.belief(self, group_numbers: [Size]) -> Belief {

@@ -13,12 +13,18 @@ spec fn are_casts_of(casts: [Cast], item: Item, group_numbers: [Size]) -> Bool {
   (every cast in casts {
     item.vote_of(cast.rule) == cast.label and group_numbers.get(cast.rule) == cast.group
   })
-    and (every rule, vote in item.votes {
-      vote is none or any cast in casts { cast.rule == rule }
-    })
-    and every j in 0..casts.size {
-      every i in 0..j { casts[i].rule != casts[j].rule }
-    }
+    and (every rule, vote in item.votes { vote is none or has_rule(casts, rule) })
+    and are_distinct(casts)
+}
+
+spec fn has_rule(casts: [Cast], rule: Int) -> Bool {
+  any cast in casts { cast.rule == rule }
+}
+
+spec fn are_distinct(casts: [Cast]) -> Bool {
+  every j in 0..casts.size {
+    every i in 0..j { casts[i].rule != casts[j].rule }
+  }
 }
 
 spec fn are_in_order(casts: [Cast]) -> Bool {
@@ -237,4 +243,33 @@ proof fn ballot_scores_as_its_item(
   } by {
     blocs_add_up_to_the_score(ballot, item, belief.about(poll), group_numbers, label)
   }
+}
+
+spec fn Ballot.is_guessed_with(self, rule: Int) -> Bool {
+  @known is none and has_rule(@casts, rule)
+}
+
+spec fn Ballot.checks(self, rule: Int) -> Bool { @is_guessed_with(rule) and @groups.size >= 2 }
+
+proof fn ballots_count_as_their_items(
+  ballots: [Ballot],
+  items: [Item],
+  poll: Poll,
+  group_numbers: [Size],
+  rule: Int,
+) {
+  require ballots.size == items.size and every index, ballot in ballots {
+    ballot.is_of(items[index], group_numbers)
+      and ballot.groups.size == poll.group_count(items[index])
+  }
+
+  claim ballots.count(ballot => ballot.is_guessed_with(rule))
+    == items.count(item => is_guessed_vote(item, rule))
+  claim ballots.count(ballot => ballot.checks(rule))
+    == items.count(item => is_guessed_vote(item, rule) and poll.group_count(item) >= 2)
+
+  if ballots.is_empty() { return }
+  last = ballots.size - 1
+  ballots_count_as_their_items(ballots[..last], items[..last], poll, group_numbers, rule)
+  prove ballots[last].is_guessed_with(rule) == is_guessed_vote(items[last], rule)
 }

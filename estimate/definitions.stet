@@ -57,15 +57,14 @@ spec fn Round.scores(self, item: Item) -> List<Int> {
   })
 }
 
-// Each 1000 of score doubles a label's odds. The `max` is there because only a 64-bit number can be
-// made a float.
+// Each 1000 of score doubles a label's odds.
 spec fn chances_of(scores: [Int]) -> List<F64> {
   opaque
 
   claim result.size == scores.size
 
   best = greatest(scores)
-  odds = scores.map(score => (F64(max(score - best, Int.min_value())) / 1000.0).exp2())
+  odds = scores.map(score => (float(score - best) / 1000.0).exp2())
   total = odds.sum()
   odds.map(part => part / total)
 }
@@ -80,9 +79,74 @@ spec fn greatest(scores: [Int]) -> Int {
 
 // How far an item counts as having a label. A known answer leaves nothing to the votes.
 spec fn Round.share(self, item: Item, label: Int) -> F64 {
+  opaque
+
   if item.known is some(answer) {
     return if label == answer { 1.0 } else { 0.0 }
   }
 
   chances_of(@scores(item)).get(label) else 0.0
+}
+
+spec fn is_guessed_vote(item: Item, rule: Int) -> Bool {
+  item.known is none and item.vote_of(rule) is not none
+}
+
+// The share of a rule's votes on unknown items that another group also voted on.
+spec fn Poll.checked_share(self, rule: Int) -> F64 {
+  opaque
+
+  fraction(
+    @items.count(item => is_guessed_vote(item, rule) and @group_count(item) >= 2),
+    @items.count(item => is_guessed_vote(item, rule)),
+  )
+}
+
+spec fn fraction(part: Int, whole: Int) -> F64 {
+  if whole == 0 { 0.0 } else { float(part) / float(whole) }
+}
+
+// A proof's numbers have no limit, but only those of 64 bits can be converted.
+spec fn float(number: Int) -> F64 {
+  if Int.min_value() <= number <= Int.max_value() { F64(number) } else { F64.infinity() }
+}
+
+spec fn Record.with_vote(self, is_right: Bool, amount: F64) -> Record {
+  if is_right {
+    Record { ..self, right: @right + amount }
+  } else {
+    Record { ..self, wrong: @wrong + amount }
+  }
+}
+
+// A rule's votes, as far as their items have this label. Like the next three totals, it covers the
+// first `count` items, and adds them in order.
+spec fn Round.record(self, rule: Int, label: Int, count: Int) -> Record {
+  if count <= 0 or count > @poll.items.size { return Record {} }
+  item = @poll.items[count - 1]
+  earlier = @record(rule, label, count - 1)
+  vote = item.vote_of(rule) else return earlier
+  worth = if item.known is none { @poll.checked_share(rule) } else { 1.0 }
+  earlier.with_vote(vote == label, @share(item, label) * worth)
+}
+
+// How often a rule's own group voted on a label's items.
+spec fn Round.own_turnout(self, rule: Int, label: Int, count: Int) -> F64 {
+  if count <= 0 or count > @poll.items.size { return 0.0 }
+  item = @poll.items[count - 1]
+  earlier = @own_turnout(rule, label, count - 1)
+  has_voted = @poll.rules.get(rule) is some(member) and @poll.group_votes(member.group, item)
+  if has_voted { earlier + @share(item, label) } else { earlier }
+}
+
+// How often all the groups did.
+spec fn Round.turnout(self, label: Int, count: Int) -> F64 {
+  if count <= 0 or count > @poll.items.size { return 0.0 }
+  item = @poll.items[count - 1]
+  @turnout(label, count - 1) + @share(item, label) * float(@poll.group_count(item))
+}
+
+spec fn Round.item_count(self, label: Int, count: Int) -> F64 {
+  if count <= 0 or count > @poll.items.size { return 0.0 }
+  @item_count(label, count - 1) + @share(@poll.items[count - 1], label)
 }

@@ -1,0 +1,146 @@
+// Proves that a tally holds a round's totals. None of this is compiled.
+
+part of estimate
+
+spec fn Tally.has_room_for(self, poll: Poll) -> Bool {
+  @label_count == poll.label_count
+    and @records.size == poll.rules.size
+    and @group_turnouts.size == poll.rules.size
+    and (every row in @records { row.size == @label_count })
+    and (every row in @group_turnouts { row.size == @label_count })
+    and @turnout.size == @label_count
+    and @item_counts.size == @label_count
+}
+
+// The tally has a label's totals for the first `count` items.
+spec fn Tally.has_totals(self, round: Round, label: Int, count: Int) -> Bool {
+  require @has_room_for(round.poll) and 0 <= label < @label_count
+
+  identical(@turnout[label], round.turnout(label, count))
+    and identical(@item_counts[label], round.item_count(label, count))
+    and (every rule, row in @records { identical(row[label], round.record(rule, label, count)) })
+    and every rule, row in @group_turnouts {
+      if is_first(round.poll.rules, rule, round.poll.rules[rule].group) {
+        identical(row[label], round.own_turnout(rule, label, count))
+      }
+    }
+}
+
+spec fn Tally.is_of(self, round: Round, count: Int) -> Bool {
+  @has_room_for(round.poll) and every label in 0..@label_count { @has_totals(round, label, count) }
+}
+
+spec fn Tally.is_after_adding(
+  self,
+  before: Tally,
+  ballot: Ballot,
+  label: Int,
+  share: F64,
+  checked_shares: [F64],
+) -> Bool {
+  @label_count == before.label_count
+    and has_casts_added(
+      @records, before.records, ballot.casts, ballot.known, label, share, checked_shares,
+    )
+    and has_groups_added(@group_turnouts, before.group_turnouts, ballot.groups, label, share)
+    and has_added(@turnout, before.turnout, label, share * float(ballot.groups.size))
+    and has_added(@item_counts, before.item_counts, label, share)
+}
+
+spec fn has_added(row: [F64], before: [F64], label: Int, amount: F64) -> Bool {
+  0 <= label < before.size and identical(row, before.with_item_at(label, before[label] + amount))
+}
+
+spec fn has_groups_added(
+  rows: [List<F64>],
+  before: [List<F64>],
+  groups: [Size],
+  label: Int,
+  share: F64,
+) -> Bool {
+  rows.size == before.size and every group, row in rows {
+    if any voter in groups { voter == group } {
+      has_added(row, before[group], label, share)
+    } else {
+      identical(row, before[group])
+    }
+  }
+}
+
+spec fn has_casts_added(
+  rows: [List<Record>],
+  before: [List<Record>],
+  casts: [Cast],
+  known: Label?,
+  label: Int,
+  share: F64,
+  checked_shares: [F64],
+) -> Bool {
+  rows.size == before.size
+    and (every rule, row in rows { has_rule(casts, rule) or identical(row, before[rule]) })
+    and every cast in casts {
+      worth = if known is none { checked_shares.get(cast.rule) else 0.0 } else { 1.0 }
+      before.get(cast.rule) is some(row)
+        and 0 <= label < row.size
+        and identical(
+          rows[cast.rule],
+          row.with_item_at(label, row[label].with_vote(cast.label == label, share * worth)),
+        )
+    }
+}
+
+proof fn adding_counts_one_more_item(
+  evidence: Evidence,
+  round: Round,
+  before: Tally,
+  after: Tally,
+  index: Int,
+  label: Int,
+) {
+  require round.poll == evidence.poll
+    and 0 <= index < evidence.ballots.size
+    and 0 <= label < evidence.label_count
+  require before.has_room_for(round.poll)
+  require every other in 0..before.label_count {
+    before.has_totals(round, other, index + Int(other < label))
+  }
+
+  require after.is_after_adding(
+    before,
+    evidence.ballots[index],
+    label,
+    round.share(round.poll.items[index], label),
+    evidence.checked_shares,
+  )
+
+  claim after.has_room_for(round.poll) and every other in 0..after.label_count {
+    after.has_totals(round, other, index + Int(other < label + 1))
+  }
+
+  ballot = evidence.ballots[index]
+  item = round.poll.items[index]
+  prove after.has_room_for(round.poll)
+  prove every rule, row in after.records {
+    every other in 0..row.size {
+      other == label or identical(row[other], before.records[rule][other])
+    }
+  }
+
+  prove every rule, row in after.group_turnouts {
+    every other in 0..row.size {
+      other == label or identical(row[other], before.group_turnouts[rule][other])
+    }
+  }
+
+  prove every other in 0..after.label_count {
+    other == label or after.has_totals(round, other, index + Int(other < label))
+  }
+
+  prove before.has_totals(round, label, index)
+  prove every rule, row in after.records {
+    identical(row[label], round.record(rule, label, index + 1))
+  }
+
+  ballot_has_the_voting_groups(ballot, item, round.poll, evidence.group_numbers)
+  prove after.has_totals(round, label, index + 1)
+}
