@@ -28,17 +28,23 @@ fn Record.smoothed(self, label_count: LabelCount) -> Record {
 }
 
 pub fn Record.accuracy(self, label_count: LabelCount) -> F64 {
+  claim identical(result, @share_right(label_count))
+
   record = @smoothed(label_count)
   record.right / (record.right + record.wrong)
 }
 
 // The logarithm of the odds that the rule's vote is right, against any one other label.
 pub fn Record.weight(self, label_count: LabelCount) -> Weight {
+  claim result == @points(label_count)
+
   record = @smoothed(label_count)
   weight_of(record.right * F64(label_count - 1) / record.wrong)
 }
 
 fn weight_of(odds: F64) -> Weight {
+  claim result == points_for(odds)
+
   if odds <= 1.0 { return 0 }
   Weight((weight_per_doubling * odds.log2()).round().to_int() else panic("the odds are finite"))
 }
@@ -56,6 +62,13 @@ pub fn run(
   proved require are_numbers_of(group_numbers, rules)
   proved require every item in items { item.fits(rules.size, label_count) }
 
+  spec poll = Poll.of(label_count, rules, items)
+  claim poll.stops_at(result.rounds, result.is_settled, max_rounds)
+  claim result.records.size == rules.size
+  claim every rule, record in result.records {
+    identical(record, poll.record_after(result.rounds, rule))
+  }
+
   evidence = Evidence.new(label_count, rules, group_numbers, items)
 
   // The known answers choose the starting point, so a few can overrule a majority that's wrong.
@@ -64,14 +77,19 @@ pub fn run(
     head_starts: List.filled(label_count, 0),
   }
 
+  prove belief.about(poll) == poll.first_round()
   var rounds = 1
   loop {
+    invariant 1 <= rounds <= max_rounds and belief.about(poll) == poll.round(rounds)
+    invariant every earlier in 1..rounds { not poll.settles_in(earlier) }
     decreases max_rounds - rounds
 
     tally = evidence.tally(belief)
-    next = tally.belief(group_numbers)
+    next = tally.belief(group_numbers, proof_only(belief.about(poll)))
+    prove next.about(poll) == poll.round(rounds + 1)
     is_settled =
       are_near(next.strengths, belief.strengths) and are_near(next.head_starts, belief.head_starts)
+    prove is_settled == poll.settles_in(rounds)
     if is_settled or rounds >= max_rounds {
       return Estimate { records: tally.records.map(combined), rounds, is_settled }
     }
@@ -86,6 +104,10 @@ data Belief { strengths: List<Weight>, head_starts: List<Weight> }
 
 // Rounding can keep a number flipping between two neighbors, so those count as settled.
 fn are_near(next: [Weight], last: [Weight]) -> Bool {
+  proved require next.size == last.size
+
+  claim result == are_within_one(next, last)
+
   for at, weight in next {
     if (Int(weight) - Int(last[at])).abs() > 1 { return false }
   }
@@ -272,10 +294,23 @@ fn checked_shares_of(ballots: [Ballot], rule_count: Size) -> List<F64> {
 }
 
 fn Evidence.known_records(self) -> List<Record> {
+  claim result.size == @poll.rules.size
+  claim every rule, record in result {
+    identical(record, @poll.known_record(rule, @poll.items.size))
+  }
+
   var records = List.filled(@group_numbers.size, Record {})
-  for ballot in @ballots {
+  for index, ballot in @ballots {
+    invariant every rule, record in records { identical(record, @poll.known_record(rule, index)) }
+
     answer = ballot.known else continue
-    for cast in ballot.casts { records[cast.rule].add(cast.label == answer, 1.0) }
+    for at, cast in ballot.casts {
+      invariant every rule, record in records {
+        identical(record, @poll.known_record(rule, index + Int(has_rule(ballot.casts[..at], rule))))
+      }
+
+      records[cast.rule].add(cast.label == answer, 1.0)
+    }
   }
 
   records
@@ -374,7 +409,18 @@ fn Tally.add(edit self, ballot: Ballot, label: Label, share: F64, checked_shares
   @item_counts[label] += share
 }
 
-fn Tally.belief(self, group_numbers: [Size]) -> Belief {
+fn Tally.belief(self, group_numbers: [Size], round: ProofOnly<Round>) -> Belief {
+  proved require @is_of(round, round.poll.items.size)
+  proved require are_numbers_of(group_numbers, round.poll.rules)
+
+  claim result.about(round.poll) == round.next()
+
+  prove every rule, group in group_numbers {
+    identical(@records[rule], round.records(rule)) and identical(@others(group), round.others(rule))
+  } by {
+    tally_has_the_rules_totals(self, round, rule, group)
+  }
+
   Belief {
     strengths: List.filled_by(group_numbers.size, rule => @strength(rule, group_numbers[rule])),
     head_starts: @item_counts.map(count => weight_of(1.0 + count)),
@@ -385,13 +431,19 @@ fn Tally.belief(self, group_numbers: [Size]) -> Belief {
 // equally often on each label's items. Its plain accuracy won't do: a rule that only ever votes for
 // one label would gain whenever that label was guessed more, until it was the only one guessed.
 fn Tally.strength(self, rule: Size, group: Size) -> Weight {
+  proved require every row in @records { row.size == @label_count }
+
+  claim result == added_up(evened_out(@records[rule], @others(group))).points(@label_count)
+
   // The 1 stands in for a label on whose items no other group voted.
   others =
     List.filled_by(@label_count, label => { 1.0 + @turnout[label] - @group_turnouts[group][label] })
 
+  prove identical(others, @others(group))
   mean = others.sum() / F64(@label_count)
   balanced =
     List.filled_by(@label_count, label => @records[rule][label].scaled(mean / others[label]))
+  prove identical(balanced, evened_out(@records[rule], others))
   combined(balanced).weight(@label_count)
 }
 
@@ -400,5 +452,7 @@ fn Record.scaled(self, factor: F64) -> Record {
 }
 
 fn combined(records: [Record]) -> Record {
+  claim identical(result, added_up(records))
+
   Record { right: records.sum(record => record.right), wrong: records.sum(record => record.wrong) }
 }

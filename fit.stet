@@ -34,6 +34,17 @@ pub fn fit(
       }
   }
 
+  // Every bit of the result is as estimate/definitions.stet has it.
+  spec poll = estimate.Poll.of(label_count, rules, items)
+  claim if succeeds { poll.stops_at(result.rounds, result.is_settled, max_rounds) }
+  claim if succeeds {
+    result.accuracies.size == rules.size and every at, rule in result.model.rules {
+      record = poll.record_after(result.rounds, at)
+      rule.weight == record.points(label_count)
+        and identical(result.accuracies[at], record.share_right(label_count))
+    }
+  }
+
   for index, item in items {
     item.check(rules.size, label_count) catch problem { fail BadItem { index, problem } }
   }

@@ -150,3 +150,129 @@ spec fn Round.item_count(self, label: Int, count: Int) -> F64 {
   if count <= 0 or count > @poll.items.size { return 0.0 }
   @item_count(label, count - 1) + @share(@poll.items[count - 1], label)
 }
+
+// A rule's record for each label, on all the items.
+spec fn Round.records(self, rule: Int) -> List<Record> {
+  range_list(0, @poll.label_count).map(label => @record(rule, label, @poll.items.size))
+}
+
+// For each label, one more than how often the other groups voted on its items.
+spec fn Round.others(self, rule: Int) -> List<F64> {
+  all = @poll.items.size
+  range_list(0, @poll.label_count)
+    .map(label => 1.0 + @turnout(label, all) - @own_turnout(rule, label, all))
+}
+
+// The records as they'd be if the others voted equally often on each label's items.
+spec fn evened_out(records: [Record], others: [F64]) -> List<Record> {
+  opaque
+
+  require records.size == others.size
+
+  mean = others.sum() / float(others.size)
+  range_list(0, records.size).map(label => {
+    factor = mean / others[label]
+    Record { right: records[label].right * factor, wrong: records[label].wrong * factor }
+  })
+}
+
+spec fn added_up(records: [Record]) -> Record {
+  opaque
+
+  Record { right: records.sum(record => record.right), wrong: records.sum(record => record.wrong) }
+}
+
+spec fn Record.with_imaginary_votes(self, label_count: Int) -> Record {
+  halfway = (1.0 + 1.0 / float(label_count)) / 2.0
+  @with_vote(true, 4.0 * halfway).with_vote(false, 4.0 * (1.0 - halfway))
+}
+
+pub spec fn Record.share_right(self, label_count: Int) -> F64 {
+  opaque
+
+  all = @with_imaginary_votes(label_count)
+  all.right / (all.right + all.wrong)
+}
+
+pub spec fn Record.points(self, label_count: Int) -> Weight {
+  opaque
+
+  all = @with_imaginary_votes(label_count)
+  points_for(all.right * float(label_count - 1) / all.wrong)
+}
+
+spec fn points_for(odds: F64) -> Weight {
+  opaque
+
+  // Proving this also shows that the function always has a value, which a `map` of it needs.
+  claim if odds <= 1.0 { result == 0 }
+
+  if odds <= 1.0 { return 0 }
+  Weight.of((1000.0 * odds.log2()).round().to_int() else 0) else 0
+}
+
+// A rule's record on the known answers among the first `count` items.
+spec fn Poll.known_record(self, rule: Int, count: Int) -> Record {
+  if count <= 0 or count > @items.size { return Record {} }
+  item = @items[count - 1]
+  earlier = @known_record(rule, count - 1)
+  if item.known is some(answer) and item.vote_of(rule) is some(vote) {
+    earlier.with_vote(vote == answer, 1.0)
+  } else {
+    earlier
+  }
+}
+
+spec fn Poll.first_round(self) -> Round {
+  Round {
+    poll: self,
+    strengths: range_list(0, @rules.size)
+      .map(rule => @known_record(rule, @items.size).points(@label_count)),
+    head_starts: range_list(0, @label_count).map(_ => Weight(0)),
+  }
+}
+
+spec fn Round.next(self) -> Round {
+  Round {
+    poll: @poll,
+    strengths: range_list(0, @poll.rules.size).map(rule => {
+      added_up(evened_out(@records(rule), @others(rule))).points(@poll.label_count)
+    }),
+    head_starts: range_list(0, @poll.label_count)
+      .map(label => { points_for(1.0 + @item_count(label, @poll.items.size)) }),
+  }
+}
+
+// Rounds are numbered from 1.
+spec fn Poll.round(self, number: Int) -> Round {
+  claim result.poll == self
+  claim result.strengths.size == @rules.size and result.head_starts.size == @label_count
+
+  if number <= 1 { @first_round() } else { @round(number - 1).next() }
+}
+
+// This round moves no strength and no head start by more than 1.
+spec fn Poll.settles_in(self, number: Int) -> Bool {
+  opaque
+
+  before = @round(number)
+  after = @round(number + 1)
+  are_within_one(after.strengths, before.strengths)
+    and are_within_one(after.head_starts, before.head_starts)
+}
+
+spec fn are_within_one(a: [Weight], b: [Weight]) -> Bool {
+  a.size == b.size and every at in 0..a.size { b[at] - 1 <= a[at] <= b[at] + 1 }
+}
+
+// A fit stops at the first round that settles, or else when its rounds run out.
+pub spec fn Poll.stops_at(self, rounds: Int, is_settled: Bool, max_rounds: Int) -> Bool {
+  1 <= rounds <= max_rounds
+    and is_settled == @settles_in(rounds)
+    and (is_settled or rounds == max_rounds)
+    and every earlier in 1..rounds { not @settles_in(earlier) }
+}
+
+pub spec fn Poll.record_after(self, rounds: Int, rule: Int) -> Record {
+  added_up(@round(rounds).records(rule))
+}

@@ -144,3 +144,39 @@ proof fn adding_counts_one_more_item(
   ballot_has_the_voting_groups(ballot, item, round.poll, evidence.group_numbers)
   prove after.has_totals(round, label, index + 1)
 }
+
+spec fn Tally.others(self, group: Int) -> List<F64> {
+  own = @group_turnouts.get(group) else []
+  range_list(0, @label_count)
+    .map(label => 1.0 + (@turnout.get(label) else 0.0) - (own.get(label) else 0.0))
+}
+
+proof fn tally_has_the_rules_totals(tally: Tally, round: Round, rule: Int, group: Int) {
+  require tally.is_of(round, round.poll.items.size)
+  require 0 <= rule < round.poll.rules.size
+    and is_first(round.poll.rules, group, round.poll.rules[rule].group)
+
+  claim identical(tally.records[rule], round.records(rule))
+  claim identical(tally.others(group), round.others(rule))
+
+  all = round.poll.items.size
+  prove every label in 0..tally.label_count {
+    identical(tally.group_turnouts[group][label], round.own_turnout(rule, label, all))
+      and identical(tally.turnout[label], round.turnout(label, all))
+      and identical(tally.records[rule][label], round.record(rule, label, all))
+  } by {
+    prove tally.has_totals(round, label, all)
+    group_shares_its_turnout(round, rule, group, label, all)
+  }
+}
+
+proof fn group_shares_its_turnout(round: Round, rule: Int, other: Int, label: Int, count: Int) {
+  require 0 <= rule < round.poll.rules.size and 0 <= other < round.poll.rules.size
+  require round.poll.rules[rule].group == round.poll.rules[other].group
+
+  claim identical(round.own_turnout(rule, label, count), round.own_turnout(other, label, count))
+
+  if count > 0 {
+    group_shares_its_turnout(round, rule, other, label, count - 1)
+  }
+}
