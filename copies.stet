@@ -112,7 +112,7 @@ proof fn picked_item_fits(a: Item, b: Item, picks: [Int], rule_count: Int, label
   claim b.fits(picks.size, label_count)
 }
 
-proof fn picked_score_is_equal(
+internal proof fn picked_score_is_equal(
   a: [WeightedRule],
   a_votes: [Label?],
   b: [WeightedRule],

@@ -4,10 +4,11 @@
 // A copy of a rule must change no bit of the result. So whatever is added up across rules is a
 // whole number, with one term for each group, and floats are only added up across items and labels.
 
-part estimate/definitions, estimate/ballots, estimate/tallies
+part estimate/definitions, estimate/ballots, estimate/tallies, estimate/copies
 
 import ./roughvote {
-  Item, Label, LabelCount, RoundLimit, Weight, Rule, added_at, starts_group, total_score,
+  Item, Label, LabelCount, RoundLimit, Weight, Rule, added_at, are_picked_from, cover,
+  picked_score_is_equal, starts_group, total_score,
 }
 
 const weight_per_doubling = 1000.0

@@ -1,0 +1,235 @@
+// Proves that copying or reordering rules changes no bit of an estimate, since it changes no guess
+// and no total in any round. None of this is compiled.
+
+part of estimate
+
+pub spec fn are_rules_picked_from(rules: [Rule], from: [Rule], picks: [Int]) -> Bool {
+  cover(picks, from.size)
+    and rules.size == picks.size
+    and every at, pick in picks { rules[at].group == from[pick].group }
+}
+
+pub proof fn picked_estimates_agree(
+  label_count: LabelCount,
+  a_rules: [Rule],
+  a_items: [Item],
+  b_rules: [Rule],
+  b_items: [Item],
+  picks: [Int],
+  rounds: Int,
+) {
+  require are_rules_picked_from(b_rules, a_rules, picks)
+    and are_picked_from(b_items, a_items, picks)
+  require every item in a_items { item.votes.size == a_rules.size }
+
+  spec a = Poll.of(label_count, a_rules, a_items)
+  spec b = Poll.of(label_count, b_rules, b_items)
+  claim b.settles_in(rounds) == a.settles_in(rounds)
+  claim every at, pick in picks {
+    identical(b.record_after(rounds, at), a.record_after(rounds, pick))
+  }
+
+  same_items_have_votes(a_items, b_items, picks, a_rules.size)
+  rounds_agree(a, b, picks, rounds)
+  rounds_agree(a, b, picks, rounds + 1)
+  unfold a.settles_in(rounds)
+  unfold b.settles_in(rounds)
+  prove b.settles_in(rounds) == a.settles_in(rounds)
+  prove every at, pick in picks {
+    identical(b.round(rounds).records(at), a.round(rounds).records(pick))
+  } by {
+    rule_totals_agree(a.round(rounds), b.round(rounds), picks, at)
+  }
+}
+
+spec fn Poll.is_picked_from(self, from: Poll, picks: [Int]) -> Bool {
+  @label_count == from.label_count
+    and are_rules_picked_from(@rules, from.rules, picks)
+    and are_picked_from(@items, from.items, picks)
+    and every item in from.items { item.votes.size == from.rules.size }
+}
+
+spec fn Round.is_picked_from(self, from: Round, picks: [Int]) -> Bool {
+  @poll.is_picked_from(from.poll, picks)
+    and @head_starts == from.head_starts
+    and @strengths.size == picks.size
+    and from.strengths.size == from.poll.rules.size
+    and every at, pick in picks { @strengths[at] == from.strengths[pick] }
+}
+
+proof fn same_items_have_votes(a: [Item], b: [Item], picks: [Int], rule_count: Int) {
+  require cover(picks, rule_count) and are_picked_from(b, a, picks)
+  require every item in a { item.votes.size == rule_count }
+
+  claim are_picked_from(b.filter(item => has_votes(item)), a.filter(item => has_votes(item)), picks)
+
+  if a.is_empty() { return }
+  last = a.size - 1
+  same_items_have_votes(a[..last], b[..last], picks, rule_count)
+  prove has_votes(b[last]) == has_votes(a[last])
+}
+
+proof fn rounds_agree(a: Poll, b: Poll, picks: [Int], number: Int) {
+  require b.is_picked_from(a, picks)
+
+  claim b.round(number).is_picked_from(a.round(number), picks)
+
+  if number <= 1 {
+    prove every at, pick in picks {
+      identical(b.known_record(at, b.items.size), a.known_record(pick, a.items.size))
+    } by {
+      known_records_agree(a, b, picks, at, a.items.size)
+    }
+  } else {
+    rounds_agree(a, b, picks, number - 1)
+    next_rounds_agree(a.round(number - 1), b.round(number - 1), picks)
+  }
+}
+
+proof fn known_records_agree(a: Poll, b: Poll, picks: [Int], at: Int, count: Int) {
+  require b.is_picked_from(a, picks) and 0 <= at < picks.size
+
+  claim identical(b.known_record(at, count), a.known_record(picks[at], count))
+
+  if count > 0 { known_records_agree(a, b, picks, at, count - 1) }
+}
+
+proof fn next_rounds_agree(a: Round, b: Round, picks: [Int]) {
+  require b.is_picked_from(a, picks)
+
+  claim b.next().is_picked_from(a.next(), picks)
+
+  prove every at, pick in picks { b.next().strengths[at] == a.next().strengths[pick] } by {
+    rule_totals_agree(a, b, picks, at)
+  }
+
+  prove every label in 0..a.poll.label_count {
+    b.next().head_starts[label] == a.next().head_starts[label]
+  } by {
+    label_totals_agree(a, b, picks, label, a.poll.items.size)
+  }
+}
+
+proof fn rule_totals_agree(a: Round, b: Round, picks: [Int], at: Int) {
+  require b.is_picked_from(a, picks) and 0 <= at < picks.size
+
+  claim identical(b.records(at), a.records(picks[at]))
+    and identical(b.others(at), a.others(picks[at]))
+
+  prove every label in 0..a.poll.label_count {
+    identical(b.records(at)[label], a.records(picks[at])[label])
+      and identical(b.others(at)[label], a.others(picks[at])[label])
+  } by {
+    label_totals_agree(a, b, picks, label, a.poll.items.size)
+  }
+}
+
+proof fn label_totals_agree(a: Round, b: Round, picks: [Int], label: Int, count: Int) {
+  require b.is_picked_from(a, picks)
+
+  claim identical(b.turnout(label, count), a.turnout(label, count))
+  claim identical(b.item_count(label, count), a.item_count(label, count))
+  claim every at, pick in picks {
+    identical(b.record(at, label, count), a.record(pick, label, count))
+  }
+
+  claim every at, pick in picks {
+    identical(b.own_turnout(at, label, count), a.own_turnout(pick, label, count))
+  }
+
+  if count <= 0 or count > a.poll.items.size { return }
+  last = count - 1
+  label_totals_agree(a, b, picks, label, last)
+  shares_agree(a, a.poll.items[last], b, b.poll.items[last], picks, label)
+  same_groups_vote(a.poll, a.poll.items[last], b.poll, b.poll.items[last], picks)
+  prove every at, pick in picks {
+    identical(b.poll.checked_share(at), a.poll.checked_share(pick))
+  } by {
+    checked_counts_agree(a.poll, a.poll.items, b.poll, b.poll.items, picks, at)
+    unfold a.poll.checked_share(pick)
+    unfold b.poll.checked_share(at)
+  }
+}
+
+proof fn shares_agree(a: Round, a_item: Item, b: Round, b_item: Item, picks: [Int], label: Int) {
+  require b.is_picked_from(a, picks) and b_item.is_picked_from(a_item, picks)
+  require a_item.votes.size == a.poll.rules.size
+
+  claim identical(b.share(b_item, label), a.share(a_item, label))
+
+  prove every other in 0..a.poll.label_count {
+    b.scores(b_item)[other] == a.scores(a_item)[other]
+  } by {
+    picked_score_is_equal(a.rules(), a_item.votes, b.rules(), b_item.votes, picks, other)
+  }
+
+  prove b.scores(b_item) == a.scores(a_item)
+}
+
+proof fn checked_counts_agree(
+  a: Poll,
+  a_items: [Item],
+  b: Poll,
+  b_items: [Item],
+  picks: [Int],
+  at: Int,
+) {
+  require are_rules_picked_from(b.rules, a.rules, picks)
+    and are_picked_from(b_items, a_items, picks)
+  require 0 <= at < picks.size and every item in a_items { item.votes.size == a.rules.size }
+
+  claim b_items.count(item => is_guessed_vote(item, at))
+    == a_items.count(item => is_guessed_vote(item, picks[at]))
+  claim b_items.count(item => is_guessed_vote(item, at) and b.group_count(item) >= 2)
+    == a_items.count(item => is_guessed_vote(item, picks[at]) and a.group_count(item) >= 2)
+
+  if a_items.is_empty() { return }
+  last = a_items.size - 1
+  checked_counts_agree(a, a_items[..last], b, b_items[..last], picks, at)
+  same_groups_vote(a, a_items[last], b, b_items[last], picks)
+}
+
+proof fn same_groups_vote(a: Poll, a_item: Item, b: Poll, b_item: Item, picks: [Int]) {
+  require are_rules_picked_from(b.rules, a.rules, picks) and b_item.is_picked_from(a_item, picks)
+  require a_item.votes.size == a.rules.size
+
+  claim every rule in a.rules {
+    b.group_votes(rule.group, b_item) == a.group_votes(rule.group, a_item)
+  }
+
+  claim b.group_count(b_item) == a.group_count(a_item)
+
+  group_count_is_a_score(a, a_item)
+  group_count_is_a_score(b, b_item)
+  picked_score_is_equal(
+    a.as_equals(),
+    as_unanimous(a_item),
+    b.as_equals(),
+    as_unanimous(b_item),
+    picks,
+    0,
+  )
+}
+
+spec fn Poll.as_equals(self) -> List<roughvote.WeightedRule> {
+  @rules.map(rule => roughvote.WeightedRule { name: "", group: rule.group, weight: 1 })
+}
+
+spec fn as_unanimous(item: Item) -> List<Label?> {
+  item.votes.map(vote => if vote is none { none } else { some(0) })
+}
+
+// If every weight is 1 and every vote is for one label, its score is how many groups voted.
+proof fn group_count_is_a_score(poll: Poll, item: Item) {
+  require item.votes.size == poll.rules.size
+
+  claim poll.group_count(item) == total_score(poll.as_equals(), as_unanimous(item), 0)
+
+  prove every at in 0..poll.rules.size {
+    starts_group(poll.as_equals(), at) == is_first(poll.rules, at, poll.rules[at].group)
+  }
+
+  prove every at in 0..poll.rules.size {
+    added_at(poll.as_equals(), as_unanimous(item), 0, at) == Int(poll.stands_for_voters(at, item))
+  }
+}
