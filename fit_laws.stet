@@ -2,6 +2,76 @@
 
 part of roughvote
 
+// This is SPEC.md's rule from end to end. `more_rules` has a copy of the rule at `original`, which
+// may have any name, put in at `place`. Each model is fitted, and then given the `unseen` items.
+pub proof fn a_copy_changes_nothing(
+  label_count: LabelCount,
+  rules: [Rule],
+  items: [Item],
+  unseen: [Item],
+  more_rules: [Rule],
+  more_items: [Item],
+  more_unseen: [Item],
+  original: Size,
+  place: Size,
+  name: Text,
+  max_rounds: RoundLimit,
+  min_margin: Size,
+) {
+  require original < rules.size and place <= rules.size
+  require every item in items { item.fits(rules.size, label_count) }
+  require every item in unseen { item.fits(rules.size, label_count) }
+  require more_rules == rules[..place] + [Rule { ..rules[original], name }] + rules[place..]
+  require have_copied_vote(more_items, items, original, place)
+  require have_copied_vote(more_unseen, unseen, original, place)
+
+  spec picks = range_list(0, place) + [original] + range_list(place, rules.size)
+  claim if fit(label_count, rules, items, max_rounds) returns a
+      and fit(label_count, more_rules, more_items, max_rounds) returns b
+      and a.model.report(unseen, min_margin) returns before
+      and b.model.report(more_unseen, min_margin) returns after {
+    every at, pick in picks {
+      b.model.rules[at].weight == a.model.rules[pick].weight
+        and after[at] == RuleReport { ..before[pick], name: more_rules[at].name }
+    }
+  }
+
+  claim if fit(label_count, rules, items, max_rounds) returns a
+      and fit(label_count, more_rules, more_items, max_rounds) returns b {
+    every index, item in unseen {
+      b.model.label(more_unseen[index], min_margin) == a.model.label(item, min_margin)
+    }
+  }
+
+  prove every rule in 0..rules.size {
+    picks[if rule < place { rule } else { rule + 1 }] == rule
+  }
+
+  prove estimate.are_rules_picked_from(more_rules, rules, picks)
+  prove are_picked_from(more_items, items, picks) and are_picked_from(more_unseen, unseen, picks)
+  copies_and_order_change_no_fit(
+    label_count, rules, items, more_rules, more_items, picks, max_rounds,
+  )
+  if fit(label_count, rules, items, max_rounds) returns a
+      and fit(label_count, more_rules, more_items, max_rounds) returns b {
+    copies_and_order_change_no_count(a.model, unseen, b.model, more_unseen, picks, min_margin)
+    prove every index, item in unseen {
+      b.model.label(more_unseen[index], min_margin) == a.model.label(item, min_margin)
+    } by {
+      repeats_and_order_change_no_verdict(a.model, item, b.model, more_unseen[index], min_margin)
+    }
+  }
+}
+
+pub spec fn have_copied_vote(longer: [Item], items: [Item], original: Size, place: Size) -> Bool {
+  longer.size == items.size and every index, item in items {
+    original < item.votes.size
+      and place <= item.votes.size
+      and longer[index].known == item.known
+      and longer[index].votes == item.votes[..place] + [item.votes[original]] + item.votes[place..]
+  }
+}
+
 // Rule `at` of `b_rules` is rule `picks[at]` of `a_rules`, under any name, and votes as that does.
 // It gets that rule's weight and accuracy, to the last bit.
 pub proof fn copies_and_order_change_no_fit(
