@@ -4,7 +4,7 @@
 // A copy of a rule must change no bit of the result. So whatever is added up across rules is a
 // whole number, with one term for each group, and floats are only added up across items and labels.
 
-part estimate/definitions, estimate/ballots, estimate/tallies, estimate/copies
+part estimate/definitions, estimate/ballots, estimate/tallies, estimate/copies, estimate/answers
 
 import ./roughvote {
   Item, Label, LabelCount, RoundLimit, Weight, Rule, added_at, are_picked_from, cover,

@@ -110,3 +110,51 @@ pub proof fn copies_and_order_change_no_fit(
     )
   }
 }
+
+// A rule that only votes where the answer is known is judged by those answers alone, however the
+// other rules vote.
+pub proof fn no_vote_overrules_a_known_answer(
+  label_count: LabelCount,
+  rules: [Rule],
+  items: [Item],
+  rule: Size,
+  max_rounds: RoundLimit,
+) {
+  require rule < rules.size
+  require every item in items { item.vote_of(rule) is none or item.known is not none }
+
+  spec record = estimate.marked_record(items, rule, label_count)
+  claim if fit(label_count, rules, items, max_rounds) returns fitted {
+    fitted.model.rules[rule].weight == record.points(label_count)
+      and identical(fitted.accuracies[rule], record.share_right(label_count))
+  }
+
+  if fit(label_count, rules, items, max_rounds) returns fitted {
+    estimate.every_round_keeps_the_marks(label_count, rules, items, rule, fitted.rounds)
+  }
+}
+
+// `more` has one more item, put in at `place`, on which every rule abstains.
+pub proof fn a_silent_item_changes_no_fit(
+  label_count: LabelCount,
+  rules: [Rule],
+  items: [Item],
+  more: [Item],
+  silent: Item,
+  place: Size,
+  max_rounds: RoundLimit,
+) {
+  require every vote in silent.votes { vote is none }
+  require place <= items.size and more == items[..place] + [silent] + items[place..]
+
+  claim if fit(label_count, rules, items, max_rounds) returns a
+      and fit(label_count, rules, more, max_rounds) returns b {
+    b.model.rules == a.model.rules
+      and identical(b.accuracies, a.accuracies)
+      and b.rounds == a.rounds
+      and b.is_settled == a.is_settled
+  }
+
+  prove items == items[..place] + items[place..]
+  prove estimate.Poll.of(label_count, rules, more) == estimate.Poll.of(label_count, rules, items)
+}
