@@ -43,7 +43,6 @@ pub proof fn repeats_and_order_change_no_verdict(
 
   claim b.label(b_item, min_margin) == a.label(a_item, min_margin)
 
-  prove b_item.fits(b.rules.size, b.label_count)
   prove every label in 0..a.label_count {
     total_score(a.rules, a_item.votes, label) == total_score(b.rules, b_item.votes, label)
   } by {

@@ -119,8 +119,4 @@ pub spec fn Model.is_right(self, verdict: Verdict, item: Item, min_margin: Int) 
 proof fn unvoted_scores_nothing(rules: [WeightedRule], votes: [Label?], label: Int) {
   claim (any vote in votes { vote is some(given) and given == label })
     or total_score(rules, votes, label) == 0
-
-  if every vote in votes { not (vote is some(given) and given == label) } {
-    prove every at in 0..rules.size { added_at(rules, votes, label, at) == 0 }
-  }
 }

@@ -78,16 +78,13 @@ pub fn run(
     head_starts: List.filled(label_count, 0),
   }
 
-  prove belief.about(poll) == poll.first_round()
   var rounds = 1
   loop {
     invariant 1 <= rounds <= max_rounds and belief.about(poll) == poll.round(rounds)
-    invariant every earlier in 1..rounds { not poll.settles_in(earlier) }
     decreases max_rounds - rounds
 
     tally = evidence.tally(belief)
     next = tally.belief(group_numbers, proof_only(belief.about(poll)))
-    prove next.about(poll) == poll.round(rounds + 1)
     is_settled =
       are_near(next.strengths, belief.strengths) and are_near(next.head_starts, belief.head_starts)
     prove is_settled == poll.settles_in(rounds)
@@ -135,10 +132,8 @@ fn Ballot.of(item: Item, group_numbers: [Size]) -> Ballot? {
   }
 
   if casts.is_empty() { return none }
-  prove are_casts_of(casts, item, group_numbers)
   casts.sort_by(cast => (cast.group, cast.label))
   prove are_casts_of(casts, item, group_numbers)
-  prove are_in_order(casts)
   var groups = casts.map(cast => cast.group)
   groups.dedup()
   prove is_rising(groups)
@@ -172,7 +167,6 @@ fn Ballot.guess(self, belief: Belief, label_count: LabelCount) -> List<F64> {
 
     var strongest: Weight = 0
     for cast in bloc { strongest = max(strongest, belief.strengths[cast.rule]) }
-    prove every cast in bloc { cast.group == bloc[0].group and cast.label == bloc[0].label }
     prove every label in 0..scores.size {
       added_by(bloc, belief.strengths, label) == if label == bloc[0].label { strongest } else { 0 }
     }
@@ -180,7 +174,6 @@ fn Ballot.guess(self, belief: Belief, label_count: LabelCount) -> List<F64> {
     scores[bloc[0].label] += strongest
   }
 
-  prove scores == @scores(belief)
   probabilities(scores)
 }
 
@@ -190,15 +183,11 @@ fn probabilities(scores: [Int]) -> List<F64> {
   // Odds are taken against the best score, so that they can't overflow.
   best = scores.max() else panic("there are at least two labels")
   var odds = scores.map(score => (F64(score - best) / weight_per_doubling).exp2())
-  prove best == greatest(scores)
   spec before = odds
   prove identical(odds, scores.map(score => (float(score - greatest(scores)) / 1000.0).exp2()))
   total = odds.sum()
   for edit share in odds { share /= total }
-  prove every label, share in odds { identical(share, before[label] / total) }
   prove identical(total, before.sum())
-  proof unfold chances_of(scores)
-  prove every label, share in odds { identical(share, chances_of(scores)[label]) }
   odds
 }
 
@@ -233,8 +222,6 @@ fn Evidence.new(
 
   spec poll = Poll.of(label_count, rules, items)
   ballots = items.filter_map(item => Ballot.of(item, group_numbers))
-  prove ballots.size == poll.items.size
-    and every index, item in poll.items { ballots[index].is_of(item, group_numbers) }
   prove every index, item in poll.items {
     ballots[index].groups.size == poll.group_count(item)
   } by {
@@ -302,8 +289,6 @@ fn Evidence.known_records(self) -> List<Record> {
 
   var records = List.filled(@group_numbers.size, Record {})
   for index, ballot in @ballots {
-    invariant every rule, record in records { identical(record, @poll.known_record(rule, index)) }
-
     answer = ballot.known else continue
     for at, cast in ballot.casts {
       invariant every rule, record in records {
@@ -359,11 +344,6 @@ fn Evidence.tally(self, belief: Belief) -> Tally {
     }
 
     for label, share in shares {
-      invariant tally.has_room_for(@poll)
-      invariant every other in 0..@label_count {
-        tally.has_totals(round, other, index + Int(other < label))
-      }
-
       spec before = tally
       tally.add(ballot, label, share, @checked_shares)
       proof adding_counts_one_more_item(self, round, before, tally, index, label)
@@ -440,7 +420,6 @@ fn Tally.strength(self, rule: Size, group: Size) -> Weight {
   others =
     List.filled_by(@label_count, label => { 1.0 + @turnout[label] - @group_turnouts[group][label] })
 
-  prove identical(others, @others(group))
   mean = others.sum() / F64(@label_count)
   balanced =
     List.filled_by(@label_count, label => @records[rule][label].scaled(mean / others[label]))

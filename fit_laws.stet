@@ -47,8 +47,6 @@ pub proof fn a_copy_changes_nothing(
     picks[if rule < place { rule } else { rule + 1 }] == rule
   }
 
-  prove estimate.are_rules_picked_from(more_rules, rules, picks)
-  prove are_picked_from(more_items, items, picks) and are_picked_from(more_unseen, unseen, picks)
   copies_and_order_change_no_fit(
     label_count, rules, items, more_rules, more_items, picks, max_rounds,
   )
@@ -155,6 +153,5 @@ pub proof fn a_silent_item_changes_no_fit(
       and b.is_settled == a.is_settled
   }
 
-  prove items == items[..place] + items[place..]
   prove estimate.Poll.of(label_count, rules, more) == estimate.Poll.of(label_count, rules, items)
 }

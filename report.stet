@@ -33,15 +33,7 @@ pub fn Model.report(self, items: [Item], min_margin: Size) -> List<RuleReport> f
     verdict = @label(item, min_margin) catch problem { fail BadItem { index, problem } }
     is_disputed = voted_labels(item.votes).size > 1
     prove every at, vote in item.votes { item.is_opposed(at) == (vote is not none and is_disputed) }
-    spec before = reports
     for at, vote in item.votes {
-      invariant every i, report in reports {
-        report.name == before[i].name
-          and report.decisive == before[i].decisive
-          and report.coverage == before[i].coverage + Int(i < at and item.vote_of(i) is not none)
-          and report.conflicts == before[i].conflicts + Int(i < at and item.is_opposed(i))
-      }
-
       if vote is none { continue }
       reports[at].coverage += 1
       if is_disputed { reports[at].conflicts += 1 }

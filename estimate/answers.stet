@@ -38,11 +38,6 @@ pub proof fn every_round_keeps_the_marks(
     record_is_the_marks(round, rule, label, poll.items.size)
     silent_items_have_no_marks(items, rule, label)
   }
-
-  prove identical(
-    round.records(rule),
-    range_list(0, label_count).map(label => marks(items, rule, label)),
-  )
 }
 
 proof fn record_is_the_marks(round: Round, rule: Int, label: Int, count: Int) {
@@ -55,9 +50,7 @@ proof fn record_is_the_marks(round: Round, rule: Int, label: Int, count: Int) {
   record_is_the_marks(round, rule, label, count - 1)
   item = round.poll.items[count - 1]
   if item.known is some(answer) {
-    prove identical(round.share(item, label) * 1.0, if answer == label { 1.0 } else { 0.0 }) by {
-      cases answer == label
-    }
+    prove identical(round.share(item, label) * 1.0, if answer == label { 1.0 } else { 0.0 })
   }
 }
 

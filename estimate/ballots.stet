@@ -89,11 +89,6 @@ proof fn rising_numbers_are_counted_once(numbers: [Size], limit: Int) {
   }
 
   rising_numbers_are_counted_once(rest, limit - 1)
-  count_same(
-    range_list(0, limit - 1),
-    at => rest.any(number => number == at),
-    at => numbers.any(number => number == at),
-  )
 }
 
 // The greatest strength with which a group's casts back a label.
@@ -136,13 +131,8 @@ proof fn blocs_count_each_group_once(casts: [Cast], strengths: [Weight], label: 
     cast.group == casts[0].group and cast.label == casts[0].label
   }
 
+  // The first bloc's group has no later vote for its label, so only that group's term changes.
   prove every cast in rest { cast.group != casts[0].group or cast.label != casts[0].label }
-  prove every group in 0..limit {
-    backing(casts, strengths, group, label)
-      == backing(rest, strengths, group, label)
-        + if group == casts[0].group { added_by(first, strengths, label) } else { 0 }
-  }
-
   blocs_count_each_group_once(rest, strengths, label, limit)
   sum_differs_at(
     range_list(0, limit),
@@ -173,12 +163,6 @@ proof fn blocs_add_up_to_the_score(
   } by {
     group_backs_as_in_a_model(ballot.casts, item, round, group_numbers, group, label)
   }
-
-  sum_same(
-    range_list(0, group_numbers.size),
-    group => backing(ballot.casts, round.strengths, group, label),
-    at => added_at(round.rules(), item.votes, label, at),
-  )
 }
 
 proof fn group_backs_as_in_a_model(
@@ -204,14 +188,6 @@ proof fn group_backs_as_in_a_model(
   prove every at, number in group_numbers {
     (number == group) == (starts_group(rules, group) and rules[at].group == rules[group].group)
   }
-
-  prove every at, vote in item.votes {
-    if vote is some(given) and given == label and group_numbers[at] == group {
-      rules[at].weight <= backed
-    }
-  }
-
-  prove backed <= added_at(rules, item.votes, label, group)
 }
 
 // What `Ballot.guess` adds up, before it's put in terms of the item.
@@ -271,5 +247,4 @@ proof fn ballots_count_as_their_items(
   if ballots.is_empty() { return }
   last = ballots.size - 1
   ballots_count_as_their_items(ballots[..last], items[..last], poll, group_numbers, rule)
-  prove ballots[last].is_guessed_with(rule) == is_guessed_vote(items[last], rule)
 }

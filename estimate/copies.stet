@@ -32,8 +32,6 @@ pub proof fn picked_estimates_agree(
   same_items_have_votes(a_items, b_items, picks, a_rules.size)
   rounds_agree(a, b, picks, rounds)
   rounds_agree(a, b, picks, rounds + 1)
-  unfold a.settles_in(rounds)
-  unfold b.settles_in(rounds)
   prove b.settles_in(rounds) == a.settles_in(rounds)
   prove every at, pick in picks {
     identical(b.round(rounds).records(at), a.round(rounds).records(pick))
@@ -146,8 +144,6 @@ proof fn label_totals_agree(a: Round, b: Round, picks: [Int], label: Int, count:
     identical(b.poll.checked_share(at), a.poll.checked_share(pick))
   } by {
     checked_counts_agree(a.poll, a.poll.items, b.poll, b.poll.items, picks, at)
-    unfold a.poll.checked_share(pick)
-    unfold b.poll.checked_share(at)
   }
 }
 
@@ -162,8 +158,6 @@ proof fn shares_agree(a: Round, a_item: Item, b: Round, b_item: Item, picks: [In
   } by {
     picked_score_is_equal(a.rules(), a_item.votes, b.rules(), b_item.votes, picks, other)
   }
-
-  prove b.scores(b_item) == a.scores(a_item)
 }
 
 proof fn checked_counts_agree(
@@ -199,6 +193,7 @@ proof fn same_groups_vote(a: Poll, a_item: Item, b: Poll, b_item: Item, picks: [
 
   claim b.group_count(b_item) == a.group_count(a_item)
 
+  // Each count is a score, and picking rules changes no score.
   group_count_is_a_score(a, a_item)
   group_count_is_a_score(b, b_item)
   picked_score_is_equal(
@@ -224,10 +219,6 @@ proof fn group_count_is_a_score(poll: Poll, item: Item) {
   require item.votes.size == poll.rules.size
 
   claim poll.group_count(item) == total_score(poll.as_equals(), as_unanimous(item), 0)
-
-  prove every at in 0..poll.rules.size {
-    starts_group(poll.as_equals(), at) == is_first(poll.rules, at, poll.rules[at].group)
-  }
 
   prove every at in 0..poll.rules.size {
     added_at(poll.as_equals(), as_unanimous(item), 0, at) == Int(poll.stands_for_voters(at, item))

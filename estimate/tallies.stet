@@ -119,24 +119,7 @@ proof fn adding_counts_one_more_item(
 
   ballot = evidence.ballots[index]
   item = round.poll.items[index]
-  prove after.has_room_for(round.poll)
-  prove every rule, row in after.records {
-    every other in 0..row.size {
-      other == label or identical(row[other], before.records[rule][other])
-    }
-  }
 
-  prove every rule, row in after.group_turnouts {
-    every other in 0..row.size {
-      other == label or identical(row[other], before.group_turnouts[rule][other])
-    }
-  }
-
-  prove every other in 0..after.label_count {
-    other == label or after.has_totals(round, other, index + Int(other < label))
-  }
-
-  prove before.has_totals(round, label, index)
   prove every rule, row in after.records {
     identical(row[label], round.record(rule, label, index + 1))
   }
@@ -165,7 +148,6 @@ proof fn tally_has_the_rules_totals(tally: Tally, round: Round, rule: Int, group
       and identical(tally.turnout[label], round.turnout(label, all))
       and identical(tally.records[rule][label], round.record(rule, label, all))
   } by {
-    prove tally.has_totals(round, label, all)
     group_shares_its_turnout(round, rule, group, label, all)
   }
 }
