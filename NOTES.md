@@ -20,4 +20,4 @@
 - An item on which every rule abstains has no effect on a fit, even if its answer is known.
 - Each rule starts with four imaginary votes, whose accuracy is halfway between a blind guess and perfect. A rule that nothing checks keeps that accuracy, which with two labels is 75%, or a weight of 1585.
 - A rule that's worse than a blind guess isn't reversed. It has no say, and its low accuracy is reported.
-- A fit whose rounds run out still returns its latest weights.
+- A fit has settled once a round moves no rule's strength, and no label's head start, by more than 1 on the scale of the weights. One whose rounds run out still returns its latest weights.

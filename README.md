@@ -75,17 +75,35 @@ Fitting 200,000 items with 40 rules takes about a second. A round's time grows w
 
 ## What's proved
 
-For any weights, and any call that returns:
+These hold for any numbers of labels, rules and items, on any call that returns.
+
+**Labels,** for any weights:
 - An item with a known answer gets that answer.
 - Any other item gets no label if every rule abstains, if there's a tie, or if its margin is below the required one. Otherwise it gets the label with the best score, which some rule voted for. The margin that's reported is exact.
-- Adding a copy of a rule to its group, with the same weight and vote, changes no verdict or margin. Nor does reordering the rules.
-- `label` and `fit` refuse exactly the items that don't fit the rules and labels, and a fitted model has the rules and groups that it was given.
+
+**Reports:**
+- Coverage, conflicts and decisive votes are exactly the counts described above.
+
+**Fits:**
+- The weights, the accuracies and the round at which a fit stops are those that estimate/definitions.stet defines, to the last bit. That shows that the code follows the method, and not that the method is good.
+- In every round, an item with a known answer counts wholly as having that label, whatever its votes. So a rule that only votes on such items gets its weight and accuracy from those answers alone.
+- An item on which every rule abstains changes nothing in a fit.
+- A fitted model has the rules and groups that it was given.
+
+**Copies and order:**
+- If you add an exact copy of a rule to its group and fit again, the copy gets its original's weight, accuracy and counts. No other weight, accuracy or count changes, and nor does any verdict, any margin or the number of rounds.
+- The same goes for any number of copies and any order of the rules. With weights that you set yourself, verdicts and counts are unchanged if a copy has its original's weight.
+
+**Refusals:**
+- `label`, `fit` and `report` refuse exactly the items that don't fit the rules and labels. A refusal names the first such item, and a problem that it really has.
 
 ## What's only tested
 
-- That `fit` gives a copy its original's weight, and changes no other weight or accuracy. This is tested to the last bit, on generated votes.
-- That `fit` counts known answers as they were given.
-- The quality of the estimates, on invented data whose true labels are known.
-- The reports, against a plain version that withdraws each vote and counts again, and that a copy changes none of them.
+- The quality of the estimates, and that the rounds settle, on invented data whose true labels are known. No real data set has been tried.
+- What depends on the values of floats: that an accuracy is between 0 and 1, that a weight is the logarithm of that accuracy's odds, and that a rule's guessed votes can't move its accuracy further than if they were all right or all wrong.
+- That no call panics, and so that the odds stay finite.
+- The wording of refusals, and the large inputs in test/large.stet.
 
-Indexes and sums that aren't proved safe are checked at run time, as are the ranges of `label_count`, `min_margin` and `max_rounds`.
+Labels, reports and fits are also tested against plain versions in tests/, which share no code with the package or its claims.
+
+Indexes and sums that aren't proved safe are checked at run time, as are a weight's range and those of `label_count`, `min_margin` and `max_rounds`.

@@ -3,11 +3,14 @@
 //
 // A copy of a rule must change no bit of the result. So whatever is added up across rules is a
 // whole number, with one term for each group, and floats are only added up across items and labels.
+//
+// The claims here tie each stage to estimate/definitions.stet, which the rules about copies and
+// known answers are proved from. `stet doc estimate.stet --code` prints the code without them.
 
 part estimate/definitions, estimate/ballots, estimate/tallies, estimate/copies, estimate/answers
 
 import ./roughvote {
-  Item, Label, LabelCount, RoundLimit, Weight, Rule, added_at, are_picked_from, cover,
+  Item, Label, LabelCount, RoundLimit, Rule, Weight, added_at, are_picked_from, cover,
   picked_score_is_equal, starts_group, total_score,
 }
 
@@ -337,7 +340,6 @@ fn Evidence.tally(self, belief: Belief) -> Tally {
 
     spec item = @poll.items[index]
     shares = ballot.guess(belief, @label_count)
-
     prove shares.size == @label_count
         and every label, share in shares { identical(share, round.share(item, label)) } by {
       ballot_scores_as_its_item(ballot, item, belief, @poll, @group_numbers)
