@@ -56,7 +56,8 @@ fn weight_of(odds: F64) -> Weight {
 pub data Estimate { records: List<Record>, rounds: RoundLimit, is_settled: Bool }
 
 // The rules are only for the claims, which go by the groups' names and not their numbers.
-pub fn run(
+// If this were `pub`, each project that imports the package would prove its requirements again.
+internal fn run(
   label_count: LabelCount,
   rules: ProofOnly<List<Rule>>,
   group_numbers: [Size],

@@ -36,6 +36,11 @@ spec fn are_in_order(casts: [Cast]) -> Bool {
   }
 }
 
+// Unlike `has`, this takes a proof's number, which needn't fit in 64 bits.
+spec fn has_number(numbers: [Size], wanted: Int) -> Bool {
+  any number in numbers { number == wanted }
+}
+
 spec fn is_rising(numbers: [Size]) -> Bool {
   every j in 0..numbers.size {
     every i in 0..j { numbers[i] < numbers[j] }
@@ -61,16 +66,20 @@ proof fn ballot_has_the_voting_groups(
 ) {
   require are_numbers_of(group_numbers, poll.rules) and ballot.is_of(item, group_numbers)
 
-  claim every at in 0..poll.rules.size { ballot.groups.has(at) == poll.stands_for_voters(at, item) }
+  claim every at in 0..poll.rules.size {
+    has_number(ballot.groups, at) == poll.stands_for_voters(at, item)
+  }
 
   claim ballot.groups.size == poll.group_count(item)
 
-  prove every at in 0..poll.rules.size { ballot.groups.has(at) == poll.stands_for_voters(at, item) }
+  prove every at in 0..poll.rules.size {
+    has_number(ballot.groups, at) == poll.stands_for_voters(at, item)
+  }
 
   rising_numbers_are_counted_once(ballot.groups, poll.rules.size)
   count_same(
     range_list(0, poll.rules.size),
-    at => ballot.groups.any(number => number == at),
+    at => has_number(ballot.groups, at),
     at => poll.stands_for_voters(at, item),
   )
 }
@@ -79,7 +88,7 @@ proof fn rising_numbers_are_counted_once(numbers: [Size], limit: Int) {
   require limit >= 0 and is_rising(numbers) and every number in numbers { number < limit }
   decreases limit
 
-  claim range_list(0, limit).count(at => numbers.any(number => number == at)) == numbers.size
+  claim range_list(0, limit).count(at => has_number(numbers, at)) == numbers.size
 
   if limit == 0 { return }
   rest = if numbers.last() is some(last) and last == limit - 1 {

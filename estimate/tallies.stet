@@ -59,7 +59,7 @@ spec fn has_groups_added(
   share: F64,
 ) -> Bool {
   rows.size == before.size and every group, row in rows {
-    if any voter in groups { voter == group } {
+    if has_number(groups, group) {
       has_added(row, before[group], label, share)
     } else {
       identical(row, before[group])
