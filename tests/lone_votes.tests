@@ -1,7 +1,8 @@
 // A vote is lone if its item has no known answer, and no other group voted on it. Nothing checks
 // such a vote, so no number of them may outweigh those that were checked.
 
-import roughvote { Item, Rule, fit }
+import random
+import roughvote { Item, Label, Rule, fit }
 
 fn separate_rules(count: Size) -> List<Rule> {
   List.filled_by(count, at => Rule { name: "rule {at}", group: "group {at}" })
@@ -21,4 +22,34 @@ test "a rule that's confirmed whenever it's checked keeps its record by also vot
   })
 
   expect fit(2, separate_rules(4), items).accuracies[0] > 0.95
+}
+
+// Rule 0 is checked by a panel of groups that are never wrong. The bounds are what it would get if
+// it had as many lone votes as checked ones, and they were all wrong or all right.
+test "a rule's checked votes make up at least half of its record" (seed: u64) {
+  var rng = random.new(Int.wrap(seed))
+  label_count = 2 + rng.below(3)
+  panel = 3 + rng.below(3)
+  checks = 10 + rng.below(30)
+  confirmed = rng.below(5) * checks / 4
+
+  var items = List<Item>()
+  for index in 0..2 * checks {
+    truth = index % label_count
+    vote = if index < confirmed { truth } else { (truth + 1) % label_count }
+    var votes = List.filled(1 + panel, some(truth))
+    votes[0] = if index < checks { vote } else { none }
+    items.push(Item { votes })
+  }
+
+  lone_labels = 1 + rng.below(label_count)
+  for index in 0..rng.below(30 * checks) {
+    var votes = List<Label?>.filled(1 + panel, none)
+    votes[0] = index % lone_labels
+    items.push(Item { votes })
+  }
+
+  accuracy = fit(label_count, separate_rules(1 + panel), items).accuracies[0]
+  all = F64(2 * checks + 4)
+  expect F64(confirmed) / all <= accuracy <= F64(confirmed + checks + 4) / all
 }
