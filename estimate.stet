@@ -144,6 +144,9 @@ fn Ballot.of(item: Item, group_numbers: [Size]) -> Ballot? {
   Ballot { casts, groups, known: item.known }
 }
 
+// Nothing checks its votes: the answer isn't known, and they all come from one group.
+fn Ballot.is_lone(self) -> Bool { @known is none and @groups.size < 2 }
+
 // Returns the probability of each label. As in a model, a group backs a label only as much as its
 // strongest rule that voted for it.
 fn Ballot.guess(self, belief: Belief, label_count: LabelCount) -> List<F64> {
@@ -200,12 +203,12 @@ type Evidence {
   label_count: LabelCount,
   group_numbers: List<Size>,
   ballots: List<Ballot>,
-  checked_shares: List<F64>,
+  lone_worths: List<F64>,
   poll: ProofOnly<Poll>,
 }
   claim @label_count == @poll.label_count and are_numbers_of(@group_numbers, @poll.rules)
-  claim @checked_shares.size == @group_numbers.size
-  claim every rule, share in @checked_shares { identical(share, @poll.checked_share(rule)) }
+  claim @lone_worths.size == @group_numbers.size
+  claim every rule, worth in @lone_worths { identical(worth, @poll.lone_worth(rule)) }
   claim @ballots.size == @poll.items.size
   claim every index, item in @poll.items {
     item.fits(@group_numbers.size, @label_count)
@@ -232,56 +235,55 @@ fn Evidence.new(
     ballot_has_the_voting_groups(ballots[index], item, poll, group_numbers)
   }
 
-  checked_shares = checked_shares_of(ballots, group_numbers.size)
-  prove every rule, share in checked_shares { identical(share, poll.checked_share(rule)) } by {
+  lone_worths = lone_worths_of(ballots, group_numbers.size)
+  prove every rule, worth in lone_worths { identical(worth, poll.lone_worth(rule)) } by {
     ballots_count_as_their_items(ballots, poll.items, poll, group_numbers, rule)
   }
 
-  Evidence { label_count, group_numbers, ballots, checked_shares, poll: proof_only(poll) }
+  Evidence { label_count, group_numbers, ballots, lone_worths, poll: proof_only(poll) }
 }
 
-// Returns the share of each rule's votes on unknown items that another group also voted on. Its
-// votes on guessed items only count for that much, or a source could vouch for itself: where it
-// votes alone, the guess just repeats its vote.
-fn checked_shares_of(ballots: [Ballot], rule_count: Size) -> List<F64> {
+// Returns what each rule's lone votes are worth. The guess just repeats such a vote, so if there
+// could be any number of them at full worth, a source would vouch for itself.
+fn lone_worths_of(ballots: [Ballot], rule_count: Size) -> List<F64> {
   proved require every ballot in ballots { are_distinct(ballot.casts) }
 
   claim result.size == rule_count
-  claim every rule, share in result {
+  claim every rule, worth in result {
     identical(
-      share,
-      fraction(
-        ballots.count(ballot => ballot.checks(rule)),
-        ballots.count(ballot => ballot.is_guessed_with(rule)),
+      worth,
+      fraction_kept(
+        ballots.count(ballot => ballot.is_lone() and has_rule(ballot.casts, rule)),
+        ballots.count(ballot => ballot.is_checked() and has_rule(ballot.casts, rule)),
       ),
     )
   }
 
-  var votes = List.filled(rule_count, 0), checked = List.filled(rule_count, 0)
+  var lone = List.filled(rule_count, 0), checked = List.filled(rule_count, 0)
   for index, ballot in ballots {
     invariant every rule in 0..rule_count {
-      votes[rule] == ballots[..index].count(done => done.is_guessed_with(rule))
-        and checked[rule] == ballots[..index].count(done => done.checks(rule))
+      lone[rule] == ballots[..index].count(done => done.is_lone() and has_rule(done.casts, rule))
+        and checked[rule]
+          == ballots[..index].count(done => done.is_checked() and has_rule(done.casts, rule))
     }
 
     if ballot.known is not none { continue }
-    spec earlier_votes = votes
+    spec earlier_lone = lone
     spec earlier_checked = checked
     for at, cast in ballot.casts {
       invariant every rule in 0..rule_count {
-        votes[rule] == earlier_votes[rule] + Int(has_rule(ballot.casts[..at], rule))
-          and checked[rule]
-            == earlier_checked[rule]
-              + Int(has_rule(ballot.casts[..at], rule) and ballot.groups.size >= 2)
+        is_done = has_rule(ballot.casts[..at], rule)
+        lone[rule] == earlier_lone[rule] + Int(is_done and ballot.is_lone())
+          and checked[rule] == earlier_checked[rule] + Int(is_done and ballot.is_checked())
       }
 
-      votes[cast.rule] += 1
-      if ballot.groups.size > 1 { checked[cast.rule] += 1 }
+      if ballot.is_lone() { lone[cast.rule] += 1 } else { checked[cast.rule] += 1 }
     }
   }
 
+  // Together, the lone votes count for no more than the checked ones.
   List.filled_by(rule_count, rule => {
-    if votes[rule] == 0 { 0.0 } else { F64(checked[rule]) / F64(votes[rule]) }
+    if lone[rule] <= checked[rule] { 1.0 } else { F64(checked[rule]) / F64(lone[rule]) }
   })
 }
 
@@ -348,7 +350,7 @@ fn Evidence.tally(self, belief: Belief) -> Tally {
 
     for label, share in shares {
       spec before = tally
-      tally.add(ballot, label, share, @checked_shares)
+      tally.add(ballot, label, share, @lone_worths)
       proof adding_counts_one_more_item(self, round, before, tally, index, label)
     }
   }
@@ -357,23 +359,23 @@ fn Evidence.tally(self, belief: Belief) -> Tally {
 }
 
 // Counts this share of a ballot as having the label.
-fn Tally.add(edit self, ballot: Ballot, label: Label, share: F64, checked_shares: [F64]) {
+fn Tally.add(edit self, ballot: Ballot, label: Label, share: F64, lone_worths: [F64]) {
   proved require are_distinct(ballot.casts) and is_rising(ballot.groups)
 
-  claim @is_after_adding(old self, ballot, label, share, checked_shares)
+  claim @is_after_adding(old self, ballot, label, share, lone_worths)
 
   for at, cast in ballot.casts {
     invariant has_casts_added(
       @records,
       old @records,
       ballot.casts[..at],
-      ballot.known,
+      ballot.is_lone(),
       label,
       share,
-      checked_shares,
+      lone_worths,
     )
 
-    worth = if ballot.known is none { checked_shares[cast.rule] } else { 1.0 }
+    worth = if ballot.is_lone() { lone_worths[cast.rule] } else { 1.0 }
     @records[cast.rule][label].add(cast.label == label, share * worth)
   }
 

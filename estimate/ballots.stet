@@ -230,11 +230,7 @@ proof fn ballot_scores_as_its_item(
   }
 }
 
-spec fn Ballot.is_guessed_with(self, rule: Int) -> Bool {
-  @known is none and has_rule(@casts, rule)
-}
-
-spec fn Ballot.checks(self, rule: Int) -> Bool { @is_guessed_with(rule) and @groups.size >= 2 }
+spec fn Ballot.is_checked(self) -> Bool { @known is none and @groups.size >= 2 }
 
 proof fn ballots_count_as_their_items(
   ballots: [Ballot],
@@ -248,10 +244,10 @@ proof fn ballots_count_as_their_items(
       and ballot.groups.size == poll.group_count(items[index])
   }
 
-  claim ballots.count(ballot => ballot.is_guessed_with(rule))
-    == items.count(item => is_guessed_vote(item, rule))
-  claim ballots.count(ballot => ballot.checks(rule))
-    == items.count(item => is_guessed_vote(item, rule) and poll.group_count(item) >= 2)
+  claim ballots.count(ballot => ballot.is_lone() and has_rule(ballot.casts, rule))
+    == items.count(item => poll.is_lone(item) and item.vote_of(rule) is not none)
+  claim ballots.count(ballot => ballot.is_checked() and has_rule(ballot.casts, rule))
+    == items.count(item => poll.is_checked(item) and item.vote_of(rule) is not none)
 
   if ballots.is_empty() { return }
   last = ballots.size - 1

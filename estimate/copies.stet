@@ -140,10 +140,8 @@ proof fn label_totals_agree(a: Round, b: Round, picks: [Int], label: Int, count:
   label_totals_agree(a, b, picks, label, last)
   shares_agree(a, a.poll.items[last], b, b.poll.items[last], picks, label)
   same_groups_vote(a.poll, a.poll.items[last], b.poll, b.poll.items[last], picks)
-  prove every at, pick in picks {
-    identical(b.poll.checked_share(at), a.poll.checked_share(pick))
-  } by {
-    checked_counts_agree(a.poll, a.poll.items, b.poll, b.poll.items, picks, at)
+  prove every at, pick in picks { identical(b.poll.lone_worth(at), a.poll.lone_worth(pick)) } by {
+    vote_counts_agree(a.poll, a.poll.items, b.poll, b.poll.items, picks, at)
   }
 }
 
@@ -160,7 +158,7 @@ proof fn shares_agree(a: Round, a_item: Item, b: Round, b_item: Item, picks: [In
   }
 }
 
-proof fn checked_counts_agree(
+proof fn vote_counts_agree(
   a: Poll,
   a_items: [Item],
   b: Poll,
@@ -172,14 +170,14 @@ proof fn checked_counts_agree(
     and are_picked_from(b_items, a_items, picks)
   require 0 <= at < picks.size and every item in a_items { item.votes.size == a.rules.size }
 
-  claim b_items.count(item => is_guessed_vote(item, at))
-    == a_items.count(item => is_guessed_vote(item, picks[at]))
-  claim b_items.count(item => is_guessed_vote(item, at) and b.group_count(item) >= 2)
-    == a_items.count(item => is_guessed_vote(item, picks[at]) and a.group_count(item) >= 2)
+  claim b_items.count(item => b.is_lone(item) and item.vote_of(at) is not none)
+    == a_items.count(item => a.is_lone(item) and item.vote_of(picks[at]) is not none)
+  claim b_items.count(item => b.is_checked(item) and item.vote_of(at) is not none)
+    == a_items.count(item => a.is_checked(item) and item.vote_of(picks[at]) is not none)
 
   if a_items.is_empty() { return }
   last = a_items.size - 1
-  checked_counts_agree(a, a_items[..last], b, b_items[..last], picks, at)
+  vote_counts_agree(a, a_items[..last], b, b_items[..last], picks, at)
   same_groups_vote(a, a_items[last], b, b_items[last], picks)
 }
 

@@ -88,22 +88,24 @@ spec fn Round.share(self, item: Item, label: Int) -> F64 {
   chances_of(@scores(item)).get(label) else 0.0
 }
 
-spec fn is_guessed_vote(item: Item, rule: Int) -> Bool {
-  item.known is none and item.vote_of(rule) is not none
-}
+// An item with no known answer is lone if just one group voted on it, and checked if more did.
+spec fn Poll.is_lone(self, item: Item) -> Bool { item.known is none and @group_count(item) <= 1 }
 
-// The share of a rule's votes on unknown items that another group also voted on.
-spec fn Poll.checked_share(self, rule: Int) -> F64 {
+spec fn Poll.is_checked(self, item: Item) -> Bool { item.known is none and @group_count(item) >= 2 }
+
+// What each of a rule's votes on lone items counts for in its record.
+spec fn Poll.lone_worth(self, rule: Int) -> F64 {
   opaque
 
-  fraction(
-    @items.count(item => is_guessed_vote(item, rule) and @group_count(item) >= 2),
-    @items.count(item => is_guessed_vote(item, rule)),
+  fraction_kept(
+    @items.count(item => @is_lone(item) and item.vote_of(rule) is not none),
+    @items.count(item => @is_checked(item) and item.vote_of(rule) is not none),
   )
 }
 
-spec fn fraction(part: Int, whole: Int) -> F64 {
-  if whole == 0 { 0.0 } else { float(part) / float(whole) }
+// How much is left of each of `count` things, if together they may count for only `limit`.
+spec fn fraction_kept(count: Int, limit: Int) -> F64 {
+  if count > limit { float(limit) / float(count) } else { 1.0 }
 }
 
 // A proof's numbers have no limit, but only those of 64 bits can be converted.
@@ -126,7 +128,7 @@ spec fn Round.record(self, rule: Int, label: Int, count: Int) -> Record {
   item = @poll.items[count - 1]
   earlier = @record(rule, label, count - 1)
   vote = item.vote_of(rule) else return earlier
-  worth = if item.known is none { @poll.checked_share(rule) } else { 1.0 }
+  worth = if @poll.is_lone(item) { @poll.lone_worth(rule) } else { 1.0 }
   earlier.with_vote(vote == label, @share(item, label) * worth)
 }
 

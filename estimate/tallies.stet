@@ -36,11 +36,17 @@ spec fn Tally.is_after_adding(
   ballot: Ballot,
   label: Int,
   share: F64,
-  checked_shares: [F64],
+  lone_worths: [F64],
 ) -> Bool {
   @label_count == before.label_count
     and has_casts_added(
-      @records, before.records, ballot.casts, ballot.known, label, share, checked_shares,
+      @records,
+      before.records,
+      ballot.casts,
+      ballot.is_lone(),
+      label,
+      share,
+      lone_worths,
     )
     and has_groups_added(@group_turnouts, before.group_turnouts, ballot.groups, label, share)
     and has_added(@turnout, before.turnout, label, share * float(ballot.groups.size))
@@ -71,15 +77,15 @@ spec fn has_casts_added(
   rows: [List<Record>],
   before: [List<Record>],
   casts: [Cast],
-  known: Label?,
+  is_lone: Bool,
   label: Int,
   share: F64,
-  checked_shares: [F64],
+  lone_worths: [F64],
 ) -> Bool {
   rows.size == before.size
     and (every rule, row in rows { has_rule(casts, rule) or identical(row, before[rule]) })
     and every cast in casts {
-      worth = if known is none { checked_shares.get(cast.rule) else 0.0 } else { 1.0 }
+      worth = if is_lone { lone_worths.get(cast.rule) else 0.0 } else { 1.0 }
       before.get(cast.rule) is some(row)
         and 0 <= label < row.size
         and identical(
@@ -110,7 +116,7 @@ proof fn adding_counts_one_more_item(
     evidence.ballots[index],
     label,
     round.share(round.poll.items[index], label),
-    evidence.checked_shares,
+    evidence.lone_worths,
   )
 
   claim after.has_room_for(round.poll) and every other in 0..after.label_count {

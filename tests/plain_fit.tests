@@ -61,16 +61,24 @@ fn guess(poll: Poll, item: Item, strengths: [Int], head_starts: [Int]) -> Guess 
   Guess { item, groups, chances: odds.map(part => part / odds.sum()) }
 }
 
+fn Guess.is_lone(self) -> Bool { @item.known is none and @groups.size == 1 }
+
+// What each lone item among these is worth, so that together they don't outweigh the checked ones.
+fn lone_worth_among(guesses: [Guess]) -> F64 {
+  lone = guesses.count(guessed => guessed.is_lone())
+  checked = guesses.count(guessed => guessed.item.known is none) - lone
+  if lone == 0 { 1.0 } else { F64(min(lone, checked)) / F64(lone) }
+}
+
 // A rule's right and wrong votes, with its imaginary ones. Each label's items count by its factor.
 fn record(poll: Poll, guesses: [Guess], rule: Int, factors: [F64]) -> (F64, F64) {
   voted = guesses.filter(guessed => guessed.item.votes[rule] is not none)
-  unknown = voted.filter(guessed => guessed.item.known is none)
-  checked = F64(unknown.count(guessed => guessed.groups.size >= 2)) / F64(unknown.size)
+  lone_worth = lone_worth_among(voted)
   var right = 0.0, wrong = 0.0
   for label, factor in factors {
     var hits = 0.0, misses = 0.0
     for guessed in voted {
-      amount = guessed.chances[label] * if guessed.item.known is none { checked } else { 1.0 }
+      amount = guessed.chances[label] * if guessed.is_lone() { lone_worth } else { 1.0 }
       if guessed.item.votes[rule] == label { hits += amount } else { misses += amount }
     }
 
