@@ -3,6 +3,7 @@
 
 import random
 import roughvote { Item, Label, Rule, fit }
+import ./worlds { Habit, invent }
 
 fn separate_rules(count: Size) -> List<Rule> {
   List.filled_by(count, at => Rule { name: "rule {at}", group: "group {at}" })
@@ -52,4 +53,25 @@ test "a rule's checked votes make up at least half of its record" (seed: u64) {
   accuracy = fit(label_count, separate_rules(1 + panel), items).accuracies[0]
   all = F64(2 * checks + 4)
   expect F64(confirmed) / all <= accuracy <= F64(confirmed + checks + 4) / all
+}
+
+test "a rule that votes alone on items of its own doesn't spoil the others' weights" {
+  habits = List.filled(3, Habit.keyword(0, 0.4, 0.1))
+    + List.filled(3, Habit.keyword(1, 0.4, 0.1))
+    + [Habit.general(0.0, 1.0)]
+  var world = invent([1.0, 1.0], habits, 1000, 0)
+  before = world.fit().accuracies
+  world.items += List.filled(1000, Item { votes: [none, none, none, none, none, none, 1] })
+  expect world.fit().accuracies.map(share => share.to_fixed(2))
+    == before.map(share => share.to_fixed(2))
+}
+
+// The first rule votes for label 1 on most items, whichever label they have.
+test "a broad rule that knows nothing isn't trusted over narrow ones that do" {
+  set_time_limit(120s)
+  habits = [Habit.keyword(1, 0.6, 0.6)]
+    + List.filled(4, Habit.keyword(0, 0.06, 0.01))
+    + List.filled(4, Habit.keyword(1, 0.06, 0.01))
+  accuracies = invent([1.0, 1.0], habits, 4000, each(0..3)).fit().accuracies
+  expect accuracies[1..].all(accuracy => accuracy > accuracies[0])
 }
