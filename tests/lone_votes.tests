@@ -3,6 +3,7 @@
 
 import random
 import roughvote { Item, Label, Rule, fit }
+import ./polls
 import ./worlds { Habit, invent }
 
 fn separate_rules(count: Size) -> List<Rule> {
@@ -74,4 +75,25 @@ test "a broad rule that knows nothing isn't trusted over narrow ones that do" {
     + List.filled(4, Habit.keyword(1, 0.06, 0.01))
   accuracies = invent([1.0, 1.0], habits, 4000, each(0..3)).fit().accuracies
   expect accuracies[1..].all(accuracy => accuracy > accuracies[0])
+}
+
+test "a source that nothing checks changes no bit of any other rule's estimate" (seed: u64) {
+  var rng = random.new(Int.wrap(seed))
+  var poll = polls.draw(edit rng)
+  before = poll.fit()
+
+  old_count = poll.rules.size
+  added = 1 + rng.below(3)
+  poll.rules.grow_by(added, Rule { name: "loner", group: "loners" })
+  for edit item in poll.items { item.votes.grow_by(added, none) }
+  for _ in 0..rng.below(100) {
+    votes = List.filled_by(poll.rules.size, rule => {
+      if rule >= old_count and rng.chance(0.8) { some(rng.below(poll.label_count)) } else { none }
+    })
+
+    poll.items.insert(rng.below(poll.items.size + 1), Item { votes })
+  }
+
+  after = poll.fit()
+  expect after.accuracies[..old_count] == before.accuracies and after.rounds == before.rounds
 }
