@@ -65,7 +65,7 @@ Labels are numbered from 0, and there are at least two. A call fails, and says w
 
 ## How it estimates
 
-Each rule starts from its record on the known answers. Then each round guesses the other items' labels from the rules, and scores the rules against the guesses, until nothing moves. Where only one group votes, the guess just repeats its vote, so a rule's lone votes together count for no more than those that another group checked. Rules that vote for just one label, such as keywords, are measured against the other groups' votes, so that one label doesn't take over.
+Each rule starts from its record on the known answers. Then each round guesses the other items' labels from the rules, and scores the rules against the guesses, until nothing moves. Where only one group votes, the guess just repeats its vote, so a rule's lone votes together count for no more than those that another group checked. Such items are also scaled down in what the rules share, such as how common each label is, so a source that nothing checks has no effect on the others. Rules that vote for just one label, such as keywords, are measured against the other groups' votes, so that one label doesn't take over.
 
 - Agreement is taken as a sign of being right. Rules in different groups that make the same mistakes look better than they are, and so do rules that all vote for the same one label.
 - Accuracies are rough when there are only a few rules that each vote for one label. There the model does about as well as a plain majority.

@@ -144,6 +144,8 @@ fn Ballot.of(item: Item, group_numbers: [Size]) -> Ballot? {
   Ballot { casts, groups, known: item.known }
 }
 
+fn Ballot.rules(self) -> List<Size> { @casts.map(cast => cast.rule) }
+
 // Nothing checks its votes: the answer isn't known, and they all come from one group.
 fn Ballot.is_lone(self) -> Bool { @known is none and @groups.size < 2 }
 
@@ -203,13 +205,17 @@ type Evidence {
   label_count: LabelCount,
   group_numbers: List<Size>,
   ballots: List<Ballot>,
+  // What each rule's lone votes count for in its record.
   lone_worths: List<F64>,
+  // What each ballot counts for in the totals that all the rules share.
+  item_worths: List<F64>,
   poll: ProofOnly<Poll>,
 }
   claim @label_count == @poll.label_count and are_numbers_of(@group_numbers, @poll.rules)
   claim @lone_worths.size == @group_numbers.size
   claim every rule, worth in @lone_worths { identical(worth, @poll.lone_worth(rule)) }
-  claim @ballots.size == @poll.items.size
+  claim @ballots.size == @poll.items.size and @item_worths.size == @poll.items.size
+  claim every index, item in @poll.items { identical(@item_worths[index], @poll.item_worth(item)) }
   claim every index, item in @poll.items {
     item.fits(@group_numbers.size, @label_count)
       and @ballots[index].is_of(item, @group_numbers)
@@ -235,55 +241,73 @@ fn Evidence.new(
     ballot_has_the_voting_groups(ballots[index], item, poll, group_numbers)
   }
 
-  lone_worths = lone_worths_of(ballots, group_numbers.size)
+  lone_worths = lone_worths_of(ballots, group_numbers.size, ballot => ballot.rules())
   prove every rule, worth in lone_worths { identical(worth, poll.lone_worth(rule)) } by {
     ballots_count_as_their_items(ballots, poll.items, poll, group_numbers, rule)
   }
 
-  Evidence { label_count, group_numbers, ballots, lone_worths, poll: proof_only(poll) }
+  group_worths = lone_worths_of(ballots, group_numbers.size, ballot => ballot.groups)
+  prove every group, worth in group_worths { identical(worth, lone_worth_among(ballots, group)) }
+  item_worths =
+    ballots.map(ballot => if ballot.is_lone() { group_worths[ballot.groups[0]] } else { 1.0 })
+  prove every index, item in poll.items {
+    identical(item_worths[index], poll.item_worth(item))
+  } by {
+    ballot_is_worth_its_item(ballots, poll, group_numbers, index)
+  }
+
+  Evidence { label_count, group_numbers, ballots, lone_worths, item_worths, poll: proof_only(poll) }
 }
 
-// Returns what each rule's lone votes are worth. The guess just repeats such a vote, so if there
-// could be any number of them at full worth, a source would vouch for itself.
-fn lone_worths_of(ballots: [Ballot], rule_count: Size) -> List<F64> {
-  proved require every ballot in ballots { are_distinct(ballot.casts) }
+// Returns what each voter's lone votes are worth, where the voters are the rules or the groups. The
+// guess just repeats such a vote, so at full worth enough of them would let a source vouch for
+// itself.
+fn lone_worths_of(
+  ballots: [Ballot],
+  voter_count: Size,
+  voters_of: pure fn(Ballot) -> List<Size>,
+) -> List<F64> {
+  proved require every ballot in ballots { has_no_repeats(voters_of(ballot)) }
 
-  claim result.size == rule_count
-  claim every rule, worth in result {
+  claim result.size == voter_count
+  claim every voter, worth in result {
     identical(
       worth,
       fraction_kept(
-        ballots.count(ballot => ballot.is_lone() and has_rule(ballot.casts, rule)),
-        ballots.count(ballot => ballot.is_checked() and has_rule(ballot.casts, rule)),
+        ballots.count(ballot => ballot.is_lone() and has_number(voters_of(ballot), voter)),
+        ballots.count(ballot => ballot.is_checked() and has_number(voters_of(ballot), voter)),
       ),
     )
   }
 
-  var lone = List.filled(rule_count, 0), checked = List.filled(rule_count, 0)
+  var lone = List.filled(voter_count, 0), checked = List.filled(voter_count, 0)
   for index, ballot in ballots {
-    invariant every rule in 0..rule_count {
-      lone[rule] == ballots[..index].count(done => done.is_lone() and has_rule(done.casts, rule))
-        and checked[rule]
-          == ballots[..index].count(done => done.is_checked() and has_rule(done.casts, rule))
+    invariant every voter in 0..voter_count {
+      lone[voter]
+          == ballots[..index].count(done => done.is_lone() and has_number(voters_of(done), voter))
+        and checked[voter] == ballots[..index].count(
+          done => done.is_checked() and has_number(voters_of(done), voter)
+        )
     }
 
     if ballot.known is not none { continue }
+    voters = voters_of(ballot)
     spec earlier_lone = lone
     spec earlier_checked = checked
-    for at, cast in ballot.casts {
-      invariant every rule in 0..rule_count {
-        is_done = has_rule(ballot.casts[..at], rule)
-        lone[rule] == earlier_lone[rule] + Int(is_done and ballot.is_lone())
-          and checked[rule] == earlier_checked[rule] + Int(is_done and ballot.is_checked())
+    for at, voter in voters {
+      invariant every other in 0..voter_count {
+        is_done = has_number(voters[..at], other)
+        lone[other] == earlier_lone[other] + Int(is_done and ballot.is_lone())
+          and checked[other] == earlier_checked[other] + Int(is_done and ballot.is_checked())
       }
 
-      if ballot.is_lone() { lone[cast.rule] += 1 } else { checked[cast.rule] += 1 }
+      if ballot.is_lone() { lone[voter] += 1 } else { checked[voter] += 1 }
     }
   }
 
   // Together, the lone votes count for no more than the checked ones.
-  List.filled_by(rule_count, rule => {
-    if lone[rule] <= checked[rule] { 1.0 } else { F64(checked[rule]) / F64(lone[rule]) }
+  List.filled_by(voter_count, voter => {
+    if lone[voter] <= checked[voter] { 1.0 } else { F64(checked[voter]) / F64(lone[voter]) }
   })
 }
 
@@ -350,7 +374,7 @@ fn Evidence.tally(self, belief: Belief) -> Tally {
 
     for label, share in shares {
       spec before = tally
-      tally.add(ballot, label, share, @lone_worths)
+      tally.add(ballot, label, share, @lone_worths, @item_worths[index])
       proof adding_counts_one_more_item(self, round, before, tally, index, label)
     }
   }
@@ -359,10 +383,17 @@ fn Evidence.tally(self, belief: Belief) -> Tally {
 }
 
 // Counts this share of a ballot as having the label.
-fn Tally.add(edit self, ballot: Ballot, label: Label, share: F64, lone_worths: [F64]) {
+fn Tally.add(
+  edit self,
+  ballot: Ballot,
+  label: Label,
+  share: F64,
+  lone_worths: [F64],
+  item_worth: F64,
+) {
   proved require are_distinct(ballot.casts) and is_rising(ballot.groups)
 
-  claim @is_after_adding(old self, ballot, label, share, lone_worths)
+  claim @is_after_adding(old self, ballot, label, share, lone_worths, item_worth)
 
   for at, cast in ballot.casts {
     invariant has_casts_added(
@@ -379,20 +410,23 @@ fn Tally.add(edit self, ballot: Ballot, label: Label, share: F64, lone_worths: [
     @records[cast.rule][label].add(cast.label == label, share * worth)
   }
 
+  // Where a group votes alone shows where the others don't, which is all that one-label rules may
+  // have to go on. So a turnout keeps more of a lone item than the item counts do.
+  presence = share * item_worth.sqrt()
   for at, group in ballot.groups {
     invariant has_groups_added(
       @group_turnouts,
       old @group_turnouts,
       ballot.groups[..at],
       label,
-      share,
+      presence,
     )
 
-    @group_turnouts[group][label] += share
+    @group_turnouts[group][label] += presence
   }
 
-  @turnout[label] += share * F64(ballot.groups.size)
-  @item_counts[label] += share
+  @turnout[label] += presence * F64(ballot.groups.size)
+  @item_counts[label] += share * item_worth
 }
 
 fn Tally.belief(self, group_numbers: [Size], round: ProofOnly<Round>) -> Belief {

@@ -41,6 +41,12 @@ spec fn has_number(numbers: [Size], wanted: Int) -> Bool {
   any number in numbers { number == wanted }
 }
 
+spec fn has_no_repeats(numbers: [Size]) -> Bool {
+  every j in 0..numbers.size {
+    every i in 0..j { numbers[i] != numbers[j] }
+  }
+}
+
 spec fn is_rising(numbers: [Size]) -> Bool {
   every j in 0..numbers.size {
     every i in 0..j { numbers[i] < numbers[j] }
@@ -244,12 +250,79 @@ proof fn ballots_count_as_their_items(
       and ballot.groups.size == poll.group_count(items[index])
   }
 
-  claim ballots.count(ballot => ballot.is_lone() and has_rule(ballot.casts, rule))
+  claim ballots.count(ballot => ballot.is_lone() and has_number(ballot.rules(), rule))
     == items.count(item => poll.is_lone(item) and item.vote_of(rule) is not none)
-  claim ballots.count(ballot => ballot.is_checked() and has_rule(ballot.casts, rule))
+  claim ballots.count(ballot => ballot.is_checked() and has_number(ballot.rules(), rule))
     == items.count(item => poll.is_checked(item) and item.vote_of(rule) is not none)
 
   if ballots.is_empty() { return }
   last = ballots.size - 1
   ballots_count_as_their_items(ballots[..last], items[..last], poll, group_numbers, rule)
+}
+
+// The items that share a group with a lone one are those that its one group voted on.
+proof fn lone_ballot_counts_as_its_item(
+  lone: Ballot,
+  lone_item: Item,
+  ballots: [Ballot],
+  items: [Item],
+  poll: Poll,
+  group_numbers: [Size],
+) {
+  require are_numbers_of(group_numbers, poll.rules)
+  require lone.is_of(lone_item, group_numbers) and lone.groups.size == 1
+  require ballots.size == items.size
+    and every index, ballot in ballots { ballot.is_of(items[index], group_numbers) }
+
+  claim ballots.count(ballot => ballot.is_lone() and has_number(ballot.groups, lone.groups[0]))
+    == items.count(item => poll.is_lone(item) and poll.share_a_group(lone_item, item))
+  claim ballots.count(ballot => ballot.is_checked() and has_number(ballot.groups, lone.groups[0]))
+    == items.count(item => poll.is_checked(item) and poll.share_a_group(lone_item, item))
+
+  if ballots.is_empty() { return }
+  last = ballots.size - 1
+  lone_ballot_counts_as_its_item(
+    lone,
+    lone_item,
+    ballots[..last],
+    items[..last],
+    poll,
+    group_numbers,
+  )
+  ballot_has_the_voting_groups(lone, lone_item, poll, group_numbers)
+  ballot_has_the_voting_groups(ballots[last], items[last], poll, group_numbers)
+  prove has_number(ballots[last].groups, lone.groups[0])
+    == poll.share_a_group(lone_item, items[last])
+}
+
+proof fn ballot_is_worth_its_item(
+  ballots: [Ballot],
+  poll: Poll,
+  group_numbers: [Size],
+  index: Int,
+) {
+  require are_numbers_of(group_numbers, poll.rules) and ballots.size == poll.items.size
+  require every at, ballot in ballots { ballot.is_of(poll.items[at], group_numbers) }
+  require 0 <= index < ballots.size and has_votes(poll.items[index])
+
+  spec own = ballots[index]
+  spec worth = poll.item_worth(poll.items[index])
+  claim if own.is_lone() {
+    own.groups.size == 1 and identical(worth, lone_worth_among(ballots, own.groups[0]))
+  } else {
+    identical(worth, 1.0)
+  }
+
+  ballot_has_the_voting_groups(own, poll.items[index], poll, group_numbers)
+  prove own.groups.size >= 1
+  if own.is_lone() {
+    lone_ballot_counts_as_its_item(own, poll.items[index], ballots, poll.items, poll, group_numbers)
+  }
+}
+
+spec fn lone_worth_among(ballots: [Ballot], group: Int) -> F64 {
+  fraction_kept(
+    ballots.count(ballot => ballot.is_lone() and has_number(ballot.groups, group)),
+    ballots.count(ballot => ballot.is_checked() and has_number(ballot.groups, group)),
+  )
 }

@@ -140,6 +140,16 @@ proof fn label_totals_agree(a: Round, b: Round, picks: [Int], label: Int, count:
   label_totals_agree(a, b, picks, label, last)
   shares_agree(a, a.poll.items[last], b, b.poll.items[last], picks, label)
   same_groups_vote(a.poll, a.poll.items[last], b.poll, b.poll.items[last], picks)
+  item_counts_agree(
+    a.poll,
+    a.poll.items[last],
+    a.poll.items,
+    b.poll,
+    b.poll.items[last],
+    b.poll.items,
+    picks,
+  )
+  prove identical(b.poll.item_worth(b.poll.items[last]), a.poll.item_worth(a.poll.items[last]))
   prove every at, pick in picks { identical(b.poll.lone_worth(at), a.poll.lone_worth(pick)) } by {
     vote_counts_agree(a.poll, a.poll.items, b.poll, b.poll.items, picks, at)
   }
@@ -179,6 +189,33 @@ proof fn vote_counts_agree(
   last = a_items.size - 1
   vote_counts_agree(a, a_items[..last], b, b_items[..last], picks, at)
   same_groups_vote(a, a_items[last], b, b_items[last], picks)
+}
+
+proof fn item_counts_agree(
+  a: Poll,
+  a_item: Item,
+  a_items: [Item],
+  b: Poll,
+  b_item: Item,
+  b_items: [Item],
+  picks: [Int],
+) {
+  require are_rules_picked_from(b.rules, a.rules, picks)
+    and are_picked_from(b_items, a_items, picks)
+  require b_item.is_picked_from(a_item, picks) and a_item.votes.size == a.rules.size
+  require every item in a_items { item.votes.size == a.rules.size }
+
+  claim b_items.count(other => b.is_lone(other) and b.share_a_group(b_item, other))
+    == a_items.count(other => a.is_lone(other) and a.share_a_group(a_item, other))
+  claim b_items.count(other => b.is_checked(other) and b.share_a_group(b_item, other))
+    == a_items.count(other => a.is_checked(other) and a.share_a_group(a_item, other))
+
+  if a_items.is_empty() { return }
+  last = a_items.size - 1
+  item_counts_agree(a, a_item, a_items[..last], b, b_item, b_items[..last], picks)
+  same_groups_vote(a, a_item, b, b_item, picks)
+  same_groups_vote(a, a_items[last], b, b_items[last], picks)
+  prove b.share_a_group(b_item, b_items[last]) == a.share_a_group(a_item, a_items[last])
 }
 
 proof fn same_groups_vote(a: Poll, a_item: Item, b: Poll, b_item: Item, picks: [Int]) {

@@ -103,6 +103,22 @@ spec fn Poll.lone_worth(self, rule: Int) -> F64 {
   )
 }
 
+spec fn Poll.share_a_group(self, a: Item, b: Item) -> Bool {
+  any rule in @rules { @group_votes(rule.group, a) and @group_votes(rule.group, b) }
+}
+
+// What an item counts for toward how common a label is. A group's lone items together count for no
+// more than its checked ones.
+spec fn Poll.item_worth(self, item: Item) -> F64 {
+  opaque
+
+  if not @is_lone(item) { return 1.0 }
+  fraction_kept(
+    @items.count(other => @is_lone(other) and @share_a_group(item, other)),
+    @items.count(other => @is_checked(other) and @share_a_group(item, other)),
+  )
+}
+
 // How much is left of each of `count` things, if together they may count for only `limit`.
 spec fn fraction_kept(count: Int, limit: Int) -> F64 {
   if count > limit { float(limit) / float(count) } else { 1.0 }
@@ -132,25 +148,31 @@ spec fn Round.record(self, rule: Int, label: Int, count: Int) -> Record {
   earlier.with_vote(vote == label, @share(item, label) * worth)
 }
 
+// What one group's vote on an item adds to a label's turnout.
+spec fn Round.presence(self, item: Item, label: Int) -> F64 {
+  @share(item, label) * @poll.item_worth(item).sqrt()
+}
+
 // How often a rule's own group voted on a label's items.
 spec fn Round.own_turnout(self, rule: Int, label: Int, count: Int) -> F64 {
   if count <= 0 or count > @poll.items.size { return 0.0 }
   item = @poll.items[count - 1]
   earlier = @own_turnout(rule, label, count - 1)
   has_voted = @poll.rules.get(rule) is some(member) and @poll.group_votes(member.group, item)
-  if has_voted { earlier + @share(item, label) } else { earlier }
+  if has_voted { earlier + @presence(item, label) } else { earlier }
 }
 
 // How often all the groups did.
 spec fn Round.turnout(self, label: Int, count: Int) -> F64 {
   if count <= 0 or count > @poll.items.size { return 0.0 }
   item = @poll.items[count - 1]
-  @turnout(label, count - 1) + @share(item, label) * float(@poll.group_count(item))
+  @turnout(label, count - 1) + @presence(item, label) * float(@poll.group_count(item))
 }
 
 spec fn Round.item_count(self, label: Int, count: Int) -> F64 {
   if count <= 0 or count > @poll.items.size { return 0.0 }
-  @item_count(label, count - 1) + @share(@poll.items[count - 1], label)
+  item = @poll.items[count - 1]
+  @item_count(label, count - 1) + @share(item, label) * @poll.item_worth(item)
 }
 
 // A rule's record for each label, on all the items.

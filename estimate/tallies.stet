@@ -37,7 +37,9 @@ spec fn Tally.is_after_adding(
   label: Int,
   share: F64,
   lone_worths: [F64],
+  item_worth: F64,
 ) -> Bool {
+  presence = share * item_worth.sqrt()
   @label_count == before.label_count
     and has_casts_added(
       @records,
@@ -48,9 +50,9 @@ spec fn Tally.is_after_adding(
       share,
       lone_worths,
     )
-    and has_groups_added(@group_turnouts, before.group_turnouts, ballot.groups, label, share)
-    and has_added(@turnout, before.turnout, label, share * float(ballot.groups.size))
-    and has_added(@item_counts, before.item_counts, label, share)
+    and has_groups_added(@group_turnouts, before.group_turnouts, ballot.groups, label, presence)
+    and has_added(@turnout, before.turnout, label, presence * float(ballot.groups.size))
+    and has_added(@item_counts, before.item_counts, label, share * item_worth)
 }
 
 spec fn has_added(row: [F64], before: [F64], label: Int, amount: F64) -> Bool {
@@ -117,6 +119,7 @@ proof fn adding_counts_one_more_item(
     label,
     round.share(round.poll.items[index], label),
     evidence.lone_worths,
+    evidence.item_worths[index],
   )
 
   claim after.has_room_for(round.poll) and every other in 0..after.label_count {

@@ -7,7 +7,7 @@ import ./polls { Poll }
 pub data Outcome { weights: List<Int>, accuracies: List<F64>, rounds: Int, is_settled: Bool }
 
 // An item that some rule voted on, with the groups that did, and the chance of each label.
-data Guess { item: Item, groups: Set<Text>, chances: List<F64> }
+data Guess { item: Item, groups: Set<Text>, chances: List<F64>, worth: F64 = 1.0 }
 
 pub fn fit(poll: Poll, max_rounds: Int) -> Outcome {
   rules = numbers(poll.rules.size)
@@ -19,11 +19,12 @@ pub fn fit(poll: Poll, max_rounds: Int) -> Outcome {
   loop {
     rounds += 1
     last = strengths + head_starts
-    guesses = voted.map(item => guess(poll, item, strengths, head_starts))
+    guesses = with_worths(voted.map(item => guess(poll, item, strengths, head_starts)))
     strengths =
       rules.map(rule => weight(poll, record(poll, guesses, rule, balance(poll, guesses, rule))))
-    head_starts = numbers(poll.label_count)
-      .map(label => { points(1.0 + guesses.sum(guessed => guessed.chances[label])) })
+    head_starts = numbers(poll.label_count).map(label => {
+      points(1.0 + guesses.sum(guessed => guessed.chances[label] * guessed.worth))
+    })
 
     next = strengths + head_starts
     is_settled = numbers(next.size).all(at => last[at] - 1 <= next[at] <= last[at] + 1)
@@ -70,6 +71,16 @@ fn lone_worth_among(guesses: [Guess]) -> F64 {
   if lone == 0 { 1.0 } else { F64(min(lone, checked)) / F64(lone) }
 }
 
+fn with_worths(guesses: [Guess]) -> List<Guess> {
+  guesses.map(guessed => {
+    if not guessed.is_lone() { return guessed }
+    Guess {
+      ..guessed,
+      worth: lone_worth_among(guesses.filter(other => other.groups.has_any(guessed.groups))),
+    }
+  })
+}
+
 // A rule's right and wrong votes, with its imaginary ones. Each label's items count by its factor.
 fn record(poll: Poll, guesses: [Guess], rule: Int, factors: [F64]) -> (F64, F64) {
   voted = guesses.filter(guessed => guessed.item.votes[rule] is not none)
@@ -94,8 +105,10 @@ fn record(poll: Poll, guesses: [Guess], rule: Int, factors: [F64]) -> (F64, F64)
 fn balance(poll: Poll, guesses: [Guess], rule: Int) -> List<F64> {
   own = guesses.filter(guessed => guessed.groups.has(poll.rules[rule].group))
   others = numbers(poll.label_count).map(label => {
-    all = guesses.sum(guessed => guessed.chances[label] * F64(guessed.groups.size))
-    1.0 + all - own.sum(guessed => guessed.chances[label])
+    all = guesses.sum(
+      guessed => guessed.chances[label] * guessed.worth.sqrt() * F64(guessed.groups.size)
+    )
+    1.0 + all - own.sum(guessed => guessed.chances[label] * guessed.worth.sqrt())
   })
 
   others.map(count => others.sum() / F64(poll.label_count) / count)
