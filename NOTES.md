@@ -1,8 +1,12 @@
 # Notes
 
 ## Open questions about the spec
-- **An item has a known answer, and every rule abstains on it.** SPEC.md says both that such an item gets no label and that known answers are never overwritten. The known answer is kept, and comes back as `:known`, which a caller can tell from a label that the rules gave.
-- **What is a decisive vote?** If it were a vote whose removal loses the label, a copy of a rule would take that rule's decisive votes away, and a copy must change nothing. So a vote is withdrawn together with the votes in its group that have the same label and weight.
+- **Should a model know how rare each label is?** It doesn't, so a rare label may never be given. Say that 2% of items are spam, and each spam rule is 20 times likelier to fire on spam. Each is still wrong more often than right, and gets weight 0, even if every answer is known. Four such votes against one for ham give ham by a margin near 7000, though the real odds are over 1000 to 1 for spam. The alternative is to freeze a head start for each label, and weigh a vote by how far it moves the odds. That changes what a saved model holds, what a margin means, and perhaps rule 5.
+- **Should I be able to say how common the labels are?** A fit guesses that from the votes. Where rules each vote for one label and seldom meet, the guess can drift, so that one label's rules look too good and the others' too poor. Assuming even labels stops the drift, but spoils fits with a rare label. A few hundred known answers stop it too.
+- **Should a known answer count for more than a guessed item?** Each counts as one. So two groups that agree on 1000 items get over 90%, even if 12 known answers all contradict one of them.
+- **Should `fit` fail if its rounds run out?** It returns its latest weights with `is_settled` false, which a caller can overlook. A few inputs are still moving after 6000 rounds.
+- **An item has a known answer, and every rule abstains on it.** SPEC.md says both that such an item gets no label and that known answers are never overwritten. The known answer is kept, and comes back as `:known`, which a caller can tell from a label that the rules gave. The alternative is `:no_votes`.
+- **What is a decisive vote?** If it were a vote whose removal loses the label, a copy of a rule would take that rule's decisive votes away, and a copy must change nothing. So a vote is withdrawn together with the votes in its group that have the same label and weight. So two different rules that happen to have the same group and weight can both be decisive, where either would do alone. The alternative is to withdraw only rules that vote alike on all the items, but then one item's count would depend on the others. A vote that only blocks a label isn't counted.
 
 ## What must always hold
 1. An item on which every rule abstains gets no label from the rules.
@@ -11,6 +15,7 @@
 4. An answer that I supplied is never overwritten by an estimate.
 5. An item never gets a label that no rule voted for.
 6. Votes that don't fit the rules or the labels are refused, and never guessed at.
+7. Votes that nothing checks never outweigh those that were checked, and a source that nothing checks changes no other rule's estimate.
 
 ## Other rules
 - An item with a known answer is checked like any other, so bad votes on it are refused.

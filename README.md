@@ -59,7 +59,7 @@ Labels are numbered from 0, and there are at least two. A call fails, and says w
 
 - **Weight.** It's 1000 × log₂ of the odds that the rule's vote is right, against any one other label. With two labels, a rule that's right 80% of the time gets 2000. One that's no better than a blind guess gets 0.
 - **Score.** Each group adds to a label the weight of its strongest rule that voted for it. So put rules that share a source in one group, and give any other rule a group of its own.
-- **Margin.** It's the best score minus the next best. An item is labeled if that's at least `min_margin`, and never on a tie. Each 1000 roughly doubles the odds.
+- **Margin.** It's the best score minus the next best. An item is labeled if that's at least `min_margin`, and never on a tie. If the labels are about equally common, each 1000 roughly doubles the odds against the next best label.
 - **Coverage** counts the items that a rule voted on, and **conflicts** those of them on which any other rule voted for a different label.
 - **Decisive** counts the items that would lose their label without the rule's vote. Votes in its group with the same label and weight are withdrawn with it. Items with known answers don't count.
 
@@ -68,10 +68,10 @@ Labels are numbered from 0, and there are at least two. A call fails, and says w
 Each rule starts from its record on the known answers. Then each round guesses the other items' labels from the rules, and scores the rules against the guesses, until nothing moves. Where only one group votes, the guess just repeats its vote, so a rule's lone votes together count for no more than those that another group checked. Such items are also scaled down in what the rules share, such as how common each label is, so a source that nothing checks has no effect on the others. Rules that vote for just one label, such as keywords, are measured against the other groups' votes, so that one label doesn't take over.
 
 - Agreement is taken as a sign of being right. Rules in different groups that make the same mistakes look better than they are, and so do rules that all vote for the same one label.
-- Accuracies are rough when there are only a few rules that each vote for one label. There the model does about as well as a plain majority.
-- A weight ignores how rare a label is. With two labels, a rule that's wrong more often than right gets 0, even if its label is very rare.
+- Accuracies are rough when rules each vote for one label, and there are few of them or they seldom meet. There the model usually does about as well as a plain majority, and sometimes much worse. A broad rule that knows nothing can still look good. Two rules for different labels, with nothing else to check them, get about 70% however good they are. Known answers help in each case.
+- A weight ignores how rare a label is. With two labels, a rule that's wrong more often than right gets 0, even if its label is very rare. So a rare label may never be given, and a large margin for a common one can be wrong.
 
-Fitting 200,000 items with 40 rules takes about a second. A round's time grows with the votes cast times the labels, and its memory with the rules times the labels.
+Fitting 200,000 items with 40 rules takes about a second. A round's time grows with the votes cast times the labels, and its memory with the rules times the labels, whether or not any rule votes for them. Labeling an item takes time in proportion to the rules times the different labels voted for.
 
 ## What's proved
 
@@ -101,6 +101,7 @@ These hold for any numbers of labels, rules and items, on any call that returns.
 
 - The quality of the estimates, and that the rounds settle, on invented data whose true labels are known. No real data set has been tried.
 - What depends on the values of floats: that an accuracy is between 0 and 1, that a weight is the logarithm of that accuracy's odds, and that a rule's guessed votes can't move its accuracy further than if they were all right or all wrong.
+- That lone votes don't outweigh checked ones, and that a source that nothing checks changes no other estimate.
 - That no call panics, and so that the odds stay finite.
 - The wording of refusals, and the large inputs in test/large.stet.
 
