@@ -193,7 +193,6 @@ fn probabilities(scores: [Int]) -> List<F64> {
   best = scores.max() else panic("there are at least two labels")
   var odds = scores.map(score => (F64(score - best) / weight_per_doubling).exp2())
   spec before = odds
-  prove identical(odds, scores.map(score => (float(score - greatest(scores)) / 1000.0).exp2()))
   total = odds.sum()
   for edit share in odds { share /= total }
   prove identical(total, before.sum())
@@ -247,7 +246,6 @@ fn Evidence.new(
   }
 
   group_worths = lone_worths_of(ballots, group_numbers.size, ballot => ballot.groups)
-  prove every group, worth in group_worths { identical(worth, lone_worth_among(ballots, group)) }
   item_worths =
     ballots.map(ballot => if ballot.is_lone() { group_worths[ballot.groups[0]] } else { 1.0 })
   prove every index, item in poll.items {

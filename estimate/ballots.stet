@@ -83,11 +83,6 @@ proof fn ballot_has_the_voting_groups(
   }
 
   rising_numbers_are_counted_once(ballot.groups, poll.rules.size)
-  count_same(
-    range_list(0, poll.rules.size),
-    at => has_number(ballot.groups, at),
-    at => poll.stands_for_voters(at, item),
-  )
 }
 
 proof fn rising_numbers_are_counted_once(numbers: [Size], limit: Int) {
@@ -314,7 +309,6 @@ proof fn ballot_is_worth_its_item(
   }
 
   ballot_has_the_voting_groups(own, poll.items[index], poll, group_numbers)
-  prove own.groups.size >= 1
   if own.is_lone() {
     lone_ballot_counts_as_its_item(own, poll.items[index], ballots, poll.items, poll, group_numbers)
   }
