@@ -4,11 +4,7 @@
 import random
 import roughvote { Item, Label, Rule, fit }
 import ./polls
-import ./worlds { Habit, invent }
-
-fn separate_rules(count: Size) -> List<Rule> {
-  List.filled_by(count, at => Rule { name: "rule {at}", group: "group {at}" })
-}
+import ./worlds { Habit, invent, separate_rules }
 
 test "a rule that's contradicted whenever it's checked gets no weight by also voting alone" {
   checked =

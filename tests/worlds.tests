@@ -4,6 +4,10 @@ import random
 import roughvote
 import roughvote { Fit, Item, Label, Model, Rule, WeightedRule }
 
+pub fn separate_rules(count: Size) -> List<Rule> {
+  List.filled_by(count, at => Rule { name: "rule {at}", group: "group {at}" })
+}
+
 pub type Habit =
   // It votes on a share of all items, for any label.
   | general(coverage: F64, accuracy: F64)

@@ -1,0 +1,91 @@
+// A fitted model has to allow for how common each label is.
+
+import roughvote { Item, Label, Model, Verdict, fit }
+import ./worlds { Habit, invent, separate_rules }
+
+const ham = 0
+const spam = 1
+
+// How a rule votes on one label's items: each vote, with its number of parts.
+data Mix { parts: List<(Label?, Int)> }
+
+// Items with this answer, on which the rules are independent in exactly these proportions.
+fn exact_items(answer: Label, count: Int, mixes: [Mix]) -> List<Item> {
+  var patterns: List<(List<Label?>, Int)> = [([], count)]
+  for mix in mixes {
+    whole = mix.parts.sum(((_, part)) => part)
+    patterns = patterns.flat_map(((votes, size)) => {
+      mix.parts.map(((vote, part)) => (votes + [vote], size * part / whole))
+    })
+  }
+
+  items = patterns.flat_map(((votes, size)) => List.filled(size, Item { votes, known: answer }))
+  expect items.size == count
+  items
+}
+
+fn sometimes(label: Label, part: Int, whole: Int) -> Mix {
+  Mix { parts: [(label, part), (none, whole - part)] }
+}
+
+// It always votes, and picks the answer `odds` times as often as any one other label.
+fn usually(answer: Label, odds: Int, label_count: Int) -> Mix {
+  Mix {
+    parts: List.filled_by(
+      label_count,
+      label => (some(label), if label == answer { odds } else { 1 }),
+    ),
+  }
+}
+
+fn verdict_on(model: Model, votes: [Label?]) -> Verdict { model.label(Item { votes }, 0) }
+
+fn is_near(number: Int, wanted: Int) -> Bool { (number - wanted).abs() <= 100 }
+
+test "rules for a rare label earn weight, though they're wrong more often than right" {
+  items = exact_items(ham, 16_000, List.filled(3, sometimes(spam, 1, 20)) + [sometimes(ham, 1, 2)])
+    + exact_items(spam, 400, List.filled(3, sometimes(spam, 1, 2)) + [sometimes(ham, 1, 10)])
+  fitted = fit(2, separate_rules(4), items)
+  model = fitted.model
+  expect fitted.accuracies[..3].all(accuracy => accuracy.to_fixed(3) == "0.202")
+  expect model.rules[..3].all(rule => rule.weight > 0)
+  expect verdict_on(model, [spam, spam, spam, none]).label() == spam
+  expect verdict_on(model, [spam, spam, spam, ham]).label() != ham
+  expect verdict_on(model, [spam, none, none, ham]).label() == ham
+  expect verdict_on(model, [spam, none, none, none]) == :too_close(0)
+}
+
+test "a bare majority for a rare label isn't enough, whether or not the answers are known" {
+  var items = exact_items(ham, 9500, List.filled(3, usually(ham, 4, 2)))
+    + exact_items(spam, 500, List.filled(3, usually(spam, 4, 2)))
+  if each(false, true) {
+    for edit item in items { item.known = none }
+  }
+
+  model = fit(2, separate_rules(3), items).model
+  expect model.rules.all(rule => is_near(rule.weight, 2000))
+  expect verdict_on(model, [spam, spam, spam]) is :labeled(1, margin) and is_near(margin, 1752)
+  expect verdict_on(model, [spam, spam, ham]) is :labeled(0, lead) and is_near(lead, 2248)
+}
+
+// Fits without known answers, and returns each new item's true label and the one that it's given.
+fn keyword_outcomes(spam_share: F64, seed: Int) -> List<(Label, Label?)> {
+  habits =
+    List.filled(6, Habit.keyword(spam, 0.3, 0.03)) + List.filled(4, Habit.keyword(ham, 0.3, 0.03))
+  shares = [1.0 - spam_share, spam_share]
+  model = invent(shares, habits, 10_000, seed).fit().model
+  unseen = invent(shares, habits, 20_000, 100 + seed)
+  List.filled_by(20_000, at => (unseen.truths[at], model.label(unseen.items[at], 0).label()))
+}
+
+test "keyword rules find a rare label without any known answer" {
+  outcomes = keyword_outcomes(0.03, each(0..3))
+  found = outcomes.count(((truth, given)) => truth == spam and given == spam)
+  expect 100 * found >= 45 * outcomes.count(((truth, _)) => truth == spam)
+  expect 100 * found >= 75 * outcomes.count(((_, given)) => given == spam)
+}
+
+test "the same rules still do well when neither label is rare" {
+  outcomes = keyword_outcomes(0.5, each(0..3))
+  expect 100 * outcomes.count(((truth, given)) => given == truth) >= 76 * outcomes.size
+}
