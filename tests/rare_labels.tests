@@ -1,5 +1,6 @@
 // A fitted model has to allow for how common each label is.
 
+import random
 import roughvote { Item, Label, Model, Verdict, fit }
 import ./worlds { Habit, invent, separate_rules }
 
@@ -88,4 +89,76 @@ test "keyword rules find a rare label without any known answer" {
 test "the same rules still do well when neither label is rare" {
   outcomes = keyword_outcomes(0.5, each(0..3))
   expect 100 * outcomes.count(((truth, given)) => given == truth) >= 76 * outcomes.size
+}
+
+// How many items each label has, in parts. One may be 60 times as common as another.
+fn draw_shares(edit rng: random.Rng) -> List<Int> {
+  List.filled_by(2 + rng.below(2), _ => 1 + rng.below(if rng.chance(0.5) { 3 } else { 60 }))
+}
+
+fn points(odds: F64) -> Int {
+  (1000.0 * odds.log2()).round().to_int() else panic("the odds are positive and finite")
+}
+
+// Rules like these are just what a model can describe, so counting the items gives the right
+// margin.
+test "a verdict gives the odds among the items that have those votes" (seed: u64) {
+  var rng = random.new(Int.wrap(seed))
+  shares = draw_shares(edit rng)
+  odds = List.filled_by(2 + rng.below(2), _ => 2 + rng.below(3))
+  whole = odds.map(right => right + shares.size - 1)
+  var unit = 1
+  for parts in whole { unit *= parts }
+  unit *= (200).ceil_div(unit)
+
+  var items = List<Item>(), counts = Map<List<Label?>, List<Int>>()
+  for answer, share in shares {
+    items += exact_items(
+      answer,
+      share * unit,
+      odds.map(right => usually(answer, right, shares.size)),
+    )
+  }
+
+  for item in items {
+    answer = item.known else panic("every answer is known")
+    counts.get_or_insert(item.votes, List.filled(shares.size, 0))[answer] += 1
+  }
+
+  model = fit(shares.size, separate_rules(odds.size), items).model
+  for votes, by_label in counts {
+    ranked = List.filled_by(shares.size, label => (by_label[label], label)).sorted().reversed()
+    likeliest = ranked[0].1
+    lead = points(F64(ranked[0].0) / F64(ranked[1].0))
+    match verdict_on(model, votes) {
+      :labeled(label, margin) =>
+        expect is_near(if label == likeliest { margin } else { -margin }, lead)
+      else => expect is_near(lead, 0) or not votes.has(likeliest)
+    }
+  }
+}
+
+test "a one-label rule's weight is how far its vote moves that label's odds" (seed: u64) {
+  var rng = random.new(Int.wrap(seed))
+  shares = draw_shares(edit rng)
+  label = rng.below(shares.size)
+
+  // The second rule always votes, so that every item counts.
+  var items = List<Item>()
+  for answer, share in shares {
+    mixes = [
+      sometimes(label, 2 + rng.below(if answer == label { 8 } else { 3 }), 10),
+      sometimes(0, 1, 1),
+    ]
+    items += exact_items(answer, share * 300, mixes)
+  }
+
+  voted = items.filter(item => item.votes[0] == label)
+  moved = points(odds_of(label, voted) / odds_of(label, items))
+  expect is_near(fit(shares.size, separate_rules(2), items).model.rules[0].weight, max(moved, 0))
+}
+
+fn odds_of(label: Label, items: [Item]) -> F64 {
+  count = items.count(item => item.known == label)
+  F64(count) / F64(items.size - count)
 }
