@@ -10,16 +10,18 @@
 
 ## What must always hold
 1. An item on which every rule abstains gets no label from the rules.
-2. An item whose margin is below the one I asked for gets no label, and neither does a tie. One that reaches it gets the leading label.
-3. Adding an exact copy of a rule to its group changes nothing: no weight, label, margin or count.
+2. An item whose margin is below the one I asked for gets no label, and neither does a tie. One that reaches it gets the leading label, if a rule whose weight is above 0 voted for that. Otherwise it's too close, with margin 0.
+3. Adding an exact copy of a rule to its group changes nothing: no weight, head start, label, margin or count.
 4. An answer that I supplied is never overwritten by an estimate.
-5. An item never gets a label that no rule voted for.
+5. An item never gets a label that no rule voted for, however common that label is.
 6. Votes that don't fit the rules or the labels are refused, and never guessed at.
 7. Votes that nothing checks never outweigh those that were checked, and a source that nothing checks changes no other rule's estimate.
+8. A model made from weights alone has head starts of 0, so only its weights decide its verdicts and reports.
 
 ## Other rules
 - An item with a known answer is checked like any other, so bad votes on it are refused.
 - Rules' names are only for reports, and needn't differ. Groups are the same only if their names are spelled exactly alike.
+- An empty list of head starts is refused like any other of the wrong length. To give none, I call `Model.new`.
 - The order of the rules changes no result.
 - An item whose only votes have weight 0 is `:too_close(0)`, and not `:no_votes`.
 - An item on which every rule abstains has no effect on a fit, even if its answer is known.

@@ -89,17 +89,42 @@ internal spec fn total_score(rules: [WeightedRule], votes: [Label?], label: Int)
   range_list(0, rules.size).sum(at => added_at(rules, votes, label, at))
 }
 
-// No label scores more than this one, and the next best scores exactly `margin` less.
+pub spec fn Model.start_of(self, label: Int) -> Int { start_in(@starts, label) }
+
+spec fn start_in(starts: [Weight], label: Int) -> Int {
+  if 0 <= label < starts.size { starts[label] } else { 0 }
+}
+
+spec fn are_top_two(starts: [Weight], label_count: Int, first: Int, second: Int) -> Bool {
+  0 <= first < label_count
+    and 0 <= second < label_count
+    and first != second
+    and start_in(starts, second) <= start_in(starts, first)
+    and every other, start in starts { other == first or start <= start_in(starts, second) }
+}
+
+spec fn Model.score(self, votes: [Label?], label: Int) -> Int {
+  @start_of(label) + total_score(@rules, votes, label)
+}
+
+// A rule whose weight is above 0 voted for the label.
+spec fn Model.is_backed(self, votes: [Label?], label: Int) -> Bool {
+  votes.size == @rules.size and any at, rule in @rules {
+    rule.weight > 0 and votes[at] is some(given) and given == label
+  }
+}
+
+// The best of the other labels scores exactly `margin` less than this one.
 spec fn Model.leads_by(self, votes: [Label?], label: Int, margin: Int) -> Bool {
-  next_best = total_score(@rules, votes, label) - margin
+  next_best = @score(votes, label) - margin
   0 <= label < @label_count
-    and margin >= 0
-    and (every other in 0..@label_count {
-      other == label or total_score(@rules, votes, other) <= next_best
-    })
-    and any other in 0..@label_count {
-      other != label and total_score(@rules, votes, other) == next_best
-    }
+    and (every other in 0..@label_count { other == label or @score(votes, other) <= next_best })
+    and any other in 0..@label_count { other != label and @score(votes, other) == next_best }
+}
+
+// The label is backed, and is ahead of every other by exactly `margin`.
+spec fn Model.wins_by(self, votes: [Label?], label: Int, margin: Int) -> Bool {
+  margin > 0 and @is_backed(votes, label) and @leads_by(votes, label, margin)
 }
 
 pub spec fn Model.is_right(self, verdict: Verdict, item: Item, min_margin: Int) -> Bool {
@@ -109,11 +134,21 @@ pub spec fn Model.is_right(self, verdict: Verdict, item: Item, min_margin: Int) 
     :known(label) => item.known == label
     :no_votes => item.known is none and is_silent
     :labeled(label, margin) =>
-      is_contest and @leads_by(item.votes, label, margin) and margin >= max(min_margin, 1)
+      is_contest and @wins_by(item.votes, label, margin) and margin >= min_margin
     :too_close(margin) => is_contest
-      and margin < max(min_margin, 1)
-      and any label in 0..@label_count { @leads_by(item.votes, label, margin) }
+      and if margin == 0 {
+        every label in 0..@label_count { not @gives(item.votes, label, 0) }
+      } else {
+        margin < min_margin and any label in 0..@label_count { @wins_by(item.votes, label, margin) }
+      }
   }
+}
+
+proof fn backing_adds_to_the_score(model: Model, votes: [Label?], label: Int) {
+  require votes.size == model.rules.size
+
+  claim total_score(model.rules, votes, label) >= 0
+  claim model.is_backed(votes, label) == (total_score(model.rules, votes, label) > 0)
 }
 
 proof fn unvoted_scores_nothing(rules: [WeightedRule], votes: [Label?], label: Int) {

@@ -1,5 +1,5 @@
-// Frozen weights, and the count that turns an item's votes into a verdict. It uses only whole
-// numbers, so the same weights give the same verdicts on every machine.
+// Frozen weights and head starts, and the count that turns an item's votes into a verdict. It uses
+// only whole numbers, so the same model gives the same verdicts on every machine.
 
 part of roughvote
 
@@ -12,13 +12,20 @@ pub type Model {
   pub readonly label_count: LabelCount,
   pub readonly rules: List<WeightedRule>,
   group_numbers: List<Size>,
+  // Each label's head start. It's empty if none were given, so that those labels take no memory.
+  starts: List<Weight>,
+  // The labels with the highest head start and the next highest.
+  favorite: Label,
+  runner_up: Label,
 }
+  claim @starts.size == 0 or @starts.size == @label_count
+  claim are_top_two(@starts, @label_count, @favorite, @runner_up)
   claim @group_numbers.size == @rules.size
   claim every at, number in @group_numbers {
     number <= at and @rules[number].group == @rules[at].group and starts_group(@rules, number)
   }
 
-// A margin is the leading label's score minus the next best.
+// A margin is the leading label's score minus the next best, or 0 if no vote adds to that score.
 pub type Verdict =
   | known(label: Label)
   | labeled(label: Label, margin: Int)
@@ -33,12 +40,73 @@ pub fn Verdict.label(self) -> Label? {
   }
 }
 
-// Makes a model from weights that were saved or chosen by hand.
+// Makes a model from weights that were saved or chosen by hand. Every head start is 0.
 pub fn Model.new(label_count: LabelCount, take rules: List<WeightedRule>) -> Model {
   claim result.label_count == label_count and result.rules == old rules
+  claim every label in 0..label_count { result.start_of(label) == 0 }
 
   group_numbers = number_groups(rules.map(rule => rule.group))
-  Model { label_count, rules, group_numbers }
+  Model { label_count, rules, group_numbers, starts: [], favorite: 0, runner_up: 1 }
+}
+
+pub data WrongHeadStartCount { expected: LabelCount, found: Size }
+
+pub WrongHeadStartCount is Shown {
+  fn text(self) -> Text {
+    "expected {@expected} head starts, one for each label, but found {@found}"
+  }
+}
+
+// Makes a model from weights and head starts that were saved or chosen by hand.
+pub fn Model.with_head_starts(
+  label_count: LabelCount,
+  take rules: List<WeightedRule>,
+  head_starts: [Weight],
+) -> Model fails WrongHeadStartCount {
+  claim succeeds == (head_starts.size == label_count)
+  claim if succeeds {
+    result.label_count == label_count
+      and result.rules == old rules
+      and every label, start in head_starts { result.start_of(label) == start }
+  }
+
+  if head_starts.size != label_count {
+    fail WrongHeadStartCount { expected: label_count, found: head_starts.size }
+  }
+
+  (favorite, runner_up) = top_two(head_starts)
+  Model { ..Model.new(label_count, rules), starts: head_starts, favorite, runner_up }
+}
+
+// Returns the positions of the highest head start and the next highest.
+fn top_two(starts: [Weight]) -> (Label, Label) {
+  proved require starts.size >= 2
+
+  claim are_top_two(starts, starts.size, result.0, result.1)
+
+  var first = 0, second = 1
+  for label in 1..starts.size {
+    invariant second < starts.size and are_top_two(starts[..label], max(label, 2), first, second)
+
+    if starts[label] > starts[first] {
+      (first, second) = (label, first)
+    } else if starts[label] > starts[second] {
+      second = label
+    }
+  }
+
+  (first, second)
+}
+
+// Returns what each label scores before any vote. Save these along with the rules.
+pub fn Model.head_starts(self) -> List<Weight> {
+  claim result.size == @label_count and every label, start in result { start == @start_of(label) }
+
+  List.filled_by(@label_count, label => @head_start(label))
+}
+
+fn Model.head_start(self, label: Label) -> Weight {
+  if @starts.is_empty() { 0 } else { @starts[label] }
 }
 
 // Gives each rule its group's number, which is the position of the group's first rule.
@@ -58,7 +126,8 @@ fn number_groups(groups: [Text]) -> List<Size> {
 }
 
 // Returns the item's known answer if it has one, and otherwise counts its votes. The leading label
-// has to be at least `min_margin` ahead, and a tie is too close even if that's 0.
+// needs a vote whose weight is above 0. It also has to be at least `min_margin` ahead, and a tie is
+// too close even if that's 0.
 pub fn Model.label(self, item: Item, min_margin: Size) -> Verdict fails Problem {
   claim succeeds == item.fits(@rules.size, @label_count)
   claim if fails problem { item.has_problem(problem, @rules.size, @label_count) }
@@ -72,12 +141,13 @@ pub fn Model.label(self, item: Item, min_margin: Size) -> Verdict fails Problem 
   // Whatever the scores are, these harms never happen.
   claim if succeeds and item.known is some(answer) { result.label() == answer }
   claim if succeeds and item.known is none and result.label() is some(given) {
-    any vote in item.votes { vote == given }
+    any at, vote in item.votes { vote == given and @rules[at].weight > 0 }
   }
 
   item.check(@rules.size, @label_count)
   if item.known is some(answer) { return :known(answer) }
   lead = @lead(item.votes) else return :no_votes
+  if lead.margin < 0 or not lead.is_backed { return :too_close(0) }
   if is_enough(lead.margin, min_margin) {
     :labeled(lead.label, lead.margin)
   } else {
@@ -87,33 +157,35 @@ pub fn Model.label(self, item: Item, min_margin: Size) -> Verdict fails Problem 
 
 fn is_enough(margin: Int, min_margin: Size) -> Bool { margin > 0 and margin >= min_margin }
 
-data Lead { label: Label, margin: Int }
+// The margin is below 0 if a label without votes is further ahead.
+data Lead { label: Label, margin: Int, is_backed: Bool }
 
-// Returns a label with the highest score, or none if every rule abstains. A label that has no votes
-// scores 0, so only the others need counting.
+// Returns a label with the highest score of those voted for, or none if every rule abstains. A
+// label that has no votes scores just its head start, so only the highest of those can matter.
 fn Model.lead(self, votes: [Label?]) -> Lead? {
   proved require votes.size == @rules.size and are_in_range(votes, @label_count)
 
   claim (result is none) == every vote in votes { vote is none }
   claim if result is some(lead) {
-    votes.has(lead.label) and @leads_by(votes, lead.label, lead.margin)
+    votes.has(lead.label)
+      and @leads_by(votes, lead.label, lead.margin)
+      and lead.is_backed == @is_backed(votes, lead.label)
+      and every other in 0..@label_count {
+        not @is_backed(votes, other) or @score(votes, other) <= @score(votes, lead.label)
+      }
   }
 
   voted = voted_labels(votes)
   var leader = try voted.first()
-  var best = @score(votes, leader), second = 0
+  var best = @head_start(leader) + @support(votes, leader), second = 0
   for at in 1..voted.size {
-    invariant voted[..at].has(leader) and best == total_score(@rules, votes, leader)
+    invariant voted[..at].has(leader) and best == @score(votes, leader)
     invariant 0 <= second <= best
-    invariant every other in voted[..at] {
-      other == leader or total_score(@rules, votes, other) <= second
-    }
+    invariant every other in voted[..at] { other == leader or @score(votes, other) <= second }
+    invariant second == 0
+      or any other in voted[..at] { other != leader and @score(votes, other) == second }
 
-    invariant second == 0 or any other in voted[..at] {
-      other != leader and total_score(@rules, votes, other) == second
-    }
-
-    score = @score(votes, voted[at])
+    score = @head_start(voted[at]) + @support(votes, voted[at])
     second = max(second, min(score, best))
     if score > best { (leader, best) = (voted[at], score) }
   }
@@ -124,9 +196,9 @@ fn Model.lead(self, votes: [Label?]) -> Lead? {
     unvoted_scores_nothing(@rules, votes, other)
   }
 
-  prove second > 0 or total_score(@rules, votes, if leader == 0 { 1 } else { 0 }) == 0
-
-  Lead { label: leader, margin: best - second }
+  rival = if leader == @favorite { @runner_up } else { @favorite }
+  margin = best - max(second, Int(@head_start(rival)))
+  Lead { label: leader, margin, is_backed: best > @head_start(leader) }
 }
 
 fn voted_labels(votes: [Label?]) -> List<Label> {
@@ -144,9 +216,9 @@ fn voted_labels(votes: [Label?]) -> List<Label> {
   labels
 }
 
-// Each group adds only the weight of its strongest rule that voted for the label. That's why a copy
-// of a rule adds nothing.
-fn Model.score(self, votes: [Label?], label: Label) -> Int {
+// Returns what the votes add to a label's head start. Each group adds only the weight of its
+// strongest rule that voted for the label. That's why a copy of a rule adds nothing.
+fn Model.support(self, votes: [Label?], label: Label) -> Int {
   proved require votes.size == @rules.size
 
   claim result == total_score(@rules, votes, label) and result >= 0

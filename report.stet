@@ -40,6 +40,7 @@ pub fn Model.report(self, items: [Item], min_margin: Size) -> List<RuleReport> f
     }
 
     if verdict is :labeled(label, margin) {
+      support = @support(item.votes, label)
       spec counted = reports
       for at, loss in @losses(item.votes, label) {
         invariant every i, report in reports {
@@ -49,7 +50,9 @@ pub fn Model.report(self, items: [Item], min_margin: Size) -> List<RuleReport> f
         }
 
         proof decisive_by_loss(self, item, at, label, margin, min_margin)
-        if not is_enough(margin - loss, min_margin) { reports[at].decisive += 1 }
+
+        // A head start alone can't keep the label.
+        if loss == support or not is_enough(margin - loss, min_margin) { reports[at].decisive += 1 }
       }
     }
   }

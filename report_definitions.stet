@@ -29,11 +29,11 @@ spec fn Model.is_decisive(self, item: Item, rule: Int, min_margin: Int) -> Bool 
     and not @gives(withdrawn(@rules, item.votes, rule), label, min_margin)
 }
 
-// The label is far enough ahead of every other. `Model.label` claims that it's given just then.
+// The label is backed, and far enough ahead of every other. `Model.label` claims that it's given
+// just then.
 pub spec fn Model.gives(self, votes: [Label?], label: Int, min_margin: Int) -> Bool {
-  every other in 0..@label_count {
-    other == label
-      or total_score(@rules, votes, label) - total_score(@rules, votes, other) >= max(min_margin, 1)
+  @is_backed(votes, label) and every other in 0..@label_count {
+    other == label or @score(votes, label) - @score(votes, other) >= max(min_margin, 1)
   }
 }
 
@@ -71,7 +71,7 @@ proof fn withdrawing_moves_one_group(
   )
 }
 
-// A vote is decisive just if the margin, less what the label loses with it, is too small.
+// A vote is decisive just if the label loses all its support with it, or too much of its margin.
 proof fn decisive_by_loss(
   model: Model,
   item: Item,
@@ -82,11 +82,12 @@ proof fn decisive_by_loss(
 ) {
   require item.fits(model.rules.size, model.label_count) and item.known is none
   require 0 <= rule < model.rules.size
-  require model.leads_by(item.votes, label, margin) and margin >= max(min_margin, 1)
+  require model.wins_by(item.votes, label, margin) and margin >= min_margin
 
   spec rest = withdrawn(model.rules, item.votes, rule)
   spec loss = total_score(model.rules, item.votes, label) - total_score(model.rules, rest, label)
-  claim model.is_decisive(item, rule, min_margin) == (margin - loss < max(min_margin, 1))
+  claim model.is_decisive(item, rule, min_margin)
+    == (loss == total_score(model.rules, item.votes, label) or margin - loss < max(min_margin, 1))
 
   prove every other in 0..model.label_count {
     item.votes[rule] == other

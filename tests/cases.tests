@@ -1,6 +1,6 @@
 // Small generated problems. There are few groups, weights and labels, so that they often tie.
 
-import roughvote { Item, Label, Model, Rule, WeightedRule }
+import roughvote { Item, Label, Model, Rule, Weight, WeightedRule }
 
 pub const label_count = 3
 
@@ -11,11 +11,15 @@ pub type SmallMargin = Int where 0 <= it <= 6
 // A rule, with its vote on one item.
 pub data Voter { group: Small, weight: SmallWeight, vote: Small? }
 
-pub fn model_of(voters: [Voter]) -> Model {
+pub type HeadStarts = [SmallWeight; label_count]
+
+// Without head starts, the model is made from its weights alone.
+pub fn model_of(voters: [Voter], starts: HeadStarts? = none) -> Model {
   rules =
     voters.map(voter => WeightedRule { name: "rule", group: "{voter.group}", weight: voter.weight })
 
-  Model.new(label_count, rules)
+  given = starts else return Model.new(label_count, rules)
+  Model.with_head_starts(label_count, rules, given.map(start => Weight(start)))
 }
 
 pub fn item_of(voters: [Voter]) -> Item {

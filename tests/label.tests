@@ -1,5 +1,5 @@
 import roughvote { Item, Model, Problem, WeightedRule }
-import ./cases { Small, SmallMargin, Voter, item_of, model_of, with_copy }
+import ./cases { HeadStarts, Small, SmallMargin, Voter, item_of, model_of, with_copy }
 import ./plain
 
 const ham = 0
@@ -73,22 +73,33 @@ expect "{Problem.wrong_vote_count(4, 1)}" == "expected 4 votes, one for each rul
 expect "{Problem.vote_out_of_range(2, -1)}" == "rule 2 voted for -1, which isn't a label"
 expect "{Problem.known_out_of_range(2)}" == "the known answer is 2, which isn't a label"
 
-test "verdicts match the plain version" (voters: List<Voter>, margin: SmallMargin) {
-  expect model_of(voters).label(item_of(voters), margin) == plain.verdict(voters, margin)
+test "verdicts match the plain version" (
+  voters: List<Voter>,
+  starts: HeadStarts?,
+  margin: SmallMargin,
+) {
+  expect model_of(voters, starts).label(item_of(voters), margin)
+    == plain.verdict(voters, starts, margin)
 }
 
-test "a known answer beats any votes" (voters: List<Voter>, known: Small, margin: SmallMargin) {
-  expect model_of(voters).label(Item { ..item_of(voters), known }, margin) == :known(known)
+test "a known answer beats any votes" (
+  voters: List<Voter>,
+  starts: HeadStarts?,
+  known: Small,
+  margin: SmallMargin,
+) {
+  expect model_of(voters, starts).label(Item { ..item_of(voters), known }, margin) == :known(known)
 }
 
 test "a copy of a rule, put anywhere, changes no verdict" (
   voters: List<Voter>,
+  starts: HeadStarts?,
   which: u8,
   place: u8,
   margin: SmallMargin,
 ) {
   if voters.is_empty() { return }
   more = with_copy(voters, which, place)
-  before = model_of(voters).label(item_of(voters), margin)
-  expect model_of(more).label(item_of(more), margin) == before
+  before = model_of(voters, starts).label(item_of(voters), margin)
+  expect model_of(more, starts).label(item_of(more), margin) == before
 }

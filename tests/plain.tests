@@ -1,9 +1,9 @@
 // A slow, obvious version of the count. It calls none of the package's code.
 
 import roughvote { Label, RuleReport, Verdict }
-import ./cases { Answers, Column, Voter, label_count, voters_on }
+import ./cases { Answers, Column, HeadStarts, Voter, label_count, voters_on }
 
-fn score(voters: [Voter], label: Label) -> Int {
+fn support(voters: [Voter], label: Label) -> Int {
   var total = 0
   for group in Set.of(voters.map(voter => voter.group)) {
     backers = voters.filter(voter => voter.group == group and voter.vote == label)
@@ -13,9 +13,16 @@ fn score(voters: [Voter], label: Label) -> Int {
   total
 }
 
-pub fn verdict(voters: [Voter], min_margin: Int) -> Verdict {
+pub fn verdict(voters: [Voter], starts: HeadStarts?, min_margin: Int) -> Verdict {
   if voters.all(voter => voter.vote is none) { return :no_votes }
-  ranked = List.filled_by(label_count, label => (score(voters, label), label)).sorted().reversed()
+  head_starts = starts else [0; label_count]
+  scores =
+    List.filled_by(label_count, label => (head_starts[label] + support(voters, label), label))
+  ranked = scores.sorted().reversed()
+  if not voters.any(voter => voter.weight > 0 and voter.vote == ranked[0].1) {
+    return :too_close(0)
+  }
+
   margin = ranked[0].0 - ranked[1].0
   if margin == 0 or margin < min_margin {
     :too_close(margin)
@@ -25,13 +32,18 @@ pub fn verdict(voters: [Voter], min_margin: Int) -> Verdict {
 }
 
 // Withdraws the vote, along with those that are just like it, and counts again.
-fn is_decisive(voters: [Voter], voter: Voter, min_margin: Int) -> Bool {
-  :labeled(label, _) = verdict(voters, min_margin) else return false
-  without = verdict(voters.filter(other => other != voter), min_margin)
+fn is_decisive(voters: [Voter], voter: Voter, starts: HeadStarts?, min_margin: Int) -> Bool {
+  :labeled(label, _) = verdict(voters, starts, min_margin) else return false
+  without = verdict(voters.filter(other => other != voter), starts, min_margin)
   voter.vote == label and not (without is :labeled(still, _) and still == label)
 }
 
-pub fn report(columns: [Column], answers: Answers, min_margin: Int) -> List<RuleReport> {
+pub fn report(
+  columns: [Column],
+  answers: Answers,
+  starts: HeadStarts?,
+  min_margin: Int,
+) -> List<RuleReport> {
   List.filled_by(columns.size, at => {
     var counts = RuleReport { name: "rule" }
     for index, answer in answers {
@@ -39,7 +51,9 @@ pub fn report(columns: [Column], answers: Answers, min_margin: Int) -> List<Rule
       vote = voters[at].vote else continue
       counts.coverage += 1
       if voters.any(other => other.vote is some(label) and label != vote) { counts.conflicts += 1 }
-      if answer is none and is_decisive(voters, voters[at], min_margin) { counts.decisive += 1 }
+      if answer is none and is_decisive(voters, voters[at], starts, min_margin) {
+        counts.decisive += 1
+      }
     }
 
     counts

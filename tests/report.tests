@@ -1,5 +1,7 @@
 import roughvote { BadItem, Item, Model, RuleReport, WeightedRule }
-import ./cases { Answers, Column, SmallMargin, items_of, model_of, voters_on, with_copy }
+import ./cases {
+  Answers, Column, HeadStarts, SmallMargin, items_of, model_of, voters_on, with_copy,
+}
 import ./plain
 
 fn abc_model() -> Model {
@@ -41,28 +43,35 @@ test "a report says which item it refused" {
   expect "{refusal}" == "item 1: rule 1 voted for 7, which isn't a label"
 }
 
-fn report_on(columns: [Column], answers: Answers, margin: Size) -> List<RuleReport> {
-  model_of(voters_on(columns, 0)).report(items_of(columns, answers), margin)
+fn report_on(
+  columns: [Column],
+  answers: Answers,
+  starts: HeadStarts?,
+  margin: Size,
+) -> List<RuleReport> {
+  model_of(voters_on(columns, 0), starts).report(items_of(columns, answers), margin)
 }
 
 test "reports match the plain version" (
   columns: List<Column>,
   answers: Answers,
+  starts: HeadStarts?,
   margin: SmallMargin,
 ) {
   known = each(answers, [none; 5])
-  expect report_on(columns, known, margin) == plain.report(columns, known, margin)
+  expect report_on(columns, known, starts, margin) == plain.report(columns, known, starts, margin)
 }
 
 test "a copy gets its original's report, and changes no other" (
   columns: List<Column>,
   answers: Answers,
+  starts: HeadStarts?,
   which: u8,
   place: u8,
   margin: SmallMargin,
 ) {
   if columns.is_empty() { return }
   known = each(answers, [none; 5])
-  expected = with_copy(report_on(columns, known, margin), which, place)
-  expect report_on(with_copy(columns, which, place), known, margin) == expected
+  expected = with_copy(report_on(columns, known, starts, margin), which, place)
+  expect report_on(with_copy(columns, which, place), known, starts, margin) == expected
 }
