@@ -15,7 +15,7 @@
 4. An answer that I supplied is never overwritten by an estimate.
 5. An item never gets a label that no rule voted for, however common that label is.
 6. Votes that don't fit the rules or the labels are refused, and never guessed at.
-7. Votes that nothing checks never outweigh those that were checked, and a source that nothing checks changes no other rule's estimate.
+7. Votes that nothing checks never outweigh those that were checked, and a source that nothing checks changes no head start and no other rule's estimate.
 8. A model made from weights alone has head starts of 0, so only its weights decide its verdicts and reports.
 
 ## Other rules

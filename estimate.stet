@@ -1,5 +1,6 @@
 // Estimates how often each rule is right, by alternating between guessing the items' labels from
-// the rules' strengths, and scoring the rules against those guesses.
+// the rules' strengths, and scoring the rules against those guesses. The last round's totals then
+// give the model's head starts and weights.
 //
 // A copy of a rule must change no bit of the result. So whatever is added up across rules is a
 // whole number, with one term for each group, and floats are only added up across items and labels.
@@ -38,8 +39,9 @@ pub fn Record.accuracy(self, label_count: LabelCount) -> F64 {
   record.right / (record.right + record.wrong)
 }
 
-// The logarithm of the odds that the rule's vote is right, against any one other label.
-pub fn Record.weight(self, label_count: LabelCount) -> Weight {
+// The logarithm of the odds that the rule's vote is right, against any one other label. That's its
+// weight if the labels are equally common.
+fn Record.weight(self, label_count: LabelCount) -> Weight {
   claim result == @points(label_count)
 
   record = @smoothed(label_count)
@@ -53,7 +55,13 @@ fn weight_of(odds: F64) -> Weight {
   Weight((weight_per_doubling * odds.log2()).round().to_int() else panic("the odds are finite"))
 }
 
-pub data Estimate { records: List<Record>, rounds: RoundLimit, is_settled: Bool }
+pub data Estimate {
+  records: List<Record>,
+  weights: List<Weight>,
+  head_starts: List<Weight>,
+  rounds: RoundLimit,
+  is_settled: Bool,
+}
 
 // The rules are only for the claims, which go by the groups' names and not their numbers.
 // If this were `pub`, each project that imports the package would prove its requirements again.
@@ -74,6 +82,9 @@ internal fn run(
     identical(record, poll.record_after(result.rounds, rule))
   }
 
+  claim result.weights == poll.weights_after(result.rounds)
+  claim result.head_starts == poll.head_starts_after(result.rounds)
+
   evidence = Evidence.new(label_count, rules, group_numbers, items)
 
   // The known answers choose the starting point, so a few can overrule a majority that's wrong.
@@ -93,7 +104,10 @@ internal fn run(
       are_near(next.strengths, belief.strengths) and are_near(next.head_starts, belief.head_starts)
     prove is_settled == poll.settles_in(rounds)
     if is_settled or rounds >= max_rounds {
-      return Estimate { records: tally.records.map(combined), rounds, is_settled }
+      records = tally.records.map(combined)
+      weights = evidence.weights(records, tally.item_counts)
+      head_starts = above_the_least(next.head_starts)
+      return Estimate { records, weights, head_starts, rounds, is_settled }
     }
 
     belief = next
@@ -472,4 +486,90 @@ fn combined(records: [Record]) -> Record {
   claim identical(result, added_up(records))
 
   Record { right: records.sum(record => record.right), wrong: records.sum(record => record.wrong) }
+}
+
+fn above_the_least(head_starts: [Weight]) -> List<Weight> {
+  claim result == lowered(head_starts)
+
+  least = head_starts.min() else panic("there are at least two labels")
+  head_starts.map(start => start - least)
+}
+
+// Returns how far each rule's vote moves the odds of the label that it's for.
+fn Evidence.weights(self, records: [Record], item_counts: [F64]) -> List<Weight> {
+  proved require records.size == @poll.rules.size and item_counts.size == @label_count
+
+  claim result.size == records.size
+  claim every rule, weight in result {
+    weight == weight_for(records[rule].wrong, @poll.vote_counts(rule), odds_for(item_counts))
+  }
+
+  // As in the head starts, each label has one imaginary item.
+  total = item_counts.sum() + F64(item_counts.size)
+  odds = item_counts.map(count => (1.0 + count) / (total - (1.0 + count)))
+  vote_counts = @vote_counts()
+  List.filled_by(
+    records.size,
+    rule => matching_weight(records[rule].wrong, vote_counts[rule], odds),
+  )
+}
+
+// Returns how often each rule voted for each label, with lone votes at their worth.
+fn Evidence.vote_counts(self) -> List<List<F64>> {
+  claim result.size == @poll.rules.size
+  claim every rule, row in result { identical(row, @poll.vote_counts(rule)) }
+
+  var counts = List.filled(@group_numbers.size, List.filled(@label_count, 0.0))
+  for ballot in @ballots {
+    for cast in ballot.casts {
+      counts[cast.rule][cast.label] += if ballot.is_lone() { @lone_worths[cast.rule] } else { 1.0 }
+    }
+  }
+
+  counts
+}
+
+// Returns the weight at which a model would expect a rule to be wrong as often as it was. `odds`
+// has each label's odds before any vote.
+//
+// There's no formula for that if the rule votes for several labels. Scaling each label's items to
+// the same count is simpler, but lets the few items of a rare label decide half of every weight.
+fn matching_weight(wrong: F64, vote_counts: [F64], odds: [F64]) -> Weight {
+  proved require vote_counts.size == odds.size and odds.size >= 2
+
+  claim result == weight_for(wrong, vote_counts, odds)
+
+  // A rule with no record multiplies the odds by one more than the number of labels.
+  usual = expected_wrong(vote_counts, odds, F64(odds.size + 1))
+  if usual == 0.0 { return Record {}.weight(odds.size) }
+
+  // The imaginary votes are for the labels that the real ones are for, and have the usual weight.
+  // As many of them are wrong as in an accuracy, so rarity can't lift a rule that's never right.
+  imaginary = Record {}.smoothed(odds.size)
+  wanted = (wrong + imaginary.wrong) * usual / (usual + imaginary.wrong)
+
+  // More weight means fewer wrong votes. Taking off a half rounds to the nearest weight.
+  var low: Weight = 0, high = Weight.max_value()
+  while low < high {
+    decreases high - low
+
+    middle = high - (high - low) / 2
+    factor = ((F64(middle) - 0.5) / weight_per_doubling).exp2()
+    if expected_wrong(vote_counts, odds, factor) >= wanted {
+      low = middle
+    } else {
+      high = middle - 1
+    }
+  }
+
+  low
+}
+
+// How many of these votes would be wrong, if each multiplied its label's odds by the factor.
+fn expected_wrong(vote_counts: [F64], odds: [F64], factor: F64) -> F64 {
+  proved require vote_counts.size == odds.size
+
+  claim identical(result, misses(vote_counts, odds, factor))
+
+  List.filled_by(odds.size, label => vote_counts[label] / (1.0 + odds[label] * factor)).sum()
 }

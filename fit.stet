@@ -16,8 +16,9 @@ pub data Fit {
   is_settled: Bool,
 }
 
-// Estimates how reliable each rule is, and freezes that as a whole-number weight. Each 1000 of
-// weight doubles the odds of the label voted for, and a rule that's no better than chance gets 0.
+// Estimates how reliable each rule is and how common each label is, and freezes those as
+// whole-number weights and head starts. Each 1000 of either doubles a label's odds. A rule whose
+// vote makes its label no likelier gets 0, and so does the rarest label.
 pub fn fit(
   label_count: LabelCount,
   rules: [Rule],
@@ -40,9 +41,19 @@ pub fn fit(
   claim if succeeds {
     result.accuracies.size == rules.size and every at, rule in result.model.rules {
       record = poll.record_after(result.rounds, at)
-      rule.weight == record.points(label_count)
+      rule.weight == poll.weights_after(result.rounds)[at]
         and identical(result.accuracies[at], record.share_right(label_count))
     }
+  }
+
+  claim if succeeds {
+    every label in 0..label_count {
+      result.model.start_of(label) == poll.head_starts_after(result.rounds)[label]
+    }
+  }
+
+  claim if succeeds {
+    any label in 0..label_count { result.model.start_of(label) == 0 }
   }
 
   for index, item in items {
@@ -52,12 +63,15 @@ pub fn fit(
   group_numbers = number_groups(rules.map(rule => rule.group))
   found = estimate.run(label_count, proof_only(rules), group_numbers, items, max_rounds)
   weighted = List.filled_by(rules.size, at => {
-    weight = found.records[at].weight(label_count)
-    WeightedRule { name: rules[at].name, group: rules[at].group, weight }
+    WeightedRule { name: rules[at].name, group: rules[at].group, weight: found.weights[at] }
   })
 
+  model = Model.with_head_starts(label_count, weighted, found.head_starts) catch _ {
+    panic("there's a head start for each label")
+  }
+
   Fit {
-    model: Model.new(label_count, weighted),
+    model,
     accuracies: found.records.map(record => record.accuracy(label_count)),
     rounds: found.rounds,
     is_settled: found.is_settled,

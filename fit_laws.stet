@@ -109,8 +109,8 @@ pub proof fn copies_and_order_change_no_fit(
   }
 }
 
-// A rule that only votes where the answer is known is judged by those answers alone, however the
-// other rules vote.
+// A rule that only votes where the answer is known gets its accuracy from those answers alone,
+// however the other rules vote. Its weight also depends on how common the labels are.
 pub proof fn no_vote_overrules_a_known_answer(
   label_count: LabelCount,
   rules: [Rule],
@@ -123,8 +123,7 @@ pub proof fn no_vote_overrules_a_known_answer(
 
   spec record = estimate.marked_record(items, rule, label_count)
   claim if fit(label_count, rules, items, max_rounds) returns fitted {
-    fitted.model.rules[rule].weight == record.points(label_count)
-      and identical(fitted.accuracies[rule], record.share_right(label_count))
+    identical(fitted.accuracies[rule], record.share_right(label_count))
   }
 
   if fit(label_count, rules, items, max_rounds) returns fitted {

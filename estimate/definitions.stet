@@ -218,7 +218,7 @@ pub spec fn Record.share_right(self, label_count: Int) -> F64 {
   all.right / (all.right + all.wrong)
 }
 
-pub spec fn Record.points(self, label_count: Int) -> Weight {
+spec fn Record.points(self, label_count: Int) -> Weight {
   opaque
 
   all = @with_imaginary_votes(label_count)
@@ -299,4 +299,82 @@ pub spec fn Poll.stops_at(self, rounds: Int, is_settled: Bool, max_rounds: Int) 
 
 pub spec fn Poll.record_after(self, rounds: Int, rule: Int) -> Record {
   added_up(@round(rounds).records(rule))
+}
+
+// A model's head starts are those that the next round would have, less the smallest.
+pub spec fn Poll.head_starts_after(self, rounds: Int) -> List<Weight> {
+  lowered(@round(rounds + 1).head_starts)
+}
+
+spec fn lowered(starts: [Weight]) -> List<Weight> {
+  least = starts.min() else 0
+  starts.map(start => Weight.of(start - least) else 0)
+}
+
+pub spec fn Poll.weights_after(self, rounds: Int) -> List<Weight> {
+  odds = odds_for(@round(rounds).item_counts())
+  range_list(0, @rules.size)
+    .map(rule => weight_for(@record_after(rounds, rule).wrong, @vote_counts(rule), odds))
+}
+
+spec fn Round.item_counts(self) -> List<F64> {
+  range_list(0, @poll.label_count).map(label => @item_count(label, @poll.items.size))
+}
+
+// Each label's odds against all the others, if each has one more item.
+spec fn odds_for(item_counts: [F64]) -> List<F64> {
+  opaque
+
+  claim result.size == item_counts.size
+
+  all = item_counts.sum() + float(item_counts.size)
+  item_counts.map(count => (1.0 + count) / (all - (1.0 + count)))
+}
+
+// How often a rule voted for a label on the first `count` items.
+spec fn Poll.vote_count(self, rule: Int, label: Int, count: Int) -> F64 {
+  if count <= 0 or count > @items.size { return 0.0 }
+  item = @items[count - 1]
+  earlier = @vote_count(rule, label, count - 1)
+  worth = if @is_lone(item) { @lone_worth(rule) } else { 1.0 }
+  if item.vote_of(rule) is some(vote) and vote == label { earlier + worth } else { earlier }
+}
+
+spec fn Poll.vote_counts(self, rule: Int) -> List<F64> {
+  range_list(0, @label_count).map(label => @vote_count(rule, label, @items.size))
+}
+
+// How many of the votes would be wrong, if each multiplied its label's odds by the factor.
+spec fn misses(votes: [F64], odds: [F64], factor: F64) -> F64 {
+  opaque
+
+  range_list(0, odds.size)
+    .map(label => (votes.get(label) else 0.0) / (1.0 + odds[label] * factor))
+    .sum()
+}
+
+// The weight at which the votes would have as many misses as they did, with the imaginary ones.
+spec fn weight_for(wrong: F64, votes: [F64], odds: [F64]) -> Weight {
+  opaque
+
+  // Proving this also shows that the function always has a value, which a `map` of it needs.
+  claim result >= 0
+
+  usual = misses(votes, odds, float(odds.size + 1))
+  if usual == 0.0 { return Record {}.points(odds.size) }
+  imaginary = Record {}.with_imaginary_votes(odds.size).wrong
+  halving(votes, odds, (wrong + imaginary) * usual / (usual + imaginary), 0, Weight.max_value())
+}
+
+// Halves the range until it holds just the last weight that has enough misses, or else `low`.
+spec fn halving(votes: [F64], odds: [F64], enough: F64, low: Weight, high: Weight) -> Weight {
+  decreases high - low
+
+  if low >= high { return low }
+  middle = high - (high - low) / 2
+  if misses(votes, odds, ((F64(middle) - 0.5) / 1000.0).exp2()) >= enough {
+    halving(votes, odds, enough, middle, high)
+  } else {
+    halving(votes, odds, enough, low, middle - 1)
+  }
 }

@@ -1,5 +1,5 @@
 import random
-import roughvote { BadItem, Fit, Item, Rule, fit }
+import roughvote { BadItem, Fit, Item, Label, Rule, fit }
 import ./cases { Answers, Column, Small, as_label, items_of, label_count, rules_of, with_copy }
 import ./plain_fit
 import ./polls
@@ -20,8 +20,10 @@ test "known answers are counted as they were given, however many rules disagree"
   items = List.filled(12, Item { votes: [1, 0, 0, 0], known: 1 })
   fitted = fit(2, rules_named(["a", "b", "c", "d"]), items)
   expect fitted.accuracies == [15.0 / 16.0, 3.0 / 16.0, 3.0 / 16.0, 3.0 / 16.0]
-  expect weights(fitted) == [3907, 0, 0, 0]
-  expect fitted.model.label(Item { votes: [1, 0, 0, 0] }, 0) == :labeled(1, 3907)
+
+  // Label 1 starts at 13 to 1, and a's vote takes that to 51 to 1.
+  expect fitted.model.head_starts() == [0, 3700] and weights(fitted) == [1972, 0, 0, 0]
+  expect fitted.model.label(Item { votes: [1, 0, 0, 0] }, 0) == :labeled(1, 5672)
 }
 
 test "a fit says which item it refused" {
@@ -96,6 +98,7 @@ test "a copy gets its original's weight, and changes no bit of any other" (
   after = fit_to(with_copy(columns, which, place), known)
   expect after.model.rules == with_copy(before.model.rules, which, place)
   expect after.accuracies == with_copy(before.accuracies, which, place)
+  expect after.model.head_starts() == before.model.head_starts()
   expect after.rounds == before.rounds
 }
 
@@ -105,11 +108,23 @@ test "the order of the rules changes no estimate" (columns: List<Column>, answer
     == fit_to(columns, known).accuracies.reversed()
 }
 
-test "a weight is the logarithm of its accuracy's odds, or 0" (
+fn shifted(label: Label?, steps: Int) -> Label? {
+  label.map(number => (number + steps) % label_count)
+}
+
+test "if the labels are equally common, a weight is the logarithm of its accuracy's odds, or 0" (
   columns: List<Column>,
   answers: Answers,
 ) {
-  fitted = fit_to(columns, answers)
+  expect fit_to(columns, answers).accuracies.all(accuracy => 0.0 < accuracy < 1.0)
+
+  // Each item comes once with each renumbering of the labels.
+  items = items_of(columns, answers).flat_map(item => List.filled_by(label_count, steps => {
+    Item { votes: item.votes.map(vote => shifted(vote, steps)), known: shifted(item.known, steps) }
+  }))
+
+  fitted = fit(label_count, rules_of(columns), items)
+  expect fitted.model.head_starts() == [0, 0, 0]
   for at, accuracy in fitted.accuracies {
     expect 0.0 < accuracy < 1.0
     exact = 1000.0 * (2.0 * accuracy / (1.0 - accuracy)).ln() / (2.0).ln()
@@ -172,7 +187,9 @@ test "items on which every rule abstains change no estimate" (
 ) {
   silent = Item { votes: List.filled(columns.size, none), known: as_label(known) }
   padded = fit(label_count, rules_of(columns), [silent] + items_of(columns, answers))
-  expect padded.accuracies == fit_to(columns, answers).accuracies
+  fitted = fit_to(columns, answers)
+  expect padded.accuracies == fitted.accuracies and padded.model.rules == fitted.model.rules
+  expect padded.model.head_starts() == fitted.model.head_starts()
 }
 
 test "shuffling and copying rules changes no bit of a fit or its report, at any size" (seed: u64) {
@@ -187,6 +204,7 @@ test "shuffling and copying rules changes no bit of a fit or its report, at any 
   after = picked.fit()
   expect after.model.rules == picks.map(at => before.model.rules[at])
   expect after.accuracies == picks.map(at => before.accuracies[at])
+  expect after.model.head_starts() == before.model.head_starts()
   expect after.rounds == before.rounds and after.is_settled == before.is_settled
 
   reports = before.model.report(poll.items, 1000)
@@ -233,6 +251,7 @@ test "a fit matches the plain version to the last bit, wherever it's stopped" (s
   fitted = fit(poll.label_count, poll.rules, poll.items, max_rounds)
   expect plain_fit.fit(poll, max_rounds) == plain_fit.Outcome {
     weights: weights(fitted),
+    head_starts: fitted.model.head_starts().map(start => Int(start)),
     accuracies: fitted.accuracies,
     rounds: fitted.rounds,
     is_settled: fitted.is_settled,

@@ -82,7 +82,9 @@ test "a broad rule that knows nothing usually ranks below narrow ones that do" {
   expect fits.count(accuracies => accuracies[1..].all(narrow => narrow > accuracies[0])) >= 5
 }
 
-test "a source that nothing checks changes no bit of any other rule's estimate" (seed: u64) {
+test "a source that nothing checks changes no head start, and no other rule's estimate" (
+  seed: u64,
+) {
   var rng = random.new(Int.wrap(seed))
   var poll = polls.draw(edit rng)
   before = poll.fit()
@@ -101,4 +103,6 @@ test "a source that nothing checks changes no bit of any other rule's estimate" 
 
   after = poll.fit()
   expect after.accuracies[..old_count] == before.accuracies and after.rounds == before.rounds
+  expect after.model.rules[..old_count] == before.model.rules
+  expect after.model.head_starts() == before.model.head_starts()
 }

@@ -4,7 +4,13 @@
 import roughvote { Item, Label }
 import ./polls { Poll }
 
-pub data Outcome { weights: List<Int>, accuracies: List<F64>, rounds: Int, is_settled: Bool }
+pub data Outcome {
+  weights: List<Int>,
+  head_starts: List<Int>,
+  accuracies: List<F64>,
+  rounds: Int,
+  is_settled: Bool,
+}
 
 // An item that some rule voted on, with the groups that did, and the chance of each label.
 data Guess { item: Item, groups: Set<Text>, chances: List<F64>, worth: F64 = 1.0 }
@@ -31,7 +37,8 @@ pub fn fit(poll: Poll, max_rounds: Int) -> Outcome {
     if is_settled or rounds == max_rounds {
       records = rules.map(rule => record(poll, guesses, rule, evenly))
       return Outcome {
-        weights: records.map(counts => weight(poll, counts)),
+        weights: rules.map(rule => final_weight(poll, guesses, rule)),
+        head_starts: head_starts.map(start => start - head_starts.sorted()[0]),
         accuracies: records.map(((right, wrong)) => right / (right + wrong)),
         rounds,
         is_settled,
@@ -112,6 +119,42 @@ fn balance(poll: Poll, guesses: [Guess], rule: Int) -> List<F64> {
   })
 
   others.map(count => others.sum() / F64(poll.label_count) / count)
+}
+
+// The greatest weight at which, to the nearest point, the rule's votes are expected to be wrong at
+// least as often as they were.
+fn final_weight(poll: Poll, guesses: [Guess], rule: Int) -> Int {
+  labels = numbers(poll.label_count)
+  evenly = List.filled(poll.label_count, 1.0)
+  voted = guesses.filter(guessed => guessed.item.votes[rule] is not none)
+  lone_worth = lone_worth_among(voted)
+  sizes = labels.map(label => guesses.sum(guessed => guessed.chances[label] * guessed.worth))
+  votes = labels.map(label => {
+    backed = voted.filter(guessed => guessed.item.votes[rule] == label)
+    backed.sum(guessed => if guessed.is_lone() { lone_worth } else { 1.0 })
+  })
+
+  imaginary = record(poll, [], rule, evenly)
+  if votes.all(count => count == 0.0) { return weight(poll, imaginary) }
+  usual = expected_wrong(votes, sizes, F64(poll.label_count + 1))
+  wrong = record(poll, guesses, rule, evenly).1 * usual / (usual + imaginary.1)
+
+  var found = 0
+  for step in [1000, 30, 1] {
+    while expected_wrong(votes, sizes, ((F64(found + step) - 0.5) / 1000.0).exp2()) >= wrong {
+      found += step
+    }
+  }
+
+  found
+}
+
+// `votes` has a rule's votes for each label, and `sizes` has each label's items.
+fn expected_wrong(votes: [F64], sizes: [F64], factor: F64) -> F64 {
+  numbers(sizes.size).sum(label => {
+    own = 1.0 + sizes[label]
+    votes[label] / (1.0 + own / (sizes.sum() + F64(sizes.size) - own) * factor)
+  })
 }
 
 fn weight(poll: Poll, counts: (F64, F64)) -> Int {

@@ -64,6 +64,7 @@ test "a bare majority for a rare label isn't enough, whether or not the answers 
   }
 
   model = fit(2, separate_rules(3), items).model
+  expect is_near(model.head_starts()[ham], 4248) and model.head_starts()[spam] == 0
   expect model.rules.all(rule => is_near(rule.weight, 2000))
   expect verdict_on(model, [spam, spam, spam]) is :labeled(1, margin) and is_near(margin, 1752)
   expect verdict_on(model, [spam, spam, ham]) is :labeled(0, lead) and is_near(lead, 2248)
@@ -126,6 +127,11 @@ test "a verdict gives the odds among the items that have those votes" (seed: u64
   }
 
   model = fit(shares.size, separate_rules(odds.size), items).model
+  rarest = shares.sorted()[0]
+  for label, start in model.head_starts() {
+    expect is_near(start, points(F64(shares[label]) / F64(rarest)))
+  }
+
   for votes, by_label in counts {
     ranked = List.filled_by(shares.size, label => (by_label[label], label)).sorted().reversed()
     likeliest = ranked[0].1
