@@ -1,8 +1,8 @@
 // A fitted model has to allow for how common each label is.
 
 import random
-import roughvote { Item, Label, Model, Verdict, fit }
-import ./worlds { Habit, invent, separate_rules }
+import roughvote { Item, Label, Model, Rule, Verdict, fit }
+import ./worlds { Habit, World, invent, separate_rules }
 
 const ham = 0
 const spam = 1
@@ -167,4 +167,66 @@ test "a one-label rule's weight is how far its vote moves that label's odds" (se
 fn odds_of(label: Label, items: [Item]) -> F64 {
   count = items.count(item => item.known == label)
   F64(count) / F64(items.size - count)
+}
+
+fn known(count: Int, answer: Label, votes: [Label?]) -> List<Item> {
+  List.filled(count, Item { votes, known: answer })
+}
+
+test "a rule that's always right finds a label that's only on a few items" {
+  on_ham: Label? = each(none, ham)
+  items = known(10_000, ham, [on_ham, ham]) + known(20, spam, [spam, none])
+  model = fit(2, separate_rules(2), items).model
+  expect verdict_on(model, [spam, none]) is :labeled(1, margin) and 4000 < margin < 5000
+}
+
+test "a rule that's never right gets no weight from its label's rarity" {
+  items = known(each(2, 20, 2000), ham, [spam, ham])
+    + known(5000, ham, [none, ham])
+    + known(each(0, 3, 300), spam, [none, ham])
+  expect fit(2, separate_rules(2), items).model.rules[0].weight == 0
+}
+
+// Of three spam, a rule that knew nothing would often miss them all.
+test "a common label's rule earns little by missing a few rare items" {
+  items = known(500, ham, [ham, ham]) + known(500, ham, [none, ham]) + known(3, spam, [none, ham])
+  expect 1585 < fit(2, separate_rules(2), items).model.rules[0].weight < 2500
+}
+
+fn world_without_label_2(share_of_1: F64) -> World {
+  var world = invent([1.0, share_of_1, 0.0], List.filled(4, Habit.general(0.7, 0.8)), 5000, 0)
+  world.tell(5000)
+  world
+}
+
+// Each rule picks the right label 8 times as often as either wrong one.
+test "a label that no item has costs the rules no weight" {
+  model = world_without_label_2(1.0).fit().model
+  expect model.head_starts()[2] == 0
+  expect model.rules.all(rule => 2800 < rule.weight < 3200)
+}
+
+test "if every item has the same label, rules that vote for it can still give it" {
+  world = world_without_label_2(0.0)
+  model = world.fit().model
+  expect world.items.all(item => (verdict_on(model, item.votes).label() == 0) == item.votes.has(0))
+}
+
+test "a fitted model can be saved, and made again" {
+  world = invent([9.0, 1.0, 3.0], List.filled(4, Habit.general(0.7, 0.7)), 300, 0)
+  model = world.fit().model
+  again = Model.with_head_starts(model.label_count, model.rules, model.head_starts())
+  expect world.items.all(item => again.label(item, 500) == model.label(item, 500))
+}
+
+// It spots half of the spam, and calls everything else ham. One weight can't suit both votes.
+test "a rule that's much surer of one label does better as two rules in a group" {
+  rules = ["says spam", "says ham"].map(name => Rule { name, group: "filter" })
+  items = known(10, ham, [spam, none])
+    + known(9790, ham, [none, ham])
+    + known(100, spam, [spam, none])
+    + known(100, spam, [none, ham])
+  model = fit(2, rules, items).model
+  expect verdict_on(model, [spam, none]).label() == spam
+  expect verdict_on(model, [none, ham]).label() == ham
 }
