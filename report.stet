@@ -40,9 +40,10 @@ pub fn Model.report(self, items: [Item], min_margin: Size) -> List<RuleReport> f
     }
 
     if verdict is :labeled(label, margin) {
-      support = @support(item.votes, label)
+      supports = @supports(item.votes, label)
+      support = supports.sum()
       spec counted = reports
-      for at, loss in @losses(item.votes, label) {
+      for at, loss in @losses(item.votes, label, supports) {
         invariant every i, report in reports {
           report == RuleReport { ..counted[i], decisive: report.decisive }
             and report.decisive
@@ -62,8 +63,9 @@ pub fn Model.report(self, items: [Item], min_margin: Size) -> List<RuleReport> f
 
 // Returns how far a label's score would fall without each rule's vote. A group that loses its
 // strongest vote falls back on its next strongest.
-fn Model.losses(self, votes: [Label?], label: Label) -> List<Int> {
-  proved require votes.size == @rules.size
+fn Model.losses(self, votes: [Label?], label: Label, supports: [Int]) -> List<Int> {
+  proved require votes.size == @rules.size and supports.size == @rules.size
+  proved require every number, added in supports { added == added_at(@rules, votes, label, number) }
 
   claim result.size == @rules.size
   claim every at, loss in result {
@@ -72,7 +74,6 @@ fn Model.losses(self, votes: [Label?], label: Label) -> List<Int> {
         - total_score(@rules, withdrawn(@rules, votes, at), label)
   }
 
-  supports = @supports(votes, label)
   var fallbacks = List.filled(@rules.size, 0)
   for at, rule in @rules {
     invariant every i, number in @group_numbers {
