@@ -91,6 +91,11 @@ internal spec fn total_score(rules: [WeightedRule], votes: [Label?], label: Int)
 
 pub spec fn Model.start_of(self, label: Int) -> Int { start_in(@starts, label) }
 
+pub spec fn Model.has_starts_of(self, other: Model) -> Bool {
+  @label_count == other.label_count
+    and every label in 0..@label_count { @start_of(label) == other.start_of(label) }
+}
+
 spec fn start_in(starts: [Weight], label: Int) -> Int {
   if 0 <= label < starts.size { starts[label] } else { 0 }
 }
@@ -149,6 +154,30 @@ proof fn backing_adds_to_the_score(model: Model, votes: [Label?], label: Int) {
 
   claim total_score(model.rules, votes, label) >= 0
   claim model.is_backed(votes, label) == (total_score(model.rules, votes, label) > 0)
+
+  prove every at, first in model.group_numbers {
+    not backs(model.rules[at], votes[at], model.rules[at].group, label)
+      or model.rules[at].weight <= total_score(model.rules, votes, label)
+  } by {
+    one_group_adds_no_more_than_all(model.rules, votes, label, first, model.rules.size)
+  }
+}
+
+proof fn one_group_adds_no_more_than_all(
+  rules: [WeightedRule],
+  votes: [Label?],
+  label: Int,
+  first: Int,
+  count: Int,
+) {
+  require 0 <= first < count
+
+  claim added_at(rules, votes, label, first)
+    <= range_list(0, count).sum(at => added_at(rules, votes, label, at))
+
+  if first < count - 1 {
+    one_group_adds_no_more_than_all(rules, votes, label, first, count - 1)
+  }
 }
 
 proof fn unvoted_scores_nothing(rules: [WeightedRule], votes: [Label?], label: Int) {

@@ -520,8 +520,14 @@ fn Evidence.vote_counts(self) -> List<List<F64>> {
   claim every rule, row in result { identical(row, @poll.vote_counts(rule)) }
 
   var counts = List.filled(@group_numbers.size, List.filled(@label_count, 0.0))
-  for ballot in @ballots {
-    for cast in ballot.casts {
+  for index, ballot in @ballots {
+    invariant every rule, row in counts { are_votes_of(row, @poll, rule, index) }
+
+    for at, cast in ballot.casts {
+      invariant every rule, row in counts {
+        are_votes_of(row, @poll, rule, index + Int(has_rule(ballot.casts[..at], rule)))
+      }
+
       counts[cast.rule][cast.label] += if ballot.is_lone() { @lone_worths[cast.rule] } else { 1.0 }
     }
   }
@@ -551,6 +557,7 @@ fn matching_weight(wrong: F64, vote_counts: [F64], odds: [F64]) -> Weight {
   // More weight means fewer wrong votes. Taking off a half rounds to the nearest weight.
   var low: Weight = 0, high = Weight.max_value()
   while low < high {
+    invariant halving(vote_counts, odds, wanted, low, high) == weight_for(wrong, vote_counts, odds)
     decreases high - low
 
     middle = high - (high - low) / 2

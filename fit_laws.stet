@@ -30,7 +30,7 @@ pub proof fn a_copy_changes_nothing(
       and fit(label_count, more_rules, more_items, max_rounds) returns b
       and a.model.report(unseen, min_margin) returns before
       and b.model.report(more_unseen, min_margin) returns after {
-    every at, pick in picks {
+    b.model.has_starts_of(a.model) and every at, pick in picks {
       b.model.rules[at].weight == a.model.rules[pick].weight
         and after[at] == RuleReport { ..before[pick], name: more_rules[at].name }
     }
@@ -71,7 +71,7 @@ pub spec fn have_copied_vote(longer: [Item], items: [Item], original: Size, plac
 }
 
 // Rule `at` of `b_rules` is rule `picks[at]` of `a_rules`, under any name, and votes as that does.
-// It gets that rule's weight and accuracy, to the last bit.
+// It gets that rule's weight and accuracy, to the last bit, and the head starts are the same.
 pub proof fn copies_and_order_change_no_fit(
   label_count: LabelCount,
   a_rules: [Rule],
@@ -147,6 +147,7 @@ pub proof fn a_silent_item_changes_no_fit(
   claim if fit(label_count, rules, items, max_rounds) returns a
       and fit(label_count, rules, more, max_rounds) returns b {
     b.model.rules == a.model.rules
+      and b.model.has_starts_of(a.model)
       and identical(b.accuracies, a.accuracies)
       and b.rounds == a.rounds
       and b.is_settled == a.is_settled

@@ -196,6 +196,7 @@ fn Model.lead(self, votes: [Label?]) -> Lead? {
     unvoted_scores_nothing(@rules, votes, other)
   }
 
+  proof backing_adds_to_the_score(self, votes, leader)
   rival = if leader == @favorite { @runner_up } else { @favorite }
   margin = best - max(second, Int(@head_start(rival)))
   Lead { label: leader, margin, is_backed: best > @head_start(leader) }

@@ -76,6 +76,8 @@ proof fn decisive_agrees(
   prove every label: Label {
     total_score(a.rules, a_item.votes, label) == total_score(b.rules, b_item.votes, label)
       and total_score(a.rules, a_rest, label) == total_score(b.rules, b_rest, label)
+      and a.is_backed(a_item.votes, label) == b.is_backed(b_item.votes, label)
+      and a.is_backed(a_rest, label) == b.is_backed(b_rest, label)
   } by {
     picked_score_is_equal(a.rules, a_item.votes, b.rules, b_item.votes, picks, label)
     picked_score_is_equal(a.rules, a_rest, b.rules, b_rest, picks, label)

@@ -89,6 +89,8 @@ proof fn decisive_by_loss(
   claim model.is_decisive(item, rule, min_margin)
     == (loss == total_score(model.rules, item.votes, label) or margin - loss < max(min_margin, 1))
 
+  backing_adds_to_the_score(model, item.votes, label)
+  backing_adds_to_the_score(model, rest, label)
   prove every other in 0..model.label_count {
     item.votes[rule] == other
       or total_score(model.rules, item.votes, other) == total_score(model.rules, rest, other)

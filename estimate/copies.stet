@@ -29,6 +29,9 @@ pub proof fn picked_estimates_agree(
     identical(b.record_after(rounds, at), a.record_after(rounds, pick))
   }
 
+  claim b.head_starts_after(rounds) == a.head_starts_after(rounds)
+  claim every at, pick in picks { b.weights_after(rounds)[at] == a.weights_after(rounds)[pick] }
+
   same_items_have_votes(a_items, b_items, picks, a_rules.size)
   rounds_agree(a, b, picks, rounds)
   rounds_agree(a, b, picks, rounds + 1)
@@ -38,6 +41,39 @@ pub proof fn picked_estimates_agree(
   } by {
     rule_totals_agree(a.round(rounds), b.round(rounds), picks, at)
   }
+
+  prove every at, pick in picks {
+    b.weights_after(rounds)[at] == a.weights_after(rounds)[pick]
+  } by {
+    weighing_totals_agree(a.round(rounds), b.round(rounds), picks, at)
+  }
+}
+
+proof fn weighing_totals_agree(a: Round, b: Round, picks: [Int], at: Int) {
+  require b.is_picked_from(a, picks) and 0 <= at < picks.size
+
+  claim identical(b.item_counts(), a.item_counts())
+  claim identical(b.poll.vote_counts(at), a.poll.vote_counts(picks[at]))
+
+  prove every label in 0..a.poll.label_count {
+    identical(b.item_counts()[label], a.item_counts()[label])
+      and identical(b.poll.vote_counts(at)[label], a.poll.vote_counts(picks[at])[label])
+  } by {
+    label_totals_agree(a, b, picks, label, a.poll.items.size)
+    label_votes_agree(a.poll, b.poll, picks, at, label, a.poll.items.size)
+  }
+}
+
+proof fn label_votes_agree(a: Poll, b: Poll, picks: [Int], at: Int, label: Int, count: Int) {
+  require b.is_picked_from(a, picks) and 0 <= at < picks.size
+
+  claim identical(b.vote_count(at, label, count), a.vote_count(picks[at], label, count))
+
+  if count <= 0 or count > a.items.size { return }
+  label_votes_agree(a, b, picks, at, label, count - 1)
+  same_groups_vote(a, a.items[count - 1], b, b.items[count - 1], picks)
+  vote_counts_agree(a, a.items, b, b.items, picks, at)
+  prove identical(b.lone_worth(at), a.lone_worth(picks[at]))
 }
 
 spec fn Poll.is_picked_from(self, from: Poll, picks: [Int]) -> Bool {

@@ -307,8 +307,15 @@ pub spec fn Poll.head_starts_after(self, rounds: Int) -> List<Weight> {
 }
 
 spec fn lowered(starts: [Weight]) -> List<Weight> {
-  least = starts.min() else 0
-  starts.map(start => Weight.of(start - least) else 0)
+  starts.map(start => Weight.of(start - smallest(starts)) else 0)
+}
+
+spec fn smallest(starts: [Weight]) -> Int {
+  claim every start in starts { result <= start }
+  claim starts.is_empty() or any start in starts { start == result }
+
+  last = starts.last() else return 0
+  if starts.size == 1 { last } else { min(smallest(starts[..starts.size - 1]), Int(last)) }
 }
 
 pub spec fn Poll.weights_after(self, rounds: Int) -> List<Weight> {

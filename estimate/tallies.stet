@@ -171,3 +171,9 @@ proof fn group_shares_its_turnout(round: Round, rule: Int, other: Int, label: In
     group_shares_its_turnout(round, rule, other, label, count - 1)
   }
 }
+
+// The row has a rule's votes for each label, on the first `count` items.
+spec fn are_votes_of(row: [F64], poll: Poll, rule: Int, count: Int) -> Bool {
+  row.size == poll.label_count
+    and every label, votes in row { identical(votes, poll.vote_count(rule, label, count)) }
+}
