@@ -85,11 +85,16 @@ internal spec fn added_at(rules: [WeightedRule], votes: [Label?], label: Int, at
   }
 }
 
+// What all the groups add to a label's head start.
 internal spec fn total_score(rules: [WeightedRule], votes: [Label?], label: Int) -> Int {
   range_list(0, rules.size).sum(at => added_at(rules, votes, label, at))
 }
 
 pub spec fn Model.start_of(self, label: Int) -> Int { start_in(@starts, label) }
+
+pub spec fn Model.has_no_starts(self) -> Bool {
+  every label in 0..@label_count { @start_of(label) == 0 }
+}
 
 pub spec fn Model.has_starts_of(self, other: Model) -> Bool {
   @label_count == other.label_count

@@ -43,7 +43,7 @@ pub fn Verdict.label(self) -> Label? {
 // Makes a model from weights that were saved or chosen by hand. Every head start is 0.
 pub fn Model.new(label_count: LabelCount, take rules: List<WeightedRule>) -> Model {
   claim result.label_count == label_count and result.rules == old rules
-  claim every label in 0..label_count { result.start_of(label) == 0 }
+  claim result.has_no_starts()
 
   group_numbers = number_groups(rules.map(rule => rule.group))
   Model { label_count, rules, group_numbers, starts: [], favorite: 0, runner_up: 1 }
@@ -136,6 +136,11 @@ pub fn Model.label(self, item: Item, min_margin: Size) -> Verdict fails Problem 
     every label in 0..@label_count {
       (result.label() == label) == @gives(item.votes, label, min_margin)
     }
+  }
+
+  // Without head starts, even an item that's too close has the plain margin between the weights.
+  claim if succeeds and @has_no_starts() and result is :too_close(margin) {
+    margin >= 0 and any label in 0..@label_count { @leads_by(item.votes, label, margin) }
   }
 
   // Whatever the scores are, these harms never happen.

@@ -37,6 +37,21 @@ pub spec fn Model.gives(self, votes: [Label?], label: Int, min_margin: Int) -> B
   }
 }
 
+// Verdicts and decisive votes both go by `gives`. So in a model that's made from weights alone, all
+// that either asks of a label is a large enough lead in weight.
+pub proof fn weights_alone_decide(model: Model, votes: [Label?], label: Label, min_margin: Size) {
+  require model.has_no_starts() and votes.size == model.rules.size
+  require 0 <= label < model.label_count
+
+  claim model.gives(votes, label, min_margin) == every other in 0..model.label_count {
+    lead = total_score(model.rules, votes, label) - total_score(model.rules, votes, other)
+    other == label or lead >= max(min_margin, 1)
+  }
+
+  backing_adds_to_the_score(model, votes, label)
+  backing_adds_to_the_score(model, votes, if label == 0 { 1 } else { 0 })
+}
+
 // The votes, without the rule's, or any in its group that has the same label and weight.
 spec fn withdrawn(rules: [WeightedRule], votes: [Label?], rule: Int) -> List<Label?> {
   require 0 <= rule < rules.size and votes.size == rules.size
