@@ -1,12 +1,9 @@
 # Notes
 
 ## Open questions about the spec
-- **Should a model know how rare each label is?** It doesn't, so a rare label may never be given. Say that 2% of items are spam, and each spam rule is 20 times likelier to fire on spam. Each is still wrong more often than right, and gets weight 0, even if every answer is known. Four such votes against one for ham give ham by a margin near 7000, though the real odds are over 1000 to 1 for spam. The alternative is to freeze a head start for each label, and weigh a vote by how far it moves the odds. That changes what a saved model holds, what a margin means, and perhaps rule 5.
-- **Should I be able to say how common the labels are?** A fit guesses that from the votes. Where rules each vote for one label and seldom meet, the guess can drift, so that one label's rules look too good and the others' too poor. Assuming even labels stops the drift, but spoils fits with a rare label. A few hundred known answers stop it too.
-- **Should a known answer count for more than a guessed item?** Each counts as one. So two groups that agree on 1000 items get over 90%, even if 12 known answers all contradict one of them.
-- **Should `fit` fail if its rounds run out?** It returns its latest weights with `is_settled` false, which a caller can overlook. A few inputs are still moving after 6000 rounds.
-- **An item has a known answer, and every rule abstains on it.** SPEC.md says both that such an item gets no label and that known answers are never overwritten. The known answer is kept, and comes back as `:known`, which a caller can tell from a label that the rules gave. The alternative is `:no_votes`.
-- **What is a decisive vote?** If it were a vote whose removal loses the label, a copy of a rule would take that rule's decisive votes away, and a copy must change nothing. So a vote is withdrawn together with the votes in its group that have the same label and weight. So two different rules that happen to have the same group and weight can both be decisive, where either would do alone. The alternative is to withdraw only rules that vote alike on all the items, but then one item's count would depend on the others. A vote that only blocks a label isn't counted.
+- **Should a head start count lone items in full?** I asked for how common each label is among items that have votes, but rule 7 says that unchecked votes never outweigh checked ones. Rule 7 wins, so a group's lone items count for no more than its checked ones. A label whose rules mostly vote alone then looks rarer than it is. The alternative lets one broad rule set the head starts by itself.
+- **Should a rule that's usually right always be able to give its label?** A weight is measured against the other items that have votes. So of two spam rules that are 95% and 80% right, with no other rules, the second gets weight 0, and its items are too close. The alternative is to count items without votes too, which changes what a head start means.
+- **Should a rule have a weight for each label?** It has one. A rule that's sure when it says spam, and says ham of everything else, gets a weight between the two, which may not beat ham's head start. Splitting it into two rules in one group works. The alternative changes what a saved rule holds.
 
 ## What must always hold
 1. An item on which every rule abstains gets no label from the rules.
@@ -19,12 +16,21 @@
 8. A model made from weights alone has head starts of 0, so only its weights decide its verdicts and reports.
 
 ## Other rules
+I've settled these five:
+- I don't supply the labels' shares to a fit.
+- A known answer counts as one item.
+- A fit whose rounds run out returns its latest model, marked as not settled.
+- A known answer is kept when every rule abstains, and comes back as `:known`.
+- A decisive vote is withdrawn together with its group's votes of the same label and weight. So two different rules with the same group and weight can both be decisive. A vote that only blocks a label isn't counted.
+
+And also:
 - An item with a known answer is checked like any other, so bad votes on it are refused.
 - Rules' names are only for reports, and needn't differ. Groups are the same only if their names are spelled exactly alike.
 - An empty list of head starts is refused like any other of the wrong length. To give none, I call `Model.new`.
 - The order of the rules changes no result.
 - An item whose only votes have weight 0 is `:too_close(0)`, and not `:no_votes`.
 - An item on which every rule abstains has no effect on a fit, even if its answer is known.
-- Each rule starts with four imaginary votes, whose accuracy is halfway between a blind guess and perfect. A rule that nothing checks keeps that accuracy, which with two labels is 75%, or a weight of 1585.
-- A rule that's worse than a blind guess isn't reversed. It has no say, and its low accuracy is reported.
-- A fit has settled once a round moves no rule's strength, and no label's head start, by more than 1 on the scale of the weights. One whose rounds run out still returns its latest weights.
+- Each rule starts with four imaginary votes, whose accuracy is halfway between a blind guess and perfect. A rule that nothing checks keeps that accuracy, and the weight that goes with it, however common the labels are. With two labels, those are 75% and 1585.
+- Each label starts with one imaginary item, so a label that never occurs has a head start of 0, and enough votes can still give it.
+- A rule whose vote makes its label less likely isn't reversed. It has no say, and its accuracy is still reported.
+- A fit has settled once a round moves no rule's strength, and no label's head start, by more than 1 on the scale of the weights.

@@ -1,6 +1,6 @@
 # roughvote
 
-A Stet package that combines many unreliable rules of thumb into one label. Each rule votes for a label or abstains. The package estimates how reliable each rule is from how the rules agree and from a few known answers, freezes that as whole-number weights, and declines to label close cases.
+A Stet package that combines many unreliable rules of thumb into one label. Each rule votes for a label or abstains. The package estimates how reliable each rule is and how common each label is, from how the rules agree and from a few known answers. It freezes those as whole-number weights and head starts, and declines to label close cases.
 
 ## Use it
 
@@ -51,57 +51,73 @@ demo/main.stet is a longer program, whose rules read text messages.
 | `fit(label_count, rules, items, max_rounds = 500)` | The `model`, each rule's estimated accuracy in `accuracies`, the `rounds` it took, and `is_settled`, which is false if they ran out first. |
 | `model.label(item, min_margin)` | One of the four verdicts above. `verdict.label()` is just the label, or none. |
 | `model.report(items, min_margin)` | Each rule's `coverage`, `conflicts` and `decisive` votes. |
-| `Model.new(label_count, rules)` | A model from weights that you chose, or saved from `model.rules`. |
+| `model.head_starts()` | Each label's head start. |
+| `Model.with_head_starts(label_count, rules, head_starts)` | A model from numbers that you chose, or saved from `model.rules` and `model.head_starts()`. It fails unless there's one head start for each label. |
+| `Model.new(label_count, rules)` | A model from weights alone, whose head starts are all 0. |
+
+To save a fitted model, keep its head starts as well as its rules. Its weights alone would give a rare label far too often.
 
 Labels are numbered from 0, and there are at least two. A call fails, and says where, if an item has the wrong number of votes or a label that's out of range.
 
 ## What the numbers mean
 
-- **Weight.** It's 1000 × log₂ of the odds that the rule's vote is right, against any one other label. With two labels, a rule that's right 80% of the time gets 2000. One that's no better than a blind guess gets 0.
-- **Score.** Each group adds to a label the weight of its strongest rule that voted for it. So put rules that share a source in one group, and give any other rule a group of its own.
-- **Margin.** It's the best score minus the next best. An item is labeled if that's at least `min_margin`, and never on a tie. If the labels are about equally common, each 1000 roughly doubles the odds against the next best label.
+- **Head start.** It's what a label scores before any vote. In a fitted model, each 1000 between two head starts means that one label is about twice as common as the other, among items that have votes. The smallest is 0.
+- **Weight.** It's 1000 × log₂ of how far the rule's vote multiplies its label's odds. With two labels, a rule that's right on 80% of each gets 2000. A rule for a rare label can earn weight though it's wrong more often than right. One whose vote makes its label no likelier gets 0.
+- **Accuracy.** It's the share of the rule's votes that are right.
+- **Score.** It's a label's head start plus what the groups add. Each group adds the weight of its strongest rule that voted for the label. So put rules that share a source in one group, and give any other rule a group of its own.
+- **Margin.** It's the best score minus the next best, over all labels, voted for or not. Each 1000 roughly doubles the odds against the next best label. An item is labeled if its margin is at least `min_margin`, and never on a tie. If no rule whose weight is above 0 voted for the leading label, the item is too close, with margin 0.
 - **Coverage** counts the items that a rule voted on, and **conflicts** those of them on which any other rule voted for a different label.
-- **Decisive** counts the items that would lose their label without the rule's vote. Votes in its group with the same label and weight are withdrawn with it. Items with known answers don't count.
+- **Decisive** counts the items that would lose their label without the rule's vote, even if only because no other vote with weight backs it. Votes in its group with the same label and weight are withdrawn with it. Items with known answers don't count.
 
 ## How it estimates
 
 Each rule starts from its record on the known answers. Then each round guesses the other items' labels from the rules, and scores the rules against the guesses, until nothing moves. Where only one group votes, the guess just repeats its vote, so a rule's lone votes together count for no more than those that another group checked. Such items are also scaled down in what the rules share, such as how common each label is, so a source that nothing checks has no effect on the others. Rules that vote for just one label, such as keywords, are measured against the other groups' votes, so that one label doesn't take over.
 
+The last round's guesses give the accuracies and the head starts. A rule's weight is then the one at which the model, given that vote alone, would expect it to be wrong as often as it was.
+
 - Agreement is taken as a sign of being right. Rules in different groups that make the same mistakes look better than they are, and so do rules that all vote for the same one label.
 - Accuracies are rough when rules each vote for one label, and there are few of them or they seldom meet. There the model usually does about as well as a plain majority, and sometimes much worse. A broad rule that knows nothing can still look good. Two rules for different labels, with nothing else to check them, get about 70% however good they are. Known answers help in each case.
-- A weight ignores how rare a label is. With two labels, a rule that's wrong more often than right gets 0, even if its label is very rare. So a rare label may never be given, and a large margin for a common one can be wrong.
+- The votes can't always settle how common a label is. If every rule votes for the same label, a fit takes nearly every item to have it. If there are just a few one-label rules, or they're narrow and seldom meet, a head start can be off by thousands either way. Then a rare label can still be missed, or given too often.
+- Known answers help with that, but it takes hundreds. With five spam rules and 5000 items, the head start was off by about 10,000 with no answers, 7000 with 30, 1000 with 300 and 200 with 1500. Choose the items to answer at random, since they count toward how common each label is.
+- A known answer counts as one item, so many agreeing guesses can outweigh a few answers in a rule's estimate. Two groups that agree on 1000 items get over 90%, even if 12 known answers all contradict one of them.
+- Head starts count lone items only as far as described above, so a label whose rules mostly vote alone looks rarer than it is.
+- A weight is measured against the other items that have votes. So if all the rules vote for one label, the weaker ones can get 0 though they're usually right, and a rule that's the only one gets next to nothing. Known answers don't mend that, so add a broad rule for another label.
+- A rule has one weight for all its votes. If it's much surer of a rare label than of the others, as in "spam if it says prize, and otherwise ham", the rare label can be missed. Make it two rules in one group, one for each label.
 
-Fitting 200,000 items with 40 rules takes about a second. A round's time grows with the votes cast times the labels, and its memory with the rules times the labels, whether or not any rule votes for them. Labeling an item takes time in proportion to the rules times the different labels voted for.
+Fitting 200,000 items with 40 rules takes under a second. A round's time grows with the votes cast times the labels, and its memory with the rules times the labels, whether or not any rule votes for them. Labeling an item takes time in proportion to the rules times the different labels voted for.
 
 ## What's proved
 
 These hold for any numbers of labels, rules and items, on any call that returns.
 
-**Labels,** for any weights:
+**Labels,** for any weights and head starts:
 - An item with a known answer gets that answer.
-- Any other item gets no label if every rule abstains, if there's a tie, or if its margin is below the required one. Otherwise it gets the label with the best score, which some rule voted for. The margin that's reported is exact.
+- Any other item gets no label if every rule abstains, if there's a tie, if no rule whose weight is above 0 voted for the leading label, or if its margin is below the required one. Otherwise it gets the label with the best score. The margin that's reported is exact.
+- So an item never gets a label that no rule voted for, however large that label's head start is.
+- A model has the head starts that it was given. One that's made from weights alone has all 0, and then only the weights decide its verdicts and reports.
 
 **Reports:**
 - Coverage, conflicts and decisive votes are exactly the counts described above.
 
 **Fits:**
-- The weights, the accuracies and the round at which a fit stops are those that estimate/definitions.stet defines, to the last bit. That shows that the code follows the method, and not that the method is good.
-- In every round, an item with a known answer counts wholly as having that label, whatever its votes. So a rule that only votes on such items gets its weight and accuracy from those answers alone.
+- The weights, the head starts, the accuracies and the round at which a fit stops are those that estimate/definitions.stet defines, to the last bit. That shows that the code follows the method, and not that the method is good.
+- In every round, an item with a known answer counts wholly as having that label, whatever its votes. So a rule that only votes on such items gets its accuracy from those answers alone.
 - An item on which every rule abstains changes nothing in a fit.
-- A fitted model has the rules and groups that it was given.
+- A fitted model has the rules and groups that it was given, and its smallest head start is 0.
 
 **Copies and order:**
-- If you add an exact copy of a rule to its group and fit again, the copy gets its original's weight, accuracy and counts. No other weight, accuracy or count changes, and nor does any verdict, any margin or the number of rounds.
-- The same goes for any number of copies and any order of the rules. With weights that you set yourself, verdicts and counts are unchanged if a copy has its original's weight.
+- If you add an exact copy of a rule to its group and fit again, the copy gets its original's weight, accuracy and counts. No other weight, accuracy or count changes, and nor does any head start, any verdict, any margin or the number of rounds.
+- The same goes for any number of copies and any order of the rules. With weights that you set yourself, verdicts and counts are unchanged if a copy has its original's weight and the head starts are the same.
 
 **Refusals:**
 - `label`, `fit` and `report` refuse exactly the items that don't fit the rules and labels. A refusal names the first such item, and a problem that it really has.
+- `Model.with_head_starts` refuses exactly the lists that don't have one head start for each label.
 
 ## What's only tested
 
 - The quality of the estimates, and that the rounds settle, on invented data whose true labels are known. No real data set has been tried.
-- What depends on the values of floats: that an accuracy is between 0 and 1, that a weight is the logarithm of that accuracy's odds, and that a rule's guessed votes can't move its accuracy further than if they were all right or all wrong.
-- That lone votes don't outweigh checked ones, and that a source that nothing checks changes no other estimate.
+- What depends on the values of floats: that an accuracy is between 0 and 1, that head starts, weights and margins are the logarithms of the odds described above, and that a rule's guessed votes can't move its accuracy further than if they were all right or all wrong.
+- That lone votes don't outweigh checked ones, and that a source that nothing checks changes no head start and no other estimate.
 - That no call panics, and so that the odds stay finite.
 - The wording of refusals, and the large inputs in test/large.stet.
 

@@ -230,3 +230,26 @@ test "a rule that's much surer of one label does better as two rules in a group"
   expect verdict_on(model, [spam, none]).label() == spam
   expect verdict_on(model, [none, ham]).label() == ham
 }
+
+// Among the items that have votes, ham is really about 400 ahead of spam.
+test "if every rule votes for one label, it takes known answers to show how common that is" {
+  var world = invent([9.0, 1.0], List.filled(5, Habit.keyword(spam, 0.4, 0.03)), 5000, each(0..3))
+  var errors = List<Int>()
+  for answers in [0, 30, 300, 1500] {
+    world.tell(answers)
+    starts = world.fit().model.head_starts()
+    errors.push((Int(starts[ham]) - Int(starts[spam]) - 400).abs())
+  }
+
+  expect errors[0] > 5000 and errors[1] > 5000 and errors[2] < 2000 and errors[3] < 500
+}
+
+test "a rule gets no weight if its label is even more common among the other items with votes" {
+  items = known(95, spam, [spam, none])
+    + known(5, ham, [spam, none])
+    + known(80, spam, [none, spam])
+    + known(20, ham, [none, spam])
+  model = fit(2, separate_rules(2), items).model
+  expect verdict_on(model, [spam, none]).label() == spam
+  expect verdict_on(model, [none, spam]) == :too_close(0)
+}
