@@ -184,8 +184,3 @@ proof fn one_group_adds_no_more_than_all(
     one_group_adds_no_more_than_all(rules, votes, label, first, count - 1)
   }
 }
-
-proof fn unvoted_scores_nothing(rules: [WeightedRule], votes: [Label?], label: Int) {
-  claim (any vote in votes { vote is some(given) and given == label })
-    or total_score(rules, votes, label) == 0
-}

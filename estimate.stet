@@ -557,6 +557,7 @@ fn matching_weight(wrong: F64, vote_counts: [F64], odds: [F64]) -> Weight {
   // More weight means fewer wrong votes. Taking off a half rounds to the nearest weight.
   var low: Weight = 0, high = Weight.max_value()
   while low < high {
+    // The search of what's left of the range ends where the whole search does.
     invariant halving(vote_counts, odds, wanted, low, high) == weight_for(wrong, vote_counts, odds)
     decreases high - low
 

@@ -86,8 +86,6 @@ fn top_two(starts: [Weight]) -> (Label, Label) {
 
   var first = 0, second = 1
   for label in 1..starts.size {
-    invariant second < starts.size and are_top_two(starts[..label], max(label, 2), first, second)
-
     if starts[label] > starts[first] {
       (first, second) = (label, first)
     } else if starts[label] > starts[second] {
@@ -197,8 +195,6 @@ fn Model.lead(self, votes: [Label?]) -> Lead? {
 
   prove every other in 0..@label_count {
     voted.has(other) or total_score(@rules, votes, other) == 0
-  } by {
-    unvoted_scores_nothing(@rules, votes, other)
   }
 
   proof backing_adds_to_the_score(self, votes, leader)

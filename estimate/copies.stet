@@ -73,7 +73,6 @@ proof fn label_votes_agree(a: Poll, b: Poll, picks: [Int], at: Int, label: Int, 
   label_votes_agree(a, b, picks, at, label, count - 1)
   same_groups_vote(a, a.items[count - 1], b, b.items[count - 1], picks)
   vote_counts_agree(a, a.items, b, b.items, picks, at)
-  prove identical(b.lone_worth(at), a.lone_worth(picks[at]))
 }
 
 spec fn Poll.is_picked_from(self, from: Poll, picks: [Int]) -> Bool {
