@@ -1,32 +1,39 @@
 # Notes
 
 ## Open questions about the spec
-- **Should a head start count lone items in full?** I asked for how common each label is among items that have votes, but rule 7 says that unchecked votes never outweigh checked ones. Rule 7 wins, so a group's lone items count for no more than its checked ones. A label whose rules mostly vote alone then looks rarer than it is. The alternative lets one broad rule set the head starts by itself.
-- **Should a rule that's usually right always be able to give its label?** A weight is measured against the other items that have votes. So of two spam rules that are 95% and 80% right, with no other rules, the second gets weight 0, and its items are too close. The alternative is to count items without votes too, which changes what a head start means.
-- **Should a rule have a weight for each label?** It has one. A rule that's sure when it says spam, and says ham of everything else, gets a weight between the two, which may not beat ham's head start. Splitting it into two rules in one group works. The alternative changes what a saved rule holds.
+None.
 
 ## What must always hold
 1. An item on which every rule abstains gets no label from the rules.
-2. An item whose margin is below the one I asked for gets no label, and neither does a tie. One that reaches it gets the leading label, if a rule whose weight is above 0 voted for that. Otherwise it's too close, with margin 0.
-3. Adding an exact copy of a rule to its group changes nothing: no weight, head start, label, margin or count.
+2. An item whose margin is below the one I asked for gets no label, and neither does a tie. One that reaches it, and the leading label's bar, gets that label, if a rule whose weight is above 0 voted for it. Without such a vote it's too close, with margin 0. The rules never give a closed label.
+3. Adding an exact copy of a rule to its group changes nothing: no weight, head start, bar, label, margin or count. In a report or a scorecard, the copy gets its original's counts.
 4. An answer that I supplied is never overwritten by an estimate.
 5. An item never gets a label that no rule voted for, however common that label is.
 6. Votes that don't fit the rules or the labels are refused, and never guessed at.
 7. Votes that nothing checks never outweigh those that were checked, and a source that nothing checks changes no head start and no other rule's estimate.
-8. A model made from weights alone has head starts of 0, so only its weights decide its verdicts and reports.
+8. A model made from weights alone has head starts and bars of 0, so only its weights decide its verdicts and reports.
+9. A bar only withholds. It never changes a margin, swaps one label for another, or touches a known answer.
+10. Scored on the items that calibrated it, with a required margin of 0, each label reaches its wanted precision or is never given.
 
 ## Other rules
-I've settled these five:
+I've settled these eight:
 - I don't supply the labels' shares to a fit.
 - A known answer counts as one item.
 - A fit whose rounds run out returns its latest model, marked as not settled.
 - A known answer is kept when every rule abstains, and comes back as `:known`.
 - A decisive vote is withdrawn together with its group's votes of the same label and weight. So two different rules with the same group and weight can both be decisive. A vote that only blocks a label isn't counted.
+- A group's lone items count toward head starts for no more than its checked ones.
+- A weight is measured against the items that have votes.
+- A rule has one weight, whichever label it votes for.
 
 And also:
 - An item with a known answer is checked like any other, so bad votes on it are refused.
-- Rules' names are only for reports, and needn't differ. Groups are the same only if their names are spelled exactly alike.
+- Rules' names are only for reports and scorecards, and needn't differ. Groups are the same only if their names are spelled exactly alike.
 - An empty list of head starts is refused like any other of the wrong length. To give none, I call `Model.new`.
+- An empty list of bars is refused too. Bars that I give replace a model's old ones, so to clear them I give 0 for each label.
+- The wrong number of wanted precisions is refused before one that's out of range, and of those the first is named.
+- A bar below 0, or fewer than 1 item for a bar to rest on, is a caller's mistake, as a negative required margin is. Its type rules it out, so it isn't a failure that I can catch.
+- A scorecard counts a rule's votes on every answered item, even one that's too close.
 - The order of the rules changes no result.
 - An item whose only votes have weight 0 is `:too_close(0)`, and not `:no_votes`.
 - An item on which every rule abstains has no effect on a fit, even if its answer is known.
