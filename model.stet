@@ -17,8 +17,11 @@ pub type Model {
   // The labels with the highest head start and the next highest.
   favorite: Label,
   runner_up: Label,
+  // Each label's bar. Like `starts`, it's empty if none were given.
+  given_bars: List<Bar> = [],
 }
   claim @starts.size == 0 or @starts.size == @label_count
+  claim @given_bars.size == 0 or @given_bars.size == @label_count
   claim are_top_two(@starts, @label_count, @favorite, @runner_up)
   claim @group_numbers.size == @rules.size
   claim every at, number in @group_numbers {
@@ -40,7 +43,7 @@ pub fn Verdict.label(self) -> Label? {
   }
 }
 
-// Makes a model from weights that were saved or chosen by hand. Every head start is 0.
+// Makes a model from weights that were saved or chosen by hand. Every head start and bar is 0.
 pub fn Model.new(label_count: LabelCount, take rules: List<WeightedRule>) -> Model {
   claim result.label_count == label_count and result.rules == old rules
   claim result.has_no_starts()
@@ -57,7 +60,7 @@ pub WrongHeadStartCount is Shown {
   }
 }
 
-// Makes a model from weights and head starts that were saved or chosen by hand.
+// Makes a model from weights and head starts that were saved or chosen by hand. Every bar is 0.
 pub fn Model.with_head_starts(
   label_count: LabelCount,
   take rules: List<WeightedRule>,
@@ -124,8 +127,8 @@ fn number_groups(groups: [Text]) -> List<Size> {
 }
 
 // Returns the item's known answer if it has one, and otherwise counts its votes. The leading label
-// needs a vote whose weight is above 0. It also has to be at least `min_margin` ahead, and a tie is
-// too close even if that's 0.
+// needs a vote whose weight is above 0. Its margin also has to reach both `min_margin` and its bar,
+// and a tie is too close even if those are 0.
 pub fn Model.label(self, item: Item, min_margin: Size) -> Verdict fails Problem {
   claim succeeds == item.fits(@rules.size, @label_count)
   claim if fails problem { item.has_problem(problem, @rules.size, @label_count) }
@@ -149,7 +152,25 @@ pub fn Model.label(self, item: Item, min_margin: Size) -> Verdict fails Problem 
 
   item.check(@rules.size, @label_count)
   if item.known is some(answer) { return :known(answer) }
-  lead = @lead(item.votes) else return :no_votes
+  @verdict(item.votes, min_margin)
+}
+
+// Judges an item by its votes alone.
+fn Model.verdict(self, votes: [Label?], min_margin: Size) -> Verdict {
+  proved require votes.size == @rules.size and are_in_range(votes, @label_count)
+
+  verdict = @verdict_without_bars(votes, min_margin)
+  if verdict is :labeled(label, margin) and not @bar(label).allows(margin) {
+    return :too_close(margin)
+  }
+
+  verdict
+}
+
+fn Model.verdict_without_bars(self, votes: [Label?], min_margin: Size) -> Verdict {
+  proved require votes.size == @rules.size and are_in_range(votes, @label_count)
+
+  lead = @lead(votes) else return :no_votes
   if lead.margin < 0 or not lead.is_backed { return :too_close(0) }
   if is_enough(lead.margin, min_margin) {
     :labeled(lead.label, lead.margin)

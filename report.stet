@@ -42,6 +42,7 @@ pub fn Model.report(self, items: [Item], min_margin: Size) -> List<RuleReport> f
     if verdict is :labeled(label, margin) {
       supports = @supports(item.votes, label)
       support = supports.sum()
+      bar = @bar(label)
       spec counted = reports
       for at, loss in @losses(item.votes, label, supports) {
         invariant every i, report in reports {
@@ -53,7 +54,9 @@ pub fn Model.report(self, items: [Item], min_margin: Size) -> List<RuleReport> f
         proof decisive_by_loss(self, item, at, label, margin, min_margin)
 
         // A head start alone can't keep the label.
-        if loss == support or not is_enough(margin - loss, min_margin) { reports[at].decisive += 1 }
+        left = margin - loss
+        is_kept = loss != support and is_enough(left, min_margin) and bar.allows(left)
+        if not is_kept { reports[at].decisive += 1 }
       }
     }
   }

@@ -2,7 +2,7 @@
 
 pub module
 
-part model, fit, report, definitions, report_definitions, copies, report_copies, fit_laws
+part model, bars, fit, report, definitions, report_definitions, copies, report_copies, fit_laws
 
 import ./estimate
 

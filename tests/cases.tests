@@ -1,6 +1,6 @@
 // Small generated problems. There are few groups, weights and labels, so that they often tie.
 
-import roughvote { Item, Label, Model, Rule, Weight, WeightedRule }
+import roughvote { Bar, Item, Label, Model, Rule, Weight, WeightedRule }
 
 pub const label_count = 3
 
@@ -13,8 +13,16 @@ pub data Voter { group: Small, weight: SmallWeight, vote: Small? }
 
 pub type HeadStarts = [SmallWeight; label_count]
 
-// Without head starts, the model is made from its weights alone.
-pub fn model_of(voters: [Voter], starts: HeadStarts? = none) -> Model {
+pub type SmallBar = at_least(SmallMargin) | closed
+pub type Bars = [SmallBar; label_count]
+
+fn as_bar(bar: SmallBar) -> Bar {
+  if bar is :at_least(margin) { :at_least(margin) } else { :closed }
+}
+
+// Without head starts or bars, the model is made from its weights alone.
+pub fn model_of(voters: [Voter], starts: HeadStarts? = none, bars: Bars? = none) -> Model {
+  if bars is some(given) { return model_of(voters, starts).with_bars(given.map(as_bar)) }
   rules =
     voters.map(voter => WeightedRule { name: "rule", group: "{voter.group}", weight: voter.weight })
 

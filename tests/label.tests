@@ -1,5 +1,5 @@
 import roughvote { Item, Model, Problem, WeightedRule }
-import ./cases { HeadStarts, Small, SmallMargin, Voter, item_of, model_of, with_copy }
+import ./cases { Bars, HeadStarts, Small, SmallMargin, Voter, item_of, model_of, with_copy }
 import ./plain
 
 const ham = 0
@@ -76,30 +76,37 @@ expect "{Problem.known_out_of_range(2)}" == "the known answer is 2, which isn't 
 test "verdicts match the plain version" (
   voters: List<Voter>,
   starts: HeadStarts?,
+  drawn_bars: Bars,
   margin: SmallMargin,
 ) {
-  expect model_of(voters, starts).label(item_of(voters), margin)
-    == plain.verdict(voters, starts, margin)
+  bars: Bars? = each(none, drawn_bars)
+  expect model_of(voters, starts, bars).label(item_of(voters), margin)
+    == plain.verdict(voters, starts, bars, margin)
 }
 
 test "a known answer beats any votes" (
   voters: List<Voter>,
   starts: HeadStarts?,
+  drawn_bars: Bars,
   known: Small,
   margin: SmallMargin,
 ) {
-  expect model_of(voters, starts).label(Item { ..item_of(voters), known }, margin) == :known(known)
+  bars: Bars? = each(none, drawn_bars)
+  expect model_of(voters, starts, bars).label(Item { ..item_of(voters), known }, margin)
+    == :known(known)
 }
 
 test "a copy of a rule, put anywhere, changes no verdict" (
   voters: List<Voter>,
   starts: HeadStarts?,
+  drawn_bars: Bars,
   which: u8,
   place: u8,
   margin: SmallMargin,
 ) {
   if voters.is_empty() { return }
+  bars: Bars? = each(none, drawn_bars)
   more = with_copy(voters, which, place)
-  before = model_of(voters, starts).label(item_of(voters), margin)
-  expect model_of(more, starts).label(item_of(more), margin) == before
+  before = model_of(voters, starts, bars).label(item_of(voters), margin)
+  expect model_of(more, starts, bars).label(item_of(more), margin) == before
 }

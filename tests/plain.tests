@@ -1,7 +1,7 @@
 // A slow, obvious version of the count. It calls none of the package's code.
 
 import roughvote { Label, RuleReport, Verdict }
-import ./cases { Answers, Column, HeadStarts, Voter, label_count, voters_on }
+import ./cases { Answers, Bars, Column, HeadStarts, Voter, label_count, voters_on }
 
 fn support(voters: [Voter], label: Label) -> Int {
   var total = 0
@@ -13,7 +13,7 @@ fn support(voters: [Voter], label: Label) -> Int {
   total
 }
 
-pub fn verdict(voters: [Voter], starts: HeadStarts?, min_margin: Int) -> Verdict {
+pub fn verdict(voters: [Voter], starts: HeadStarts?, bars: Bars?, min_margin: Int) -> Verdict {
   if voters.all(voter => voter.vote is none) { return :no_votes }
   head_starts = starts else [0; label_count]
   scores =
@@ -24,7 +24,12 @@ pub fn verdict(voters: [Voter], starts: HeadStarts?, min_margin: Int) -> Verdict
   }
 
   margin = ranked[0].0 - ranked[1].0
-  if margin == 0 or margin < min_margin {
+  is_held_back = bars is some(given) and match given[ranked[0].1] {
+    :at_least(bar) => margin < bar
+    :closed => true
+  }
+
+  if margin == 0 or margin < min_margin or is_held_back {
     :too_close(margin)
   } else {
     :labeled(ranked[0].1, margin)
@@ -32,9 +37,15 @@ pub fn verdict(voters: [Voter], starts: HeadStarts?, min_margin: Int) -> Verdict
 }
 
 // Withdraws the vote, along with those that are just like it, and counts again.
-fn is_decisive(voters: [Voter], voter: Voter, starts: HeadStarts?, min_margin: Int) -> Bool {
-  :labeled(label, _) = verdict(voters, starts, min_margin) else return false
-  without = verdict(voters.filter(other => other != voter), starts, min_margin)
+fn is_decisive(
+  voters: [Voter],
+  voter: Voter,
+  starts: HeadStarts?,
+  bars: Bars?,
+  min_margin: Int,
+) -> Bool {
+  :labeled(label, _) = verdict(voters, starts, bars, min_margin) else return false
+  without = verdict(voters.filter(other => other != voter), starts, bars, min_margin)
   voter.vote == label and not (without is :labeled(still, _) and still == label)
 }
 
@@ -42,6 +53,7 @@ pub fn report(
   columns: [Column],
   answers: Answers,
   starts: HeadStarts?,
+  bars: Bars?,
   min_margin: Int,
 ) -> List<RuleReport> {
   List.filled_by(columns.size, at => {
@@ -51,7 +63,7 @@ pub fn report(
       vote = voters[at].vote else continue
       counts.coverage += 1
       if voters.any(other => other.vote is some(label) and label != vote) { counts.conflicts += 1 }
-      if answer is none and is_decisive(voters, voters[at], starts, min_margin) {
+      if answer is none and is_decisive(voters, voters[at], starts, bars, min_margin) {
         counts.decisive += 1
       }
     }

@@ -1,6 +1,6 @@
 import roughvote { BadItem, Item, Model, RuleReport, WeightedRule }
 import ./cases {
-  Answers, Column, HeadStarts, SmallMargin, items_of, model_of, voters_on, with_copy,
+  Answers, Bars, Column, HeadStarts, SmallMargin, items_of, model_of, voters_on, with_copy,
 }
 import ./plain
 
@@ -47,31 +47,37 @@ fn report_on(
   columns: [Column],
   answers: Answers,
   starts: HeadStarts?,
+  bars: Bars?,
   margin: Size,
 ) -> List<RuleReport> {
-  model_of(voters_on(columns, 0), starts).report(items_of(columns, answers), margin)
+  model_of(voters_on(columns, 0), starts, bars).report(items_of(columns, answers), margin)
 }
 
 test "reports match the plain version" (
   columns: List<Column>,
   answers: Answers,
   starts: HeadStarts?,
+  drawn_bars: Bars,
   margin: SmallMargin,
 ) {
+  bars: Bars? = each(none, drawn_bars)
   known = each(answers, [none; 5])
-  expect report_on(columns, known, starts, margin) == plain.report(columns, known, starts, margin)
+  expect report_on(columns, known, starts, bars, margin)
+    == plain.report(columns, known, starts, bars, margin)
 }
 
 test "a copy gets its original's report, and changes no other" (
   columns: List<Column>,
   answers: Answers,
   starts: HeadStarts?,
+  drawn_bars: Bars,
   which: u8,
   place: u8,
   margin: SmallMargin,
 ) {
   if columns.is_empty() { return }
+  bars: Bars? = each(none, drawn_bars)
   known = each(answers, [none; 5])
-  expected = with_copy(report_on(columns, known, starts, margin), which, place)
-  expect report_on(with_copy(columns, which, place), known, starts, margin) == expected
+  expected = with_copy(report_on(columns, known, starts, bars, margin), which, place)
+  expect report_on(with_copy(columns, which, place), known, starts, bars, margin) == expected
 }

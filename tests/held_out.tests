@@ -1,0 +1,21 @@
+// A model that's made by hand, for the examples of bars, scorecards and calibrating.
+
+import roughvote { Item, Label, Model, WeightedRule }
+
+const rules: List<WeightedRule> = [
+  WeightedRule { name: "A", group: "A", weight: 3000 },
+  WeightedRule { name: "B", group: "B", weight: 2000 },
+  WeightedRule { name: "C", group: "C", weight: 1500 },
+  WeightedRule { name: "D", group: "D", weight: 500 },
+]
+
+pub fn open_model() -> Model { Model.with_head_starts(3, rules, [1000, 0, 0]) }
+
+pub fn barred_model() -> Model {
+  open_model().with_bars([:at_least(1500), :at_least(2500), :closed])
+}
+
+// Reads votes such as "1 - 2 -", where a dash is an abstention.
+pub fn item(votes: Str, known: Label? = none) -> Item {
+  Item { votes: votes.words().map(word => word.to_int()), known }
+}
