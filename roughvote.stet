@@ -2,7 +2,8 @@
 
 pub module
 
-part model, bars, fit, report, definitions, report_definitions, copies, report_copies, fit_laws
+part model, bars, fit, report, scorecard
+part definitions, report_definitions, copies, report_copies, fit_laws
 
 import ./estimate
 

@@ -1,4 +1,4 @@
-// A model that's made by hand, for the examples of bars, scorecards and calibrating.
+// A model that's made by hand, and items for the examples of bars, scorecards and calibrating.
 
 import roughvote { Item, Label, Model, WeightedRule }
 
@@ -18,4 +18,22 @@ pub fn barred_model() -> Model {
 // Reads votes such as "1 - 2 -", where a dash is an abstention.
 pub fn item(votes: Str, known: Label? = none) -> Item {
   Item { votes: votes.words().map(word => word.to_int()), known }
+}
+
+pub fn items() -> List<Item> {
+  [
+    item("1 1 1 -", 1),  // Label 1 by 5500
+    item("1 1 - -", 0),  // Label 1 by 4000
+    item("1 - 1 -", 1),  // Label 1 by 3500
+    item("- 1 1 -", 1),  // Label 1 by 2500
+    item("1 - - -", 1),  // Label 1 by 2000
+    item("1 - - -", 2),  // Label 1 by 2000
+    item("- 1 - -", 0),  // Label 1 by 1000
+    item("0 - - -", 0),  // Label 0 by 4000
+    item("- - - 0", 0),  // Label 0 by 1500
+    item("- 2 - -", 1),  // Label 2 by 1000
+    item("- - - 1", 1),  // Too close
+    item("- - - -", 0),
+    item("1 1 - -"),
+  ]
 }

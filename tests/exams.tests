@@ -1,0 +1,56 @@
+// Generated models, each with dozens of items. Their margins are small, so that they often tie.
+
+import arrays
+import random
+import roughvote { Item, Label, Model }
+import ./cases {
+  Bars, HeadStarts, SmallBar, SmallWeight, Voter, item_of, label_count, model_of, with_copy,
+}
+
+// An item, with the rule that cast each of its votes.
+pub data Question { voters: List<Voter>, answer: Label? }
+
+pub data Exam { rules: List<Voter>, starts: HeadStarts?, bars: Bars?, questions: List<Question> }
+
+pub fn draw(seed: Int) -> Exam {
+  var rng = random.new(seed)
+  rules = List.filled_by(1 + rng.below(6), _ => {
+    Voter { group: rng.below(3), weight: u32(rng.below(6)), vote: none }
+  })
+
+  questions = List.filled_by(rng.below(60), _ => {
+    truth = rng.below(label_count)
+    voters = rules.map(rule => {
+      vote = if rng.chance(0.5) { truth } else { rng.below(label_count) }
+      if rng.chance(0.3) { rule } else { Voter { ..rule, vote } }
+    })
+
+    Question { voters, answer: if rng.chance(0.9) { truth } else { none } }
+  })
+
+  starts = arrays.map([0; label_count], _ => SmallWeight(rng.below(4)))
+  bars = arrays.map([0; label_count], _ => {
+    if rng.chance(0.2) { SmallBar.closed } else { SmallBar.at_least(rng.below(7)) }
+  })
+
+  Exam {
+    rules,
+    starts: if rng.chance(0.7) { starts } else { none },
+    bars: if rng.chance(0.5) { bars } else { none },
+    questions,
+  }
+}
+
+pub fn Exam.model(self) -> Model { model_of(@rules, @starts, @bars) }
+
+pub fn Exam.items(self) -> List<Item> {
+  @questions.map(question => Item { ..item_of(question.voters), known: question.answer })
+}
+
+pub fn Exam.with_copied_rule(self, which: u8, place: u8) -> Exam {
+  questions = @questions.map(question => {
+    Question { ..question, voters: with_copy(question.voters, which, place) }
+  })
+
+  Exam { ..self, rules: with_copy(@rules, which, place), questions }
+}
