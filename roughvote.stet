@@ -2,7 +2,7 @@
 
 pub module
 
-part model, bars, fit, report, scorecard
+part model, bars, fit, report, scorecard, calibrate
 part definitions, report_definitions, copies, report_copies, fit_laws
 
 import ./estimate

@@ -1,16 +1,16 @@
 import roughvote { Bar, Item, Model, Rule, WeightedRule, WrongBarCount, fit }
 import ./cases { Bars, HeadStarts, SmallMargin, Voter, item_of, model_of }
-import ./held_out { barred_model, item, open_model }
+import ./held_out { barred_model, calibrated_model, item, open_model }
 
 test "a label has to reach both its bar and the required margin" {
-  model = barred_model()
+  model = each(barred_model(), calibrated_model())
   expect model.label(item("- 1 1 -"), each(0, 2500)) == :labeled(1, 2500)
   expect model.label(item("- 1 1 -"), 2501) == :too_close(2500)
   expect model.label(item("1 - - 0"), 0) == :too_close(1500)
 }
 
 test "a closed label competes for the lead, but is only ever a known answer" {
-  model = barred_model()
+  model = each(barred_model(), calibrated_model())
   expect model.label(item("2 2 2 1"), 0) == :too_close(5500)
   expect model.label(item("2 2 2 1", 2), 0) == :known(2)
   expect model.label(item("1 2 1 2"), 0) == :too_close(2000)

@@ -15,6 +15,8 @@ pub fn barred_model() -> Model {
   open_model().with_bars([:at_least(1500), :at_least(2500), :closed])
 }
 
+pub fn calibrated_model() -> Model { open_model().calibrate(items(), [75, 75, 75], 1) }
+
 // Reads votes such as "1 - 2 -", where a dash is an abstention.
 pub fn item(votes: Str, known: Label? = none) -> Item {
   Item { votes: votes.words().map(word => word.to_int()), known }

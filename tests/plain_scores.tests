@@ -1,13 +1,15 @@
-// A slow, obvious version of scorecards. It calls none of the package's code.
+// A slow, obvious version of scorecards and calibrating. It calls none of the package's code.
 
-import roughvote { Label, LabelCounts, MixUp, RuleCounts, Scorecard, Verdict }
+import roughvote { Bar, Label, LabelCounts, MixUp, RuleCounts, Scorecard, Verdict }
 import ./cases { Bars, label_count }
 import ./exams { Exam }
 import ./plain
 
 data Marked { answer: Label, verdict: Verdict }
 
-fn Marked.got(self, label: Label) -> Bool { @verdict is :labeled(given, _) and given == label }
+fn Marked.got(self, label: Label, by_at_least: Int = 0) -> Bool {
+  @verdict is :labeled(given, margin) and given == label and margin >= by_at_least
+}
 
 fn mark(exam: Exam, bars: Bars?, min_margin: Int) -> List<Marked> {
   exam.questions.filter_map(question => {
@@ -50,4 +52,23 @@ pub fn scorecard(exam: Exam, min_margin: Int) -> Scorecard {
   })
 
   Scorecard { skipped: exam.questions.size - marked.size, labels, mix_ups, rules }
+}
+
+pub fn bars(exam: Exam, wanted: [Int], min_items: Int) -> List<Bar> {
+  marked = mark(exam, none, 0)
+  List.filled_by(label_count, label => {
+    if wanted[label] == 0 { return Bar.at_least(0) }
+    var passing = List<Int>()
+    for candidate in marked {
+      :labeled(given, margin) = candidate.verdict else continue
+      if given != label { continue }
+      reaching = marked.filter(item => item.got(label, margin))
+      right = reaching.count(item => item.answer == label)
+      if reaching.size >= min_items and right * 100 / reaching.size >= wanted[label] {
+        passing.push(margin)
+      }
+    }
+
+    if passing.min() is some(margin) { :at_least(margin) } else { :closed }
+  })
 }

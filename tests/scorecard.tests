@@ -1,7 +1,7 @@
 import roughvote { BadItem, LabelCounts, MixUp, RuleCounts, Scorecard }
 import ./cases { SmallMargin, with_copy }
 import ./exams
-import ./held_out { barred_model, item, items, open_model }
+import ./held_out { barred_model, calibrated_model, item, items, open_model }
 import ./plain_scores
 
 test "a scorecard judges each answered item by its votes alone" {
@@ -28,7 +28,7 @@ test "a scorecard judges each answered item by its votes alone" {
 }
 
 test "a scorecard goes by the bars, except in the rules' counts" {
-  card = barred_model().scorecard(items(), 0)
+  card = each(barred_model(), calibrated_model()).scorecard(items(), 0)
   expect card.labels == [
     LabelCounts { items: 5, right: 2, wrong: 1, too_close: 1, no_votes: 1, given: 2 },
     LabelCounts { items: 6, right: 3, wrong: 0, too_close: 3, no_votes: 0, given: 4 },
