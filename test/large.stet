@@ -1,7 +1,7 @@
-// Fits, labels and reports on far more data than the other tests use.
+// Fits, labels, reports, calibrates and scores on far more data than the other tests use.
 
 import random
-import roughvote { Item, Label, Rule }
+import roughvote { Item, Label, Model, Rule }
 
 data Shape { items: Size, rules: Size, labels: Int, coverage: F64 }
 
@@ -12,6 +12,18 @@ fn vote(rule: Int, truth: Label, shape: Shape, edit rng: random.Rng) -> Label? {
   if not rng.chance(shape.coverage) { return none }
   if rng.chance(real_accuracy(rule)) { return truth }
   (truth + 1 + rng.below(shape.labels - 1)) % shape.labels
+}
+
+fn is_calibrated(model: Model, items: [Item]) -> Bool {
+  answered = List.filled_by(items.size, at => Item { ..items[at], known: at % model.label_count })
+  start = Clock.monotonic()
+  calibrated = model.calibrate(answered, List.filled(model.label_count, 99), 100)
+  calibrated_at = Clock.monotonic()
+  card = calibrated.scorecard(answered, 0)
+  Console.print("  calibrate {calibrated_at - start}, score {Clock.monotonic() - calibrated_at}")
+
+  card.labels.sum(counts => counts.items) == items.size
+    and card.labels.all(counts => counts.given >= 100 and 100 * counts.right >= 99 * counts.given)
 }
 
 fn is_handled(shape: Shape) -> Bool {
@@ -48,6 +60,7 @@ fn is_handled(shape: Shape) -> Bool {
     and worst_error < 0.06
     and right > shape.items * 9 / 10
     and reports.sum(report => report.coverage) == votes
+    and is_calibrated(fitted.model, items)
 }
 
 fn main() -> u8 {
