@@ -16,7 +16,7 @@ pub proof fn a_copy_changes_no_verdict(
 ) {
   require item.fits(model.rules.size, model.label_count)
   require original < model.rules.size and place <= model.rules.size
-  require larger.has_starts_of(model) and longer.known == item.known
+  require larger.has_starts_of(model) and larger.has_bars_of(model) and longer.known == item.known
   require larger.rules
     == model.rules[..place]
       + [WeightedRule { ..model.rules[original], name }]
@@ -28,8 +28,8 @@ pub proof fn a_copy_changes_no_verdict(
   repeats_and_order_change_no_verdict(model, item, larger, longer, min_margin)
 }
 
-// A verdict depends only on the head starts, and on which groups cast which votes with which
-// weights.
+// A verdict depends only on the head starts and bars, and on which groups cast which votes with
+// which weights.
 pub proof fn repeats_and_order_change_no_verdict(
   a: Model,
   a_item: Item,
@@ -38,7 +38,7 @@ pub proof fn repeats_and_order_change_no_verdict(
   min_margin: Size,
 ) {
   require a_item.fits(a.rules.size, a.label_count) and b_item.votes.size == b.rules.size
-  require b.has_starts_of(a) and a_item.known == b_item.known
+  require b.has_starts_of(a) and b.has_bars_of(a) and a_item.known == b_item.known
   require are_among(a.rules, a_item.votes, b.rules, b_item.votes)
   require are_among(b.rules, b_item.votes, a.rules, a_item.votes)
 
@@ -95,7 +95,7 @@ spec fn are_picked_votes(votes: [Label?], from: [Label?], picks: [Int]) -> Bool 
 }
 
 pub spec fn Model.is_picked_from(self, from: Model, picks: [Int]) -> Bool {
-  @has_starts_of(from) and are_picked_rules(@rules, from.rules, picks)
+  @has_starts_of(from) and @has_bars_of(from) and are_picked_rules(@rules, from.rules, picks)
 }
 
 pub spec fn Item.is_picked_from(self, from: Item, picks: [Int]) -> Bool {

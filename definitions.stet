@@ -101,6 +101,31 @@ pub spec fn Model.has_starts_of(self, other: Model) -> Bool {
     and every label in 0..@label_count { @start_of(label) == other.start_of(label) }
 }
 
+pub spec fn Model.bar_of(self, label: Int) -> Bar {
+  if 0 <= label < @given_bars.size { @given_bars[label] } else { :at_least(0) }
+}
+
+pub spec fn Model.has_no_bars(self) -> Bool {
+  every label in 0..@label_count { @bar_of(label) == :at_least(0) }
+}
+
+pub spec fn Model.has_bars_of(self, other: Model) -> Bool {
+  @label_count == other.label_count
+    and every label in 0..@label_count { @bar_of(label) == other.bar_of(label) }
+}
+
+// The two models differ in nothing but their bars, if in those.
+pub spec fn Model.has_scores_of(self, other: Model) -> Bool {
+  @rules == other.rules and @has_starts_of(other)
+}
+
+spec fn Model.reaches_bar(self, label: Int, margin: Int) -> Bool {
+  match @bar_of(label) {
+    :at_least(bar) => bar <= margin
+    :closed => false
+  }
+}
+
 spec fn start_in(starts: [Weight], label: Int) -> Int {
   if 0 <= label < starts.size { starts[label] } else { 0 }
 }
@@ -143,13 +168,18 @@ pub spec fn Model.is_right(self, verdict: Verdict, item: Item, min_margin: Int) 
   match verdict {
     :known(label) => item.known == label
     :no_votes => item.known is none and is_silent
-    :labeled(label, margin) =>
-      is_contest and @wins_by(item.votes, label, margin) and margin >= min_margin
+    :labeled(label, margin) => is_contest
+      and @wins_by(item.votes, label, margin)
+      and margin >= min_margin
+      and @reaches_bar(label, margin)
     :too_close(margin) => is_contest
       and if margin == 0 {
-        every label in 0..@label_count { not @gives(item.votes, label, 0) }
+        every label in 0..@label_count { not @gives_without_bars(item.votes, label, 0) }
       } else {
-        margin < min_margin and any label in 0..@label_count { @wins_by(item.votes, label, margin) }
+        any label in 0..@label_count {
+          @wins_by(item.votes, label, margin)
+            and (margin < min_margin or not @reaches_bar(label, margin))
+        }
       }
   }
 }

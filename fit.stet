@@ -35,6 +35,8 @@ pub fn fit(
       }
   }
 
+  claim if succeeds { result.model.has_no_bars() }
+
   // Every bit of the result is as estimate/definitions.stet has it.
   spec poll = estimate.Poll.of(label_count, rules, items)
   claim if succeeds { poll.stops_at(result.rounds, result.is_settled, max_rounds) }

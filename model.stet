@@ -46,7 +46,7 @@ pub fn Verdict.label(self) -> Label? {
 // Makes a model from weights that were saved or chosen by hand. Every head start and bar is 0.
 pub fn Model.new(label_count: LabelCount, take rules: List<WeightedRule>) -> Model {
   claim result.label_count == label_count and result.rules == old rules
-  claim result.has_no_starts()
+  claim result.has_no_starts() and result.has_no_bars()
 
   group_numbers = number_groups(rules.map(rule => rule.group))
   Model { label_count, rules, group_numbers, starts: [], favorite: 0, runner_up: 1 }
@@ -70,6 +70,7 @@ pub fn Model.with_head_starts(
   claim if succeeds {
     result.label_count == label_count
       and result.rules == old rules
+      and result.has_no_bars()
       and every label, start in head_starts { result.start_of(label) == start }
   }
 
@@ -149,6 +150,8 @@ pub fn Model.label(self, item: Item, min_margin: Size) -> Verdict fails Problem 
   claim if succeeds and item.known is none and result.label() is some(given) {
     any at, vote in item.votes { vote == given and @rules[at].weight > 0 }
   }
+
+  claim if succeeds and result is :labeled(given, _) { @bar_of(given) is not :closed }
 
   item.check(@rules.size, @label_count)
   if item.known is some(answer) { return :known(answer) }

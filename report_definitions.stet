@@ -29,9 +29,16 @@ spec fn Model.is_decisive(self, item: Item, rule: Int, min_margin: Int) -> Bool 
     and not @gives(withdrawn(@rules, item.votes, rule), label, min_margin)
 }
 
-// The label is backed, and far enough ahead of every other. `Model.label` claims that it's given
-// just then.
+// The label would be given without bars, and its lead over every other reaches its bar.
+// `Model.label` claims that it's given just then.
 pub spec fn Model.gives(self, votes: [Label?], label: Int, min_margin: Int) -> Bool {
+  @gives_without_bars(votes, label, min_margin) and every other in 0..@label_count {
+    other == label or @reaches_bar(label, @score(votes, label) - @score(votes, other))
+  }
+}
+
+// The label is backed, and far enough ahead of every other.
+spec fn Model.gives_without_bars(self, votes: [Label?], label: Int, min_margin: Int) -> Bool {
   @is_backed(votes, label) and every other in 0..@label_count {
     other == label or @score(votes, label) - @score(votes, other) >= max(min_margin, 1)
   }
@@ -40,7 +47,7 @@ pub spec fn Model.gives(self, votes: [Label?], label: Int, min_margin: Int) -> B
 // Verdicts and decisive votes both go by `gives`. So in a model that's made from weights alone, all
 // that either asks of a label is a large enough lead in weight.
 pub proof fn weights_alone_decide(model: Model, votes: [Label?], label: Label, min_margin: Size) {
-  require model.has_no_starts() and votes.size == model.rules.size
+  require model.has_no_starts() and model.has_no_bars() and votes.size == model.rules.size
   require 0 <= label < model.label_count
 
   claim model.gives(votes, label, min_margin) == every other in 0..model.label_count {
@@ -98,11 +105,14 @@ proof fn decisive_by_loss(
   require item.fits(model.rules.size, model.label_count) and item.known is none
   require 0 <= rule < model.rules.size
   require model.wins_by(item.votes, label, margin) and margin >= min_margin
+  require model.reaches_bar(label, margin)
 
   spec rest = withdrawn(model.rules, item.votes, rule)
   spec loss = total_score(model.rules, item.votes, label) - total_score(model.rules, rest, label)
   claim model.is_decisive(item, rule, min_margin)
-    == (loss == total_score(model.rules, item.votes, label) or margin - loss < max(min_margin, 1))
+    == (loss == total_score(model.rules, item.votes, label)
+      or margin - loss < max(min_margin, 1)
+      or not model.reaches_bar(label, margin - loss))
 
   backing_adds_to_the_score(model, item.votes, label)
   backing_adds_to_the_score(model, rest, label)
