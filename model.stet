@@ -162,6 +162,13 @@ pub fn Model.label(self, item: Item, min_margin: Size) -> Verdict fails Problem 
 fn Model.verdict(self, votes: [Label?], min_margin: Size) -> Verdict {
   proved require votes.size == @rules.size and are_in_range(votes, @label_count)
 
+  claim result is not :known(_)
+  claim (result is :no_votes) == every vote in votes { vote is none }
+  claim if result is :labeled(label, _) { 0 <= label < @label_count }
+  claim every label in 0..@label_count {
+    (result.label() == label) == @gives(votes, label, min_margin)
+  }
+
   verdict = @verdict_without_bars(votes, min_margin)
   if verdict is :labeled(label, margin) and not @bar(label).allows(margin) {
     return :too_close(margin)

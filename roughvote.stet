@@ -3,7 +3,8 @@
 pub module
 
 part model, bars, fit, report, scorecard, calibrate
-part definitions, report_definitions, copies, report_copies, fit_laws
+part definitions, report_definitions, scorecard_definitions
+part copies, report_copies, fit_laws
 
 import ./estimate
 
