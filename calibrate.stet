@@ -28,6 +28,20 @@ data Trial { margin: Margin, is_right: Bool }
 // that precision. If there's no such margin it's closed, but wanting 0 always gives a bar of 0.
 pub fn Model.calibrate(self, items: [Item], wanted: [Int], min_items: MinItems) -> Model
     fails BadPrecisions | BadItem {
+  spec are_wanted_valid = are_precisions(wanted, @label_count)
+  claim succeeds
+    == (are_wanted_valid and every item in items { item.fits(@rules.size, @label_count) })
+  claim if fails BadPrecisions(refusal) { refusal.is_right(wanted, @label_count) }
+  claim if fails BadItem(refusal) {
+    are_wanted_valid and refusal.is_right(items, @rules.size, @label_count)
+  }
+
+  claim if succeeds {
+    result.has_scores_of(self) and every label, percent in wanted {
+      @is_right_bar(result.bar_of(label), label, items, percent, min_items)
+    }
+  }
+
   check_precisions(wanted, @label_count)
   trials = @trials_by_label(items)
   bars = List.filled_by(@label_count, label => lowest_bar(trials[label], wanted[label], min_items))
@@ -42,11 +56,32 @@ fn check_precisions(wanted: [Int], label_count: LabelCount) fails BadPrecisions 
 }
 
 fn Model.trials_by_label(self, items: [Item]) -> List<List<Trial>> fails BadItem {
+  claim succeeds == every item in items { item.fits(@rules.size, @label_count) }
+  claim if fails refusal { refusal.is_right(items, @rules.size, @label_count) }
+  claim if succeeds {
+    result.size == @label_count and every label, own in result {
+      every margin: Margin { @trials_agree(own, items, label, margin) }
+    }
+  }
+
   var trials = List.filled(@label_count, List<Trial>())
   for index, item in items {
+    invariant every label, own in trials {
+      every margin: Margin { @trials_agree(own, items[..index], label, margin) }
+    }
+
     item.check(@rules.size, @label_count) catch problem { fail BadItem { index, problem } }
     answer = item.known else continue
-    if @verdict_without_bars(item.votes, 0) is :labeled(label, margin) {
+    verdict = @verdict_without_bars(item.votes, 0)
+    prove every label in 0..@label_count {
+      every margin: Margin {
+        @is_at(item, label, margin) == (verdict == :labeled(label, margin))
+          and @reaches(item, label, margin)
+            == (verdict is :labeled(given, lead) and given == label and lead >= margin)
+      }
+    }
+
+    if verdict is :labeled(label, margin) {
       trials[label].push(Trial { margin, is_right: label == answer })
     }
   }
@@ -56,15 +91,42 @@ fn Model.trials_by_label(self, items: [Item]) -> List<List<Trial>> fails BadItem
 
 // Precision can fall as well as rise with the margin, so each margin is tried in turn.
 fn lowest_bar(trials: [Trial], percent: Int, min_items: MinItems) -> Bar {
+  claim if percent == 0 { result == :at_least(0) }
+  claim if percent != 0 and result is :at_least(bar) {
+    trials_pass(trials, bar, percent, min_items)
+  }
+
+  claim every margin: Margin {
+    not trials_pass(trials, margin, percent, min_items)
+      or (result is :at_least(bar) and bar <= margin)
+  }
+
   if percent == 0 { return :at_least(0) }
 
   var rising = copy trials
   rising.sort_by_int(trial => trial.margin)
+  prove every margin: Margin {
+    trials_pass(rising, margin, percent, min_items)
+      == trials_pass(trials, margin, percent, min_items)
+  }
+
   var right = rising.count(trial => trial.is_right)
   for at, trial in rising {
+    invariant right == rising[at..].count(later => later.is_right)
+    invariant every earlier in rising[..at] {
+      not trials_pass(rising, earlier.margin, percent, min_items)
+    }
+
     // A bar can't come between equal margins.
     is_new_margin = at == 0 or rising[at - 1].margin < trial.margin
     reaching = rising.size - at
+    prove if is_new_margin {
+      trials_reaching(rising, trial.margin) == reaching
+        and trials_right(rising, trial.margin) == right
+    } by {
+      the_rest_reach(rising, at)
+    }
+
     if is_new_margin and reaching >= min_items and 100 * right >= percent * reaching {
       return :at_least(trial.margin)
     }

@@ -180,6 +180,11 @@ fn Model.verdict(self, votes: [Label?], min_margin: Size) -> Verdict {
 fn Model.verdict_without_bars(self, votes: [Label?], min_margin: Size) -> Verdict {
   proved require votes.size == @rules.size and are_in_range(votes, @label_count)
 
+  claim if result is :labeled(label, margin) { @wins_by(votes, label, margin) }
+  claim every label in 0..@label_count {
+    (result.label() == label) == @gives_without_bars(votes, label, min_margin)
+  }
+
   lead = @lead(votes) else return :no_votes
   if lead.margin < 0 or not lead.is_backed { return :too_close(0) }
   if is_enough(lead.margin, min_margin) {

@@ -3,7 +3,7 @@
 pub module
 
 part model, bars, fit, report, scorecard, calibrate
-part definitions, report_definitions, scorecard_definitions
+part definitions, report_definitions, scorecard_definitions, calibrate_definitions
 part copies, report_copies, fit_laws
 
 import ./estimate
