@@ -4,7 +4,7 @@ pub module
 
 part model, bars, fit, report, scorecard, calibrate
 part definitions, report_definitions, scorecard_definitions, calibrate_definitions
-part copies, report_copies, fit_laws, calibrate_laws
+part copies, report_copies, scorecard_copies, fit_laws, calibrate_laws
 
 import ./estimate
 
