@@ -25,6 +25,10 @@ test "with no items, a label is closed unless the wanted precision is 0" {
   expect open_model().calibrate([], [75, 75, 0], 1).bars() == [:closed, :closed, :at_least(0)]
 }
 
+test "a required margin on top of a bar can lower the precision" {
+  expect calibrated_model().scorecard(items(), 3500).labels[1].precision() == 2.0 / 3.0
+}
+
 test "wanted precisions that don't fit are refused before any item" {
   given = each(items(), [item("1 1 - 3")])
   count = each(0, 2, 4)
