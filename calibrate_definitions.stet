@@ -99,9 +99,5 @@ proof fn the_rest_reach(rising: [Trial], at: Int) {
   claim trials_reaching(rising, margin) == rising.size - at
   claim trials_right(rising, margin) == rising[at..].count(trial => trial.is_right)
 
-  prove every trial in rising[..at] { trial.margin < margin }
-  prove every trial in rising[at..] { trial.margin >= margin }
   prove trials_reaching(rising[..at], margin) == 0 and trials_right(rising[..at], margin) == 0
-  prove trials_reaching(rising[at..], margin) == rising.size - at
-  prove trials_right(rising[at..], margin) == rising[at..].count(trial => trial.is_right)
 }

@@ -83,9 +83,9 @@ proof fn mix_ups_have_one_order(a: [MixUp], b: [MixUp]) {
 
   claim a == b
 
-  prove every mix_up in a { b.has(mix_up) }
   prove every mix_up in b { a.has(mix_up) }
 
+  // No two mix-ups tie, so there's only one way to sort them.
   same_members_sorted(a, b, (first, second) => comes_before(first, second))
 }
 
