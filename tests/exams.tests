@@ -1,11 +1,8 @@
 // Generated models, each with dozens of items. Their margins are small, so that they often tie.
 
-import arrays
 import random
 import roughvote { Item, Label, Model }
-import ./cases {
-  Bars, HeadStarts, SmallBar, SmallWeight, Voter, item_of, label_count, model_of, with_copy,
-}
+import ./cases { Bars, HeadStarts, SmallWeight, Voter, item_of, label_count, model_of, with_copy }
 
 // An item, with the rule that cast each of its votes.
 pub data Question { voters: List<Voter>, answer: Label? }
@@ -28,10 +25,12 @@ pub fn draw(seed: Int) -> Exam {
     Question { voters, answer: if rng.chance(0.9) { truth } else { none } }
   })
 
-  starts = arrays.map([0; label_count], _ => SmallWeight(rng.below(4)))
-  bars = arrays.map([0; label_count], _ => {
-    if rng.chance(0.2) { SmallBar.closed } else { SmallBar.at_least(rng.below(7)) }
-  })
+  var starts: HeadStarts = [0; label_count]
+  var bars: Bars = [:closed; label_count]
+  for label in 0..label_count {
+    starts[label] = SmallWeight(rng.below(4))
+    if rng.chance(0.8) { bars[label] = :at_least(rng.below(7)) }
+  }
 
   Exam {
     rules,
