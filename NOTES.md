@@ -1,19 +1,22 @@
 # Notes
 
 ## Open questions about the spec
-None.
+- Is it right that rules with the same group and weight count once toward a quorum? The ticket counts "different rules", and an exact copy must change nothing (rule 3), so a copy can't count. A copy may have any name, so on one item a model can't tell it from another rule with the same group, weight and vote. So those count once too, even if they vote differently elsewhere. To have both count, give them different weights, even by 1. The alternative is to go by names, but then a renamed copy would make up a quorum.
 
 ## What must always hold
 1. An item on which every rule abstains gets no label from the rules.
-2. An item whose margin is below the one I asked for gets no label, and neither does a tie. One that reaches it, and the leading label's bar, gets that label, if a rule whose weight is above 0 voted for it. Without such a vote it's too close, with margin 0. The rules never give a closed label.
-3. Adding an exact copy of a rule to its group changes nothing: no weight, head start, bar, label, margin or count. In a report or a scorecard, the copy gets its original's counts.
+2. An item whose margin is below the one I asked for gets no label, and neither does a tie. One that reaches it, and the leading label's bar, gets that label, if the label has its quorum. If no rule whose weight is above 0 voted for the leading label, it's too close, with margin 0. The rules never give a closed label.
+3. Adding an exact copy of a rule to its group changes nothing: no weight, head start, bar, label, margin or count, whatever the quorum. In a report or a scorecard, the copy gets its original's counts.
 4. An answer that I supplied is never overwritten by an estimate.
 5. An item never gets a label that no rule voted for, however common that label is.
 6. Votes that don't fit the rules or the labels are refused, and never guessed at.
 7. Votes that nothing checks never outweigh those that were checked, and a source that nothing checks changes no head start and no other rule's estimate.
-8. A model made from weights alone has head starts and bars of 0, so only its weights decide its verdicts and reports.
+8. A model made from weights alone has head starts and bars of 0, and a quorum of 1, so only its weights decide its verdicts and reports.
 9. A bar only withholds. It never changes a margin, swaps one label for another, or touches a known answer.
-10. Scored on the items that calibrated it, with a required margin of 0, each label reaches its wanted precision or is never given.
+10. Scored on the items that calibrated it, with the same quorum and a required margin of 0, each label reaches its wanted precision or is never given.
+11. The rules never give a label that fewer of them voted for than the quorum. A rule whose weight is 0 doesn't count, and rules with the same group and weight count once.
+12. A quorum only withholds. It never changes a margin, swaps one label for another, or touches a known answer.
+13. A quorum of 1 withholds nothing.
 
 ## Other rules
 I've settled these eight:
@@ -32,7 +35,8 @@ And also:
 - An empty list of head starts is refused like any other of the wrong length. To give none, I call `Model.new`.
 - An empty list of bars is refused too. Bars that I give replace a model's old ones, so to clear them I give 0 for each label.
 - The wrong number of wanted precisions is refused before one that's out of range, and of those the first is named.
-- A bar below 0, or fewer than 1 item for a bar to rest on, is a caller's mistake, as a negative required margin is. Its type rules it out, so it isn't a failure that I can catch.
+- A bar below 0, a quorum below 1, or fewer than 1 item for a bar to rest on, is a caller's mistake, as a negative required margin is. Its type rules it out, so it isn't a failure that I can catch.
+- Calibrating checks an item that's short of the quorum like any other, so bad votes on it are refused.
 - A scorecard counts a rule's votes on every answered item, even one that's too close.
 - The order of the rules changes no result.
 - An item whose only votes have weight 0 is `:too_close(0)`, and not `:no_votes`.
