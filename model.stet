@@ -11,6 +11,8 @@ pub data WeightedRule { name: Text, group: Text, weight: Weight }
 pub type Model {
   pub readonly label_count: LabelCount,
   pub readonly rules: List<WeightedRule>,
+  // How many different rules have to vote for a label. Save this along with the rules.
+  pub readonly quorum: Quorum = 1,
   group_numbers: List<Size>,
   // Each label's head start. It's empty if none were given, so that those labels take no memory.
   starts: List<Weight>,
@@ -128,8 +130,8 @@ fn number_groups(groups: [Text]) -> List<Size> {
 }
 
 // Returns the item's known answer if it has one, and otherwise counts its votes. The leading label
-// needs a vote whose weight is above 0. Its margin also has to reach both `min_margin` and its bar,
-// and a tie is too close even if those are 0.
+// needs the votes of a quorum of rules whose weight is above 0. Its margin also has to reach both
+// `min_margin` and its bar, and a tie is too close even if those are 0.
 pub fn Model.label(self, item: Item, min_margin: Size) -> Verdict fails Problem {
   claim succeeds == item.fits(@rules.size, @label_count)
   claim if fails problem { item.has_problem(problem, @rules.size, @label_count) }
@@ -187,7 +189,10 @@ fn Model.verdict_without_bars(self, votes: [Label?], min_margin: Size) -> Verdic
 
   lead = @lead(votes) else return :no_votes
   if lead.margin < 0 or not lead.is_backed { return :too_close(0) }
-  if is_enough(lead.margin, min_margin) {
+
+  // A label that's backed has a quorum of 1, which saves counting.
+  has_quorum = @quorum == 1 or @count_backers(votes, lead.label) >= @quorum
+  if has_quorum and is_enough(lead.margin, min_margin) {
     :labeled(lead.label, lead.margin)
   } else {
     :too_close(lead.margin)

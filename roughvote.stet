@@ -2,7 +2,7 @@
 
 pub module
 
-part model, bars, fit, report, scorecard, calibrate
+part model, bars, quorum, fit, report, scorecard, calibrate
 part definitions, report_definitions, scorecard_definitions, calibrate_definitions
 part copies, report_copies, scorecard_copies, fit_laws, calibrate_laws
 

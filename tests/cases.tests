@@ -7,6 +7,7 @@ pub const label_count = 3
 pub type Small = Int where 0 <= it <= 2
 pub type SmallWeight = u32 where it <= 5
 pub type SmallMargin = Int where 0 <= it <= 6
+pub type SmallQuorum = Int where 2 <= it <= 4
 
 // A rule, with its vote on one item.
 pub data Voter { group: Small, weight: SmallWeight, vote: Small? }

@@ -1,5 +1,7 @@
 import roughvote { Item, Model, Problem, WeightedRule }
-import ./cases { Bars, HeadStarts, Small, SmallMargin, Voter, item_of, model_of, with_copy }
+import ./cases {
+  Bars, HeadStarts, Small, SmallMargin, SmallQuorum, Voter, item_of, model_of, with_copy,
+}
 import ./plain
 
 const ham = 0
@@ -77,36 +79,41 @@ test "verdicts match the plain version" (
   voters: List<Voter>,
   starts: HeadStarts?,
   drawn_bars: Bars,
+  drawn_quorum: SmallQuorum,
   margin: SmallMargin,
 ) {
   bars: Bars? = each(none, drawn_bars)
-  expect model_of(voters, starts, bars).label(item_of(voters), margin)
-    == plain.verdict(voters, starts, bars, margin)
+  quorum = each(1, drawn_quorum)
+  expect model_of(voters, starts, bars).with_quorum(quorum).label(item_of(voters), margin)
+    == plain.verdict(voters, starts, bars, quorum, margin)
 }
 
 test "a known answer beats any votes" (
   voters: List<Voter>,
   starts: HeadStarts?,
   drawn_bars: Bars,
+  drawn_quorum: SmallQuorum,
   known: Small,
   margin: SmallMargin,
 ) {
   bars: Bars? = each(none, drawn_bars)
-  expect model_of(voters, starts, bars).label(Item { ..item_of(voters), known }, margin)
-    == :known(known)
+  model = model_of(voters, starts, bars).with_quorum(each(1, drawn_quorum))
+  expect model.label(Item { ..item_of(voters), known }, margin) == :known(known)
 }
 
 test "a copy of a rule, put anywhere, changes no verdict" (
   voters: List<Voter>,
   starts: HeadStarts?,
   drawn_bars: Bars,
+  drawn_quorum: SmallQuorum,
   which: u8,
   place: u8,
   margin: SmallMargin,
 ) {
   if voters.is_empty() { return }
   bars: Bars? = each(none, drawn_bars)
+  quorum = each(1, drawn_quorum)
   more = with_copy(voters, which, place)
-  before = model_of(voters, starts, bars).label(item_of(voters), margin)
-  expect model_of(more, starts, bars).label(item_of(more), margin) == before
+  before = model_of(voters, starts, bars).with_quorum(quorum).label(item_of(voters), margin)
+  expect model_of(more, starts, bars).with_quorum(quorum).label(item_of(more), margin) == before
 }

@@ -13,7 +13,20 @@ fn support(voters: [Voter], label: Label) -> Int {
   total
 }
 
-pub fn verdict(voters: [Voter], starts: HeadStarts?, bars: Bars?, min_margin: Int) -> Verdict {
+// A voter that's just like an earlier one is a copy, and not a different rule.
+fn different_rules_for(voters: [Voter], label: Label) -> Int {
+  var different = List<Voter>()
+  for voter in voters { different.push_unique(voter) }
+  different.count(voter => voter.weight != 0 and voter.vote == label)
+}
+
+pub fn verdict(
+  voters: [Voter],
+  starts: HeadStarts?,
+  bars: Bars?,
+  quorum: Int,
+  min_margin: Int,
+) -> Verdict {
   if voters.all(voter => voter.vote is none) { return :no_votes }
   head_starts = starts else [0; label_count]
   scores =
@@ -29,7 +42,8 @@ pub fn verdict(voters: [Voter], starts: HeadStarts?, bars: Bars?, min_margin: In
     :closed => true
   }
 
-  if margin == 0 or margin < min_margin or is_held_back {
+  is_short = different_rules_for(voters, ranked[0].1) < quorum
+  if margin == 0 or margin < min_margin or is_held_back or is_short {
     :too_close(margin)
   } else {
     :labeled(ranked[0].1, margin)
@@ -44,8 +58,8 @@ fn is_decisive(
   bars: Bars?,
   min_margin: Int,
 ) -> Bool {
-  :labeled(label, _) = verdict(voters, starts, bars, min_margin) else return false
-  without = verdict(voters.filter(other => other != voter), starts, bars, min_margin)
+  :labeled(label, _) = verdict(voters, starts, bars, 1, min_margin) else return false
+  without = verdict(voters.filter(other => other != voter), starts, bars, 1, min_margin)
   voter.vote == label and not (without is :labeled(still, _) and still == label)
 }
 

@@ -1,0 +1,96 @@
+import roughvote { Bar, Item, Model, Quorum, Rule, WeightedRule, fit }
+import ./cases { Bars, HeadStarts, SmallMargin, SmallQuorum, Voter, item_of, model_of }
+import ./held_out { item }
+
+const rules: List<WeightedRule> = [
+  WeightedRule { name: "A", group: "A", weight: 5000 },
+  WeightedRule { name: "B", group: "B and C", weight: 1500 },
+  WeightedRule { name: "C", group: "B and C", weight: 800 },
+  WeightedRule { name: "D", group: "D", weight: 1200 },
+  WeightedRule { name: "E", group: "E", weight: 0 },
+]
+
+fn as_made() -> Model { Model.with_head_starts(3, rules, [1000, 0, 0]) }
+
+fn needing(quorum: Quorum) -> Model { as_made().with_quorum(quorum) }
+
+test "the quorum is 1 unless it's given, and any model can be given one" {
+  fitted = fit(3, [Rule { name: "A", group: "A" }], [item("1", 1)]).model
+  for model in [Model.new(3, []), as_made(), fitted] {
+    expect model.quorum == 1 and model.with_quorum(7).quorum == 7
+  }
+}
+
+expect Quorum.of(0) is none and Quorum.of(-1) is none
+
+test "with a quorum of 1, one rule can label an item" {
+  model = each(as_made(), needing(1))
+  expect model.label(item("1 - - - -"), 0) == :labeled(1, 4000)
+  expect model.label(item("- 1 - 1 -"), 0) == :labeled(1, 1700)
+  expect model.label(item("- 1 1 - -"), 0) == :labeled(1, 500)
+  expect model.label(item("1 - - - 1"), 0) == :labeled(1, 4000)
+  expect model.label(item("1 2 2 2 -"), 0) == :labeled(1, 2300)
+  expect model.label(item("- - 1 - -"), 0) == :too_close(0)
+}
+
+test "an item that's short of the quorum is too close, with its own margin" {
+  model = needing(2)
+  expect model.label(item("1 - - - -"), 0) == :too_close(4000)
+  expect model.label(item("- 1 - 1 -"), 0) == :labeled(1, 1700)
+  expect model.label(item("- 1 1 - -"), 0) == :labeled(1, 500)
+  expect model.label(item("1 - - - 1"), 0) == :too_close(4000)
+  expect model.label(item("1 2 2 2 -"), 0) == :too_close(2300)
+  expect model.label(item("- - 1 - -"), 0) == :too_close(0)
+}
+
+test "a quorum can be more than the rules could reach" {
+  expect needing(4).label(item("1 1 1 1 1"), 0) == :labeled(1, 6700)
+
+  model = needing(each(5, 6, Int.max_value()))
+  expect model.label(item("1 1 1 1 1"), 0) == :too_close(6700)
+  expect model.label(item("- - - - -"), 0) == :no_votes
+  expect model.label(item("1 - - - -", 2), 0) == :known(2)
+}
+
+test "a quorum and bars keep each other, and a label needs both" {
+  bars: List<Bar> = [:at_least(0), :at_least(2000), :closed]
+  model = each(needing(2).with_bars(bars), as_made().with_bars(bars).with_quorum(2))
+  items = [item("1 1 - - -"), item("1 - - - -"), item("- 1 - 1 -"), item("2 2 - - -")]
+  expect model.quorum == 2 and model.bars() == bars
+  expect items.map(one => model.label(one, 0))
+    == [:labeled(1, 5500), :too_close(4000), :too_close(1700), :too_close(5500)]
+
+  lowered = model.with_quorum(1)
+  expect lowered.quorum == 1 and lowered.bars() == bars
+  expect items.map(one => lowered.label(one, 0))
+    == [:labeled(1, 5500), :labeled(1, 4000), :too_close(1700), :too_close(5500)]
+}
+
+fn needing_a_and(other: WeightedRule) -> Model { Model.new(2, [rules[0], other]).with_quorum(2) }
+
+test "a copy of a rule can't make up a quorum, under any name" {
+  model = needing_a_and(WeightedRule { ..rules[0], name: each("A", "A again") })
+  expect model.label(item("1 1"), 0) == :too_close(5000)
+}
+
+test "a rule with another weight or another group isn't a copy" {
+  lighter = needing_a_and(WeightedRule { ..rules[0], weight: 4999 })
+  expect lighter.label(item("1 1"), 0) == :labeled(1, 5000)
+
+  apart = needing_a_and(WeightedRule { ..rules[0], group: "other" })
+  expect apart.label(item("1 1"), 0) == :labeled(1, 10_000)
+}
+
+test "a quorum only withholds, and no label has fewer votes than it" (
+  voters: List<Voter>,
+  starts: HeadStarts?,
+  bars: Bars?,
+  quorum: SmallQuorum,
+  margin: SmallMargin,
+) {
+  model = model_of(voters, starts, bars)
+  before = model.label(item_of(voters), margin)
+  after = model.with_quorum(quorum).label(item_of(voters), margin)
+  expect after == before or (before is :labeled(_, lead) and after == :too_close(lead))
+  if after is :labeled(label, _) { expect voters.count(voter => voter.vote == label) >= quorum }
+}
