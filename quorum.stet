@@ -15,8 +15,12 @@ fn Model.count_backers(self, votes: [Label?], label: Label) -> Size {
 
   var backers = Set<(Size, Weight)>()
   for at, rule in @rules {
-    if votes[at] == label and rule.weight > 0 { backers.add((@group_numbers[at], rule.weight)) }
+    if @is_backer(at, votes, label) { backers.add((@group_numbers[at], rule.weight)) }
   }
 
   backers.size
+}
+
+fn Model.is_backer(self, rule: Size, votes: [Label?], label: Label) -> Bool {
+  votes[rule] == label and @rules[rule].weight > 0
 }

@@ -43,6 +43,9 @@ pub fn Model.report(self, items: [Item], min_margin: Size) -> List<RuleReport> f
       supports = @supports(item.votes, label)
       support = supports.sum()
       bar = @bar(label)
+
+      // With a quorum of 1, the test of `support` below finds the last vote without counting.
+      needs_every_backer = @quorum > 1 and @count_backers(item.votes, label) == @quorum
       spec counted = reports
       for at, loss in @losses(item.votes, label, supports) {
         invariant every i, report in reports {
@@ -56,7 +59,8 @@ pub fn Model.report(self, items: [Item], min_margin: Size) -> List<RuleReport> f
         // A head start alone can't keep the label.
         left = margin - loss
         is_kept = loss != support and is_enough(left, min_margin) and bar.allows(left)
-        if not is_kept { reports[at].decisive += 1 }
+        breaks_quorum = needs_every_backer and @is_backer(at, item.votes, label)
+        if not is_kept or breaks_quorum { reports[at].decisive += 1 }
       }
     }
   }

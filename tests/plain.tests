@@ -56,10 +56,11 @@ fn is_decisive(
   voter: Voter,
   starts: HeadStarts?,
   bars: Bars?,
+  quorum: Int,
   min_margin: Int,
 ) -> Bool {
-  :labeled(label, _) = verdict(voters, starts, bars, 1, min_margin) else return false
-  without = verdict(voters.filter(other => other != voter), starts, bars, 1, min_margin)
+  :labeled(label, _) = verdict(voters, starts, bars, quorum, min_margin) else return false
+  without = verdict(voters.filter(other => other != voter), starts, bars, quorum, min_margin)
   voter.vote == label and not (without is :labeled(still, _) and still == label)
 }
 
@@ -68,6 +69,7 @@ pub fn report(
   answers: Answers,
   starts: HeadStarts?,
   bars: Bars?,
+  quorum: Int,
   min_margin: Int,
 ) -> List<RuleReport> {
   List.filled_by(columns.size, at => {
@@ -77,7 +79,7 @@ pub fn report(
       vote = voters[at].vote else continue
       counts.coverage += 1
       if voters.any(other => other.vote is some(label) and label != vote) { counts.conflicts += 1 }
-      if answer is none and is_decisive(voters, voters[at], starts, bars, min_margin) {
+      if answer is none and is_decisive(voters, voters[at], starts, bars, quorum, min_margin) {
         counts.decisive += 1
       }
     }

@@ -1,6 +1,7 @@
-import roughvote { BadItem, Item, Model, RuleReport, WeightedRule }
+import roughvote { BadItem, Item, Model, Quorum, RuleReport, WeightedRule }
 import ./cases {
-  Answers, Bars, Column, HeadStarts, SmallMargin, items_of, model_of, voters_on, with_copy,
+  Answers, Bars, Column, HeadStarts, SmallMargin, SmallQuorum, items_of, model_of, voters_on,
+  with_copy,
 }
 import ./plain
 
@@ -48,9 +49,11 @@ fn report_on(
   answers: Answers,
   starts: HeadStarts?,
   bars: Bars?,
+  quorum: Quorum,
   margin: Size,
 ) -> List<RuleReport> {
-  model_of(voters_on(columns, 0), starts, bars).report(items_of(columns, answers), margin)
+  model = model_of(voters_on(columns, 0), starts, bars).with_quorum(quorum)
+  model.report(items_of(columns, answers), margin)
 }
 
 test "reports match the plain version" (
@@ -58,12 +61,14 @@ test "reports match the plain version" (
   answers: Answers,
   starts: HeadStarts?,
   drawn_bars: Bars,
+  drawn_quorum: SmallQuorum,
   margin: SmallMargin,
 ) {
   bars: Bars? = each(none, drawn_bars)
   known = each(answers, [none; 5])
-  expect report_on(columns, known, starts, bars, margin)
-    == plain.report(columns, known, starts, bars, margin)
+  quorum = each(1, drawn_quorum)
+  expect report_on(columns, known, starts, bars, quorum, margin)
+    == plain.report(columns, known, starts, bars, quorum, margin)
 }
 
 test "a copy gets its original's report, and changes no other" (
@@ -71,6 +76,7 @@ test "a copy gets its original's report, and changes no other" (
   answers: Answers,
   starts: HeadStarts?,
   drawn_bars: Bars,
+  drawn_quorum: SmallQuorum,
   which: u8,
   place: u8,
   margin: SmallMargin,
@@ -78,6 +84,8 @@ test "a copy gets its original's report, and changes no other" (
   if columns.is_empty() { return }
   bars: Bars? = each(none, drawn_bars)
   known = each(answers, [none; 5])
-  expected = with_copy(report_on(columns, known, starts, bars, margin), which, place)
-  expect report_on(with_copy(columns, which, place), known, starts, bars, margin) == expected
+  quorum = each(1, drawn_quorum)
+  expected = with_copy(report_on(columns, known, starts, bars, quorum, margin), which, place)
+  expect report_on(with_copy(columns, which, place), known, starts, bars, quorum, margin)
+    == expected
 }
