@@ -26,6 +26,7 @@ data Trial { margin: Margin, is_right: Bool }
 // Returns the same model with new bars. `wanted` has a precision for each label, in percent. A
 // label's bar is the smallest of its items' margins that at least `min_items` of them reach, with
 // that precision. If there's no such margin it's closed, but wanting 0 always gives a bar of 0.
+// Items that are short of the model's quorum are left out.
 pub fn Model.calibrate(self, items: [Item], wanted: [Int], min_items: MinItems) -> Model
     fails BadPrecisions | BadItem {
   spec are_wanted_valid = are_precisions(wanted, @label_count)

@@ -64,7 +64,7 @@ type Wishes = [PercentIndex; label_count]
 type FewItems = Int where 1 <= it <= 8
 
 test "bars match the plain version" (seed: Int, wishes: Wishes, min_items: FewItems) {
-  exam = exams.draw(seed)
+  exam = exams.draw(seed, each(1, 2, 3))
   wanted = wishes.map(at => percents[at])
   expect exam.model().calibrate(exam.items(), wanted, min_items).bars()
     == plain_scores.bars(exam, wanted, min_items)
@@ -75,7 +75,7 @@ test "on its own items, a label reaches its wanted precision or is never given" 
   wishes: Wishes,
   min_items: FewItems,
 ) {
-  exam = exams.draw(seed)
+  exam = exams.draw(seed, each(1, 2, 3))
   wanted = wishes.map(at => percents[at])
   card = exam.model().calibrate(exam.items(), wanted, min_items).scorecard(exam.items(), 0)
   for label, counts in card.labels {
@@ -92,7 +92,7 @@ test "a copy of a rule changes no bar" (
   which: u8,
   place: u8,
 ) {
-  exam = exams.draw(seed)
+  exam = exams.draw(seed, each(1, 2, 3))
   larger = exam.with_copied_rule(which, place)
   wanted = wishes.map(at => percents[at])
   expect larger.model().calibrate(larger.items(), wanted, min_items).bars()

@@ -1,15 +1,21 @@
 // Generated models, each with dozens of items. Their margins are small, so that they often tie.
 
 import random
-import roughvote { Item, Label, Model }
+import roughvote { Item, Label, Model, Quorum }
 import ./cases { Bars, HeadStarts, SmallWeight, Voter, item_of, label_count, model_of, with_copy }
 
 // An item, with the rule that cast each of its votes.
 pub data Question { voters: List<Voter>, answer: Label? }
 
-pub data Exam { rules: List<Voter>, starts: HeadStarts?, bars: Bars?, questions: List<Question> }
+pub data Exam {
+  rules: List<Voter>,
+  starts: HeadStarts?,
+  bars: Bars?,
+  quorum: Quorum,
+  questions: List<Question>,
+}
 
-pub fn draw(seed: Int) -> Exam {
+pub fn draw(seed: Int, quorum: Quorum) -> Exam {
   var rng = random.new(seed)
   rules = List.filled_by(1 + rng.below(6), _ => {
     Voter { group: rng.below(3), weight: u32(rng.below(6)), vote: none }
@@ -36,11 +42,12 @@ pub fn draw(seed: Int) -> Exam {
     rules,
     starts: if rng.chance(0.7) { starts } else { none },
     bars: if rng.chance(0.5) { bars } else { none },
+    quorum,
     questions,
   }
 }
 
-pub fn Exam.model(self) -> Model { model_of(@rules, @starts, @bars) }
+pub fn Exam.model(self) -> Model { model_of(@rules, @starts, @bars).with_quorum(@quorum) }
 
 pub fn Exam.items(self) -> List<Item> {
   @questions.map(question => Item { ..item_of(question.voters), known: question.answer })

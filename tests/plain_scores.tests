@@ -13,7 +13,7 @@ fn Marked.got(self, label: Label, by_at_least: Int = 0) -> Bool {
 
 fn mark(exam: Exam, bars: Bars?, min_margin: Int) -> List<Marked> {
   exam.questions.filter_map(question => {
-    verdict = plain.verdict(question.voters, exam.starts, bars, 1, min_margin)
+    verdict = plain.verdict(question.voters, exam.starts, bars, exam.quorum, min_margin)
     question.answer.map(answer => Marked { answer, verdict })
   })
 }

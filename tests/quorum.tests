@@ -1,4 +1,4 @@
-import roughvote { Bar, Item, Model, Quorum, Rule, WeightedRule, fit }
+import roughvote { BadItem, Bar, Item, LabelCounts, MixUp, Model, Quorum, Rule, WeightedRule, fit }
 import ./cases { Bars, HeadStarts, SmallMargin, SmallQuorum, Voter, item_of, model_of }
 import ./held_out { item }
 
@@ -113,4 +113,52 @@ test "a vote with no weight, or for another label, isn't decisive and doesn't st
 test "a copy doesn't hide that the quorum needs a vote" {
   model = Model.new(3, rules + [WeightedRule { ..rules[1], name: "B again" }]).with_quorum(2)
   expect decisive(model, "1 1 - - - 1") == [1, 1, 0, 0, 0, 1]
+}
+
+fn answered() -> List<Item> {
+  [
+    item("1 - - - -", 0),
+    item("1 - - - -", 0),
+    item("- 1 - 1 -", 1),
+    item("1 1 - - -", 1),
+    item("- 1 1 - -", 0),
+    item("- - - 0 -", 0),
+  ]
+}
+
+test "a scorecard goes by the quorum, except in the rules' counts" {
+  card = needing(2).scorecard(answered(), 0)
+  expect card.labels == [
+    LabelCounts { items: 4, right: 0, wrong: 1, too_close: 3, no_votes: 0, given: 0 },
+    LabelCounts { items: 2, right: 2, wrong: 0, too_close: 0, no_votes: 0, given: 3 },
+    LabelCounts {},
+  ]
+  expect card.mix_ups == [MixUp { answer: 0, label: 1, count: 1 }]
+  expect card.rules.map(rule => (rule.right, rule.wrong))
+    == [(1, 2), (2, 1), (0, 1), (2, 0), (0, 0)]
+  expect card.rules == as_made().scorecard(answered(), 0).rules
+}
+
+test "calibrating leaves out the items that are short of the quorum, and keeps it" {
+  expect as_made().calibrate(answered(), [100, 100, 100], 1).bars()
+    == [:at_least(2200), :at_least(5500), :closed]
+
+  model = needing(2).calibrate(answered(), [100, 100, 100], 1)
+  expect model.bars() == [:closed, :at_least(1700), :closed] and model.quorum == 2
+  expect model.scorecard(answered(), 0).labels.map(counts => (counts.right, counts.given))
+    == [(0, 0), (2, 2), (0, 0)]
+}
+
+test "calibrating refuses a bad item, even one that's short of the quorum" {
+  expect needing(2).calibrate([item("1 - - - 3", 1)], [100, 100, 100], 1) fails BadItem(refusal)
+    and refusal == BadItem { index: 0, problem: :vote_out_of_range(4, 3) }
+}
+
+test "raising or lowering the quorum after calibrating can lower the precision" {
+  lowered = needing(2).calibrate(answered(), [100, 100, 100], 1).with_quorum(1)
+  expect lowered.scorecard(answered(), 0).labels[1].precision() == 0.5
+
+  items = [item("1 - - - -", 1), item("1 1 - - -", 0)]
+  raised = as_made().calibrate(items, [50, 50, 50], 1).with_quorum(2)
+  expect raised.scorecard(items, 0).labels[1].precision() == 0.0
 }

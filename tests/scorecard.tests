@@ -56,7 +56,7 @@ test "a scorecard refuses the first item that doesn't fit, answered or not" {
 }
 
 test "scorecards match the plain version" (seed: Int, margin: SmallMargin) {
-  exam = exams.draw(seed)
+  exam = exams.draw(seed, each(1, 2, 3))
   expect exam.model().scorecard(exam.items(), margin) == plain_scores.scorecard(exam, margin)
 }
 
@@ -66,7 +66,7 @@ test "a copy adds only its own counts to a scorecard" (
   place: u8,
   margin: SmallMargin,
 ) {
-  exam = exams.draw(seed)
+  exam = exams.draw(seed, each(1, 2, 3))
   larger = exam.with_copied_rule(which, place)
   before = exam.model().scorecard(exam.items(), margin)
   expect larger.model().scorecard(larger.items(), margin)
