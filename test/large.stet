@@ -26,6 +26,26 @@ fn is_calibrated(model: Model, items: [Item]) -> Bool {
     and card.labels.all(counts => counts.given >= 100 and 100 * counts.right >= 99 * counts.given)
 }
 
+// This data has no copies of rules, so a plain count of votes says which items have a quorum.
+fn is_quorum_kept(open: Model, items: [Item]) -> Bool {
+  model = open.with_quorum(6)
+  start = Clock.monotonic()
+  given = items.count(item => model.label(item, 0) is :labeled(_, _))
+  labeled_at = Clock.monotonic()
+  reports = model.report(items, 0)
+  Console.print("  with a quorum of {model.quorum}, {given} are labeled")
+  Console.print("  label {labeled_at - start}, report {Clock.monotonic() - labeled_at}")
+
+  backers = items.filter_map(item => {
+    open.label(item, 0).label().map(label => item.votes.count(cast => cast == label))
+  })
+
+  bare_quorums = backers.count(count => count == model.quorum)
+  given == backers.count(count => count >= model.quorum)
+    and reports.sum(report => report.decisive) >= model.quorum * bare_quorums
+    and is_calibrated(model, items)
+}
+
 fn is_handled(shape: Shape) -> Bool {
   var rng = random.new(1)
   rules = List.filled_by(shape.rules, at => Rule { name: "rule {at}", group: "group {at / 2}" })
@@ -61,6 +81,7 @@ fn is_handled(shape: Shape) -> Bool {
     and right > shape.items * 9 / 10
     and reports.sum(report => report.coverage) == votes
     and is_calibrated(fitted.model, items)
+    and is_quorum_kept(fitted.model, items)
 }
 
 fn main() -> u8 {

@@ -1,25 +1,46 @@
 // The job that README.md shows, on invented data.
 
 import json { Json }
-import roughvote { Bar, Item, Model, Weight, WeightedRule }
+import roughvote { Bar, Item, Model, Quorum, Weight, WeightedRule }
 import ./held_out { barred_model }
 import ./worlds { Habit, invent }
 
-data Saved is Json { rules: List<WeightedRule>, head_starts: List<Weight>, bars: List<Bar> }
+data Saved is Json {
+  rules: List<WeightedRule>,
+  head_starts: List<Weight>,
+  bars: List<Bar>,
+  quorum: Quorum = 1,
+}
 
 fn save(model: Model) -> Text {
-  json.encode(Saved { rules: model.rules, head_starts: model.head_starts(), bars: model.bars() })
+  json.encode(Saved {
+    rules: model.rules,
+    head_starts: model.head_starts(),
+    bars: model.bars(),
+    quorum: model.quorum,
+  })
 }
 
 fn load(label_count: Int, text: Str) -> Model {
   saved = json.decode<Saved>(text)
-  Model.with_head_starts(label_count, saved.rules, saved.head_starts).with_bars(saved.bars)
+  model = Model.with_head_starts(label_count, saved.rules, saved.head_starts)
+  model.with_bars(saved.bars).with_quorum(saved.quorum)
 }
 
 test "bars can be saved as JSON, and one below 0 isn't read" {
   text = save(barred_model())
   expect load(3, text).bars() == barred_model().bars()
   expect load(3, text.replace("2500", "-1")) fails json.Error { .. }
+}
+
+test "a quorum can be saved as JSON, and one below 1 isn't read" {
+  text = save(barred_model().with_quorum(77))
+  expect load(3, text).quorum == 77 and load(3, text).bars() == barred_model().bars()
+  expect load(3, text.replace("77", each("0", "-1"))) fails json.Error { .. }
+}
+
+test "a model that was saved without a quorum has one of 1" {
+  expect load(2, `{"rules":[],"head_starts":[0,0],"bars":["closed","closed"]}`).quorum == 1
 }
 
 const shares = [0.8, 0.2]
