@@ -20,6 +20,7 @@ pub WrongBarCount is Shown {
 // Returns the same model, with bars that were saved or chosen by hand in place of its own.
 pub fn Model.with_bars(self, bars: [Bar]) -> Model fails WrongBarCount {
   claim succeeds == (bars.size == @label_count)
+  claim if succeeds { result.quorum == @quorum }
   claim if succeeds {
     result.has_scores_of(self) and every label, bar in bars { result.bar_of(label) == bar }
   }
@@ -45,7 +46,7 @@ fn Model.bar(self, label: Label) -> Bar {
 // Whatever its bars are, a model's verdict is the one without them, or else it's too close by the
 // margin with which the rules would have given a label.
 pub proof fn a_bar_only_withholds(open: Model, barred: Model, item: Item, min_margin: Size) {
-  require open.has_no_bars() and barred.has_scores_of(open)
+  require open.has_no_bars() and barred.has_scores_of(open) and barred.quorum == open.quorum
   require item.fits(open.rules.size, open.label_count)
 
   spec before = open.label(item, min_margin)

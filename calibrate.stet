@@ -37,6 +37,7 @@ pub fn Model.calibrate(self, items: [Item], wanted: [Int], min_items: MinItems) 
     are_wanted_valid and refusal.is_right(items, @rules.size, @label_count)
   }
 
+  claim if succeeds { result.quorum == @quorum }
   claim if succeeds {
     result.has_scores_of(self) and every label, percent in wanted {
       @is_right_bar(result.bar_of(label), label, items, percent, min_items)

@@ -16,7 +16,7 @@ pub spec fn BadPrecisions.is_right(self, wanted: [Int], label_count: Int) -> Boo
   }
 }
 
-// This doesn't depend on the model's own bars.
+// This depends on the model's quorum, but not on its own bars.
 pub spec fn Model.is_right_bar(
   self,
   bar: Bar,
@@ -54,7 +54,7 @@ spec fn Model.could_be_bar(
 }
 
 spec fn Model.is_at(self, item: Item, label: Int, margin: Int) -> Bool {
-  item.known is not none and @wins_by(item.votes, label, margin)
+  item.known is not none and @wins_by(item.votes, label, margin) and @has_quorum(item.votes, label)
 }
 
 spec fn Model.reaches(self, item: Item, label: Int, margin: Int) -> Bool {

@@ -27,7 +27,8 @@ pub spec fn LabelCounts.are_as_wanted(self, percent: Int, min_items: Int) -> Boo
 }
 
 proof fn given_items_reach_the_bar(model: Model, barred: Model, items: [Item], label: Int) {
-  require barred.has_scores_of(model) and 0 <= label < model.label_count
+  require barred.has_scores_of(model) and barred.quorum == model.quorum
+  require 0 <= label < model.label_count
 
   spec given = items.count(item => barred.is_given(item, label, 0))
   spec right = barred.pair_count(items, label, label, 0)

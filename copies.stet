@@ -16,7 +16,8 @@ pub proof fn a_copy_changes_no_verdict(
 ) {
   require item.fits(model.rules.size, model.label_count)
   require original < model.rules.size and place <= model.rules.size
-  require larger.has_starts_of(model) and larger.has_bars_of(model) and longer.known == item.known
+  require larger.has_starts_of(model) and larger.has_bars_of(model)
+  require larger.quorum == model.quorum and longer.known == item.known
   require larger.rules
     == model.rules[..place]
       + [WeightedRule { ..model.rules[original], name }]
@@ -28,8 +29,8 @@ pub proof fn a_copy_changes_no_verdict(
   repeats_and_order_change_no_verdict(model, item, larger, longer, min_margin)
 }
 
-// A verdict depends only on the head starts and bars, and on which groups cast which votes with
-// which weights.
+// A verdict depends only on the head starts, bars and quorum, and on which groups cast which votes
+// with which weights.
 pub proof fn repeats_and_order_change_no_verdict(
   a: Model,
   a_item: Item,
@@ -38,7 +39,8 @@ pub proof fn repeats_and_order_change_no_verdict(
   min_margin: Size,
 ) {
   require a_item.fits(a.rules.size, a.label_count) and b_item.votes.size == b.rules.size
-  require b.has_starts_of(a) and b.has_bars_of(a) and a_item.known == b_item.known
+  require b.has_starts_of(a) and b.has_bars_of(a) and b.quorum == a.quorum
+  require a_item.known == b_item.known
   require are_among(a.rules, a_item.votes, b.rules, b_item.votes)
   require are_among(b.rules, b_item.votes, a.rules, a_item.votes)
 
@@ -51,6 +53,12 @@ pub proof fn repeats_and_order_change_no_verdict(
 
     // The same holds the other way around, so the two scores are equal.
     score_is_no_less(b.rules, b_item.votes, a.rules, a_item.votes, label)
+  }
+
+  prove every label in 0..a.label_count {
+    a.has_quorum(a_item.votes, label) == b.has_quorum(b_item.votes, label)
+  } by {
+    backers_are_as_many(a.rules, a_item.votes, b.rules, b_item.votes, label)
   }
 }
 
@@ -95,7 +103,10 @@ spec fn are_picked_votes(votes: [Label?], from: [Label?], picks: [Int]) -> Bool 
 }
 
 pub spec fn Model.is_picked_from(self, from: Model, picks: [Int]) -> Bool {
-  @has_starts_of(from) and @has_bars_of(from) and are_picked_rules(@rules, from.rules, picks)
+  @has_starts_of(from)
+    and @has_bars_of(from)
+    and @quorum == from.quorum
+    and are_picked_rules(@rules, from.rules, picks)
 }
 
 pub spec fn Item.is_picked_from(self, from: Item, picks: [Int]) -> Bool {
@@ -202,4 +213,51 @@ proof fn strongest_is_no_less(
 
   if count == 0 { return }
   strongest_is_no_less(a, a_votes, b, b_votes, group, label, count - 1)
+}
+
+proof fn backers_are_as_many(
+  a: [WeightedRule],
+  a_votes: [Label?],
+  b: [WeightedRule],
+  b_votes: [Label?],
+  label: Int,
+) {
+  require are_among(a, a_votes, b, b_votes) and are_among(b, b_votes, a, a_votes)
+
+  claim backer_count(a, a_votes, label) == backer_count(b, b_votes, label)
+
+  a_backers = backer_list(a, a_votes, label, a.size)
+  b_backers = backer_list(b, b_votes, label, b.size)
+  pigeonhole(a_backers, backer => backer, b_backers)
+  pigeonhole(b_backers, backer => backer, a_backers)
+}
+
+// The group and weight of each of a label's different backers, among the first `count` rules.
+spec fn backer_list(
+  rules: [WeightedRule],
+  votes: [Label?],
+  label: Int,
+  count: Int,
+) -> List<(Text, Weight)> {
+  require 0 <= count <= rules.size and votes.size == rules.size
+
+  claim result.size == range_list(0, count).count(at => is_new_backer(rules, votes, label, at))
+  claim result.all_distinct(backer => backer)
+  claim every at in 0..count {
+    if votes[at] == label and rules[at].weight > 0 {
+      result.has((rules[at].group, rules[at].weight))
+    }
+  }
+
+  claim every backer in result {
+    any at in 0..count {
+      votes[at] == label and rules[at].weight > 0 and backer == (rules[at].group, rules[at].weight)
+    }
+  }
+
+  if count == 0 { return [] }
+  last = count - 1
+  earlier = backer_list(rules, votes, label, last)
+  is_new = is_new_backer(rules, votes, label, last)
+  if is_new { earlier + [(rules[last].group, rules[last].weight)] } else { earlier }
 }

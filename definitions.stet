@@ -114,7 +114,7 @@ pub spec fn Model.has_bars_of(self, other: Model) -> Bool {
     and every label in 0..@label_count { @bar_of(label) == other.bar_of(label) }
 }
 
-// The two models differ in nothing but their bars, if in those.
+// The two models differ in nothing but their bars and quorums, if in those.
 pub spec fn Model.has_scores_of(self, other: Model) -> Bool {
   @rules == other.rules and @has_starts_of(other)
 }
@@ -149,6 +149,27 @@ spec fn Model.is_backed(self, votes: [Label?], label: Int) -> Bool {
   }
 }
 
+// The rule voted for the label, its weight is above 0, and it doesn't repeat an earlier rule's vote
+// with that rule's group and weight.
+spec fn is_new_backer(rules: [WeightedRule], votes: [Label?], label: Int, at: Int) -> Bool {
+  0 <= at < rules.size
+    and votes.size == rules.size
+    and rules[at].weight > 0
+    and backs(rules[at], votes[at], rules[at].group, label)
+    and every earlier in 0..at {
+      not backs(rules[earlier], votes[earlier], rules[at].group, label)
+        or rules[earlier].weight != rules[at].weight
+    }
+}
+
+spec fn backer_count(rules: [WeightedRule], votes: [Label?], label: Int) -> Int {
+  range_list(0, rules.size).count(at => is_new_backer(rules, votes, label, at))
+}
+
+spec fn Model.has_quorum(self, votes: [Label?], label: Int) -> Bool {
+  backer_count(@rules, votes, label) >= @quorum
+}
+
 // The best of the other labels scores exactly `margin` less than this one.
 spec fn Model.leads_by(self, votes: [Label?], label: Int, margin: Int) -> Bool {
   next_best = @score(votes, label) - margin
@@ -172,13 +193,16 @@ pub spec fn Model.is_right(self, verdict: Verdict, item: Item, min_margin: Int) 
       and @wins_by(item.votes, label, margin)
       and margin >= min_margin
       and @reaches_bar(label, margin)
+      and @has_quorum(item.votes, label)
     :too_close(margin) => is_contest
       and if margin == 0 {
-        every label in 0..@label_count { not @gives_without_bars(item.votes, label, 0) }
+        every label in 0..@label_count { not @is_ahead(item.votes, label, 0) }
       } else {
         any label in 0..@label_count {
           @wins_by(item.votes, label, margin)
-            and (margin < min_margin or not @reaches_bar(label, margin))
+            and (margin < min_margin
+              or not @reaches_bar(label, margin)
+              or not @has_quorum(item.votes, label))
         }
       }
   }

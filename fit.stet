@@ -35,7 +35,7 @@ pub fn fit(
       }
   }
 
-  claim if succeeds { result.model.has_no_bars() }
+  claim if succeeds { result.model.has_no_bars() and result.model.quorum == 1 }
 
   // Every bit of the result is as estimate/definitions.stet has it.
   spec poll = estimate.Poll.of(label_count, rules, items)

@@ -48,7 +48,7 @@ pub fn Verdict.label(self) -> Label? {
 // Makes a model from weights that were saved or chosen by hand. Every head start and bar is 0.
 pub fn Model.new(label_count: LabelCount, take rules: List<WeightedRule>) -> Model {
   claim result.label_count == label_count and result.rules == old rules
-  claim result.has_no_starts() and result.has_no_bars()
+  claim result.has_no_starts() and result.has_no_bars() and result.quorum == 1
 
   group_numbers = number_groups(rules.map(rule => rule.group))
   Model { label_count, rules, group_numbers, starts: [], favorite: 0, runner_up: 1 }
@@ -73,6 +73,7 @@ pub fn Model.with_head_starts(
     result.label_count == label_count
       and result.rules == old rules
       and result.has_no_bars()
+      and result.quorum == 1
       and every label, start in head_starts { result.start_of(label) == start }
   }
 
@@ -154,6 +155,10 @@ pub fn Model.label(self, item: Item, min_margin: Size) -> Verdict fails Problem 
   }
 
   claim if succeeds and result is :labeled(given, _) { @bar_of(given) is not :closed }
+  claim if succeeds and result is :labeled(given, _) {
+    range_list(0, @rules.size).count(at => item.votes[at] == given and @rules[at].weight > 0)
+      >= @quorum
+  }
 
   item.check(@rules.size, @label_count)
   if item.known is some(answer) { return :known(answer) }
@@ -191,6 +196,7 @@ fn Model.verdict_without_bars(self, votes: [Label?], min_margin: Size) -> Verdic
   if lead.margin < 0 or not lead.is_backed { return :too_close(0) }
 
   // A label that's backed has a quorum of 1, which saves counting.
+  proof a_quorum_of_one_withholds_nothing(self, votes, lead.label)
   has_quorum = @quorum == 1 or @count_backers(votes, lead.label) >= @quorum
   if has_quorum and is_enough(lead.margin, min_margin) {
     :labeled(lead.label, lead.margin)

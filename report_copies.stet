@@ -73,13 +73,29 @@ proof fn decisive_agrees(
 
   a_rest = withdrawn(a.rules, a_item.votes, picks[at])
   b_rest = withdrawn(b.rules, b_item.votes, at)
-  prove every label: Label {
-    total_score(a.rules, a_item.votes, label) == total_score(b.rules, b_item.votes, label)
-      and total_score(a.rules, a_rest, label) == total_score(b.rules, b_rest, label)
-      and a.is_backed(a_item.votes, label) == b.is_backed(b_item.votes, label)
-      and a.is_backed(a_rest, label) == b.is_backed(b_rest, label)
-  } by {
-    picked_score_is_equal(a.rules, a_item.votes, b.rules, b_item.votes, picks, label)
-    picked_score_is_equal(a.rules, a_rest, b.rules, b_rest, picks, label)
+  if a_item.vote_of(picks[at]) is some(label) {
+    picked_votes_give_alike(a, a_item.votes, b, b_item.votes, picks, label, min_margin)
+    picked_votes_give_alike(a, a_rest, b, b_rest, picks, label, min_margin)
+  }
+}
+
+proof fn picked_votes_give_alike(
+  a: Model,
+  a_votes: [Label?],
+  b: Model,
+  b_votes: [Label?],
+  picks: [Int],
+  label: Int,
+  min_margin: Int,
+) {
+  require b.is_picked_from(a, picks) and are_picked_votes(b_votes, a_votes, picks)
+  require a_votes.size == a.rules.size
+
+  claim b.gives(b_votes, label, min_margin) == a.gives(a_votes, label, min_margin)
+
+  backers_are_as_many(a.rules, a_votes, b.rules, b_votes, label)
+  prove a.is_backed(a_votes, label) == b.is_backed(b_votes, label)
+  prove every other: Int { a.score(a_votes, other) == b.score(b_votes, other) } by {
+    picked_score_is_equal(a.rules, a_votes, b.rules, b_votes, picks, other)
   }
 }

@@ -97,6 +97,7 @@ spec fn score_alike(a: Model, a_item: Item, b: Model, b_item: Item) -> Bool {
     and every label in 0..a.label_count {
       a.score(a_item.votes, label) == b.score(b_item.votes, label)
         and a.is_backed(a_item.votes, label) == b.is_backed(b_item.votes, label)
+        and a.has_quorum(a_item.votes, label) == b.has_quorum(b_item.votes, label)
     }
 }
 
@@ -130,8 +131,10 @@ proof fn picked_item_scores_alike(a: Model, a_item: Item, b: Model, b_item: Item
 
   prove every label in 0..a.label_count {
     a.score(a_item.votes, label) == b.score(b_item.votes, label)
+      and a.has_quorum(a_item.votes, label) == b.has_quorum(b_item.votes, label)
   } by {
     picked_score_is_equal(a.rules, a_item.votes, b.rules, b_item.votes, picks, label)
+    backers_are_as_many(a.rules, a_item.votes, b.rules, b_item.votes, label)
   }
 }
 
