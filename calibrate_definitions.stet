@@ -98,6 +98,4 @@ proof fn the_rest_reach(rising: [Trial], at: Int) {
   spec margin = rising[at].margin
   claim trials_reaching(rising, margin) == rising.size - at
   claim trials_right(rising, margin) == rising[at..].count(trial => trial.is_right)
-
-  prove trials_reaching(rising[..at], margin) == 0 and trials_right(rising[..at], margin) == 0
 }

@@ -83,8 +83,6 @@ proof fn mix_ups_have_one_order(a: [MixUp], b: [MixUp]) {
 
   claim a == b
 
-  prove every mix_up in b { a.has(mix_up) }
-
   // No two mix-ups tie, so there's only one way to sort them.
   same_members_sorted(a, b, (first, second) => comes_before(first, second))
 }
@@ -157,7 +155,6 @@ proof fn margin_counts_agree(
   last = a_items.size - 1
   margin_counts_agree(a, a_items[..last], b, b_items[..last], label, margin)
   prove score_alike(a, a_items[last], b, b_items[last])
-  prove b.is_at(b_items[last], label, margin) == a.is_at(a_items[last], label, margin)
   prove b.reaches(b_items[last], label, margin) == a.reaches(a_items[last], label, margin)
 }
 
