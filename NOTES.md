@@ -1,7 +1,7 @@
 # Notes
 
 ## Open questions about the spec
-- Is it right that rules with the same group and weight count once toward a quorum? The ticket counts "different rules", and an exact copy must change nothing (rule 3), so a copy can't count. A copy may have any name, so on one item a model can't tell it from another rule with the same group, weight and vote. So those count once too, even if they vote differently elsewhere. To have both count, give them different weights, even by 1. The alternative is to go by names, but then a renamed copy would make up a quorum.
+- Is it right that rules with the same group and weight count once toward a quorum? The ticket counts "different rules", and an exact copy must change nothing (rule 3), so a copy can't count. A copy may have any name, so on one item a model can't tell it from another rule with the same group, weight and vote. So those count once too, even if they vote differently elsewhere, as a group's rules may when nothing checks them in a fit. To have both count, give them different weights, even by 1. The alternative is to go by names, but then a renamed copy would make up a quorum.
 
 ## What must always hold
 1. An item on which every rule abstains gets no label from the rules.

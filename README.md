@@ -1,6 +1,6 @@
 # roughvote
 
-A Stet package that combines many unreliable rules of thumb into one label. Each rule votes for a label or abstains. The package estimates how reliable each rule is and how common each label is, from how the rules agree and from a few known answers. It freezes those as whole-number weights and head starts, and declines to label close cases. Given answers that it hasn't seen, it tells you how often it's right, and sets the margin that each label needs for the precision that you want.
+A Stet package that combines many unreliable rules of thumb into one label. Each rule votes for a label or abstains. The package estimates how reliable each rule is and how common each label is, from how the rules agree and from a few known answers. It freezes those as whole-number weights and head starts, and declines to label close cases. You can also ask for several rules behind each label. Given answers that it hasn't seen, it tells you how often it's right, and sets the margin that each label needs for the precision that you want.
 
 ## Use it
 
@@ -56,10 +56,12 @@ demo/main.stet is a longer program, whose rules read text messages.
 | `model.head_starts()` | Each label's head start. |
 | `model.bars()` | Each label's bar, which is `:at_least(margin)` or `:closed`. They're all `:at_least(0)` until you calibrate or give your own. |
 | `model.with_bars(bars)` | The same model with bars that you chose or saved. It fails unless there's one for each label. |
+| `model.quorum` | How many different rules have to vote for a label. It's 1 until you give another. |
+| `model.with_quorum(quorum)` | The same model, with its bars, and this quorum in place of its own. It's 1 or more, and may be more than the number of rules. |
 | `Model.with_head_starts(label_count, rules, head_starts)` | A model from numbers that you chose, or saved from `model.rules` and `model.head_starts()`. It fails unless there's one head start for each label. |
 | `Model.new(label_count, rules)` | A model from weights alone, whose head starts are all 0. |
 
-To save a fitted model, keep its head starts as well as its rules. Its weights alone would give a rare label far too often. If it has bars, keep those too.
+To save a fitted model, keep its head starts as well as its rules. Its weights alone would give a rare label far too often. If it has bars or a quorum, keep those too.
 
 Labels are numbered from 0, and there are at least two. A call fails, and says where, if an item has the wrong number of votes or a label that's out of range.
 
@@ -67,15 +69,23 @@ Labels are numbered from 0, and there are at least two. A call fails, and says w
 
 Answer some items that you chose at random, and split them into one set to calibrate on and one to score on. **Keep these answers out of the fit.** A model does better on answers that it has seen, so its bars would be too low and its scorecard too good.
 
+**Set the quorum before you calibrate, and save it with the model.** Bars suit the quorum that they were found with, so raising or lowering it afterward can lower the precision.
+
 ```stet
 import io
 import json { Json }
-import me/roughvote { Bar, Item, Model, Rule, Weight, WeightedRule }
+import me/roughvote { Bar, Item, Model, Quorum, Rule, Weight, WeightedRule }
 
-data Saved is Json { rules: List<WeightedRule>, head_starts: List<Weight>, bars: List<Bar> }
+data Saved is Json {
+  rules: List<WeightedRule>,
+  head_starts: List<Weight>,
+  bars: List<Bar>,
+  quorum: Quorum = 1,  // A file that was saved without one still loads.
+}
 
 fn train(rules: [Rule], to_fit: [Item], to_calibrate: [Item], to_score: [Item]) {
-  fitted = roughvote.fit(2, rules, to_fit).model
+  // With a quorum of 2, one stray keyword can't label an item.
+  fitted = roughvote.fit(2, rules, to_fit).model.with_quorum(2)
 
   // This asks for 90% precision for ham and 95% for spam, each resting on at least 100 items.
   model = fitted.calibrate(to_calibrate, [90, 95], 100)
@@ -86,7 +96,12 @@ fn train(rules: [Rule], to_fit: [Item], to_calibrate: [Item], to_score: [Item]) 
     Console.print("{label}: precision {show(counts.precision())}, recall {show(counts.recall())}")
   }
 
-  saved = Saved { rules: model.rules, head_starts: model.head_starts(), bars: model.bars() }
+  saved = Saved {
+    rules: model.rules,
+    head_starts: model.head_starts(),
+    bars: model.bars(),
+    quorum: model.quorum,
+  }
   io.save("model.json", json.encode(saved))
 }
 
@@ -94,11 +109,12 @@ fn show(share: F64?) -> Text { share.map(value => value.to_fixed(2)) else "unkno
 
 fn load() -> Model {
   saved = json.decode<Saved>(io.read("model.json"))
-  Model.with_head_starts(2, saved.rules, saved.head_starts).with_bars(saved.bars)
+  model = Model.with_head_starts(2, saved.rules, saved.head_starts)
+  model.with_bars(saved.bars).with_quorum(saved.quorum)
 }
 ```
 
-For each label, `calibrate` takes the answered items whose votes would get it with no bars and a `min_margin` of 0. Its bar is the smallest of their margins that at least `min_items` of them reach, with at least the wanted percentage of those right. If there's no such margin, the label is closed, so look at `model.bars()` afterward. Wanting 0 always gives a bar of 0.
+For each label, `calibrate` takes the answered items whose votes would get it with no bars and a `min_margin` of 0, which leaves out any that are short of the quorum. Its bar is the smallest of their margins that at least `min_items` of them reach, with at least the wanted percentage of those right. If there's no such margin, the label is closed, so look at `model.bars()` afterward. Wanting 0 always gives a bar of 0.
 
 - **Precision on new items can fall short, most of all when a bar rests on few.** The lowest margin that passes may have passed by luck. On invented data, a bar for 90% was right on 192 of its own 212 items (91%), and on 163 of 200 new ones (82%, up from 68% without it). So use a large `min_items`, ask for a little more than you need, and score on other items.
 - A `min_margin` on top of the bars can lower the precision, even on the items that set them, since it may withhold right labels and keep wrong ones.
@@ -119,11 +135,12 @@ A scorecard judges each answered item by its votes alone, and has these fields:
 - **Weight.** It's 1000 × log₂ of how far the rule's vote multiplies its label's odds. With two labels, a rule that's right on 80% of each gets 2000. A rule for a rare label can earn weight though it's wrong more often than right. One whose vote makes its label no likelier gets 0.
 - **Accuracy.** It's the share of the rule's votes that are right.
 - **Score.** It's a label's head start plus what the groups add. Each group adds the weight of its strongest rule that voted for the label. So put rules that share a source in one group, and give any other rule a group of its own.
-- **Margin.** It's the best score minus the next best, over all labels, voted for or not. Each 1000 roughly doubles the odds against the next best label. An item is labeled if its margin reaches both `min_margin` and the leading label's bar, and never on a tie. If no rule whose weight is above 0 voted for the leading label, the item is too close, with margin 0.
+- **Margin.** It's the best score minus the next best, over all labels, voted for or not. Each 1000 roughly doubles the odds against the next best label. An item is labeled if its margin reaches both `min_margin` and the leading label's bar, and that label has its quorum, but never on a tie. If no rule whose weight is above 0 voted for the leading label, the item is too close, with margin 0.
 - **Bar.** It's the margin that one label needs. An item that misses it, or whose leading label is closed, is too close, with its real margin. No other label takes its place. A known answer is kept even if its label is closed.
+- **Quorum.** It's how many different rules have to vote for the leading label. An item that's short of it is too close, with the margin that it would have anyway, and no other label takes its place. A rule whose weight is 0 doesn't count, but one does though a stronger rule in its group cast the same vote. **Rules with the same group and weight count once,** whatever their names, so that a copy of a rule can't make up a quorum. A fit can give different rules the same weight, as it does those that nothing checks. To have each count, make their weights differ, even by 1.
 - **Precision** is a label's `right` out of `given`, and **recall** is its `right` out of `items`. Each is from 0 to 1, or none if it's out of nothing.
 - **Coverage** counts the items that a rule voted on, and **conflicts** those of them on which any other rule voted for a different label.
-- **Decisive** counts the items that would lose their label without the rule's vote, even if only because no other vote with weight backs it. Votes in its group with the same label and weight are withdrawn with it. Items with known answers don't count.
+- **Decisive** counts the items that would lose their label without the rule's vote, even if only because no other vote with weight backs it, or it would be short of the quorum. Votes in its group with the same label and weight are withdrawn with it. Items with known answers don't count.
 
 ## How it estimates
 
@@ -140,36 +157,38 @@ The last round's guesses give the accuracies and the head starts. A rule's weigh
 - A weight is measured against the other items that have votes. So if all the rules vote for one label, the weaker ones can get 0 though they're usually right, and a rule that's the only one gets next to nothing. Known answers don't mend that, so add a broad rule for another label.
 - A rule has one weight for all its votes. If it's much surer of a rare label than of the others, as in "spam if it says prize, and otherwise ham", the rare label can be missed. Make it two rules in one group, one for each label.
 
-Fitting 200,000 items with 40 rules takes under a second. A round's time grows with the votes cast times the labels, and its memory with the rules times the labels, whether or not any rule votes for them. Labeling an item takes time in proportion to the rules times the different labels voted for. Scoring or calibrating on those 200,000 items takes about 0.2 s, which is less than a report on them without their answers. Both also keep a little for every label, voted for or not.
+Fitting 200,000 items with 40 rules takes under a second. A round's time grows with the votes cast times the labels, and its memory with the rules times the labels, whether or not any rule votes for them. Labeling an item takes time in proportion to the rules times the different labels voted for. Scoring or calibrating on those 200,000 items takes about 0.2 s, which is less than a report on them without their answers. Both also keep a little for every label, voted for or not. A quorum above 1 adds about 0.1 s to labeling, reporting, scoring or calibrating on those items.
 
 ## What's proved
 
 These hold for any numbers of labels, rules and items, on any call that returns.
 
-**Labels,** for any weights, head starts and bars:
+**Labels,** for any weights, head starts, bars and quorum:
 - An item with a known answer gets that answer.
-- Any other item gets no label if every rule abstains, if there's a tie, if no rule whose weight is above 0 voted for the leading label, if that label is closed, or if the margin is below the required one or that label's bar. Otherwise it gets the label with the best score. The margin that's reported is exact.
+- Any other item gets no label if every rule abstains, if there's a tie, if no rule whose weight is above 0 voted for the leading label, if that label is closed or short of the quorum, or if the margin is below the required one or that label's bar. Otherwise it gets the label with the best score. The margin that's reported is exact.
 - So an item never gets a label that no rule voted for, however large that label's head start is.
 - A bar only withholds. With bars, a verdict is either the same as without them, or is too close by the margin with which it would have been labeled.
-- A model has the head starts and bars that it was given, and bars of 0 if it was given none. One that's made from weights alone has all 0, and then only the weights decide its verdicts and reports.
+- The rules never give a label that fewer of them voted for than the quorum.
+- A quorum only withholds. With any quorum, a verdict is either the same as with a quorum of 1, or is too close by the margin with which it would have been labeled. A quorum of 1 asks for nothing but the one vote with weight that every label needs.
+- A model has the head starts, bars and quorum that it was given, and bars of 0 and a quorum of 1 if it was given none. Giving it bars keeps its quorum, and giving it a quorum keeps its bars. One that's made from weights alone has head starts of 0 too, and then only the weights decide its verdicts and reports.
 
 **Reports:**
 - Coverage, conflicts and decisive votes are exactly the counts described above.
 
 **Scorecards and calibrating:**
 - Every count in a scorecard is exactly as described above, and the mix-ups are just those that occurred, each once and in order. Each item is counted once, as skipped, right, wrong, too close or without votes.
-- Calibrating gives exactly the bars described above, whatever the old ones were, and changes no rule or head start.
-- Scored on the items that calibrated it, with a `min_margin` of 0, a label is either never given, or its `right` is at least the wanted percentage of its `given`. If it's given at all, and you wanted more than 0, it's given to at least `min_items`.
+- Calibrating gives exactly the bars described above, whatever the old ones were, and changes no rule, head start or quorum.
+- Scored on the items that calibrated it, with the same quorum and a `min_margin` of 0, a label is either never given, or its `right` is at least the wanted percentage of its `given`. If it's given at all, and you wanted more than 0, it's given to at least `min_items`.
 
 **Fits:**
 - The weights, the head starts, the accuracies and the round at which a fit stops are those that estimate/definitions.stet defines, to the last bit. That shows that the code follows the method, and not that the method is good.
 - In every round, an item with a known answer counts wholly as having that label, whatever its votes. So a rule that only votes on such items gets its accuracy from those answers alone.
 - An item on which every rule abstains changes nothing in a fit.
-- A fitted model has the rules and groups that it was given, its bars are 0, and its smallest head start is 0.
+- A fitted model has the rules and groups that it was given, its bars are 0, its quorum is 1, and its smallest head start is 0.
 
 **Copies and order:**
 - If you add an exact copy of a rule to its group and fit again, the copy gets its original's weight, accuracy and counts. No other weight, accuracy or count changes, and nor does any head start, any verdict, any margin or the number of rounds.
-- The same goes for any number of copies and any order of the rules. With weights that you set yourself, verdicts and counts are unchanged if a copy has its original's weight and the head starts and bars are the same.
+- The same goes for any number of copies and any order of the rules. With weights that you set yourself, verdicts and counts are unchanged if a copy has its original's weight and the head starts, bars and quorum are the same. So a copy never makes up a quorum.
 - In each of those cases, calibrating gives the same bars. A scorecard is the same too, before or after calibrating, except that it lists a copy with its original's counts.
 
 **Refusals:**
@@ -181,11 +200,11 @@ These hold for any numbers of labels, rules and items, on any call that returns.
 
 - The quality of the estimates, and that the rounds settle, on invented data whose true labels are known. No real data set has been tried.
 - What depends on the values of floats: that an accuracy is between 0 and 1, that head starts, weights and margins are the logarithms of the odds described above, and that a rule's guessed votes can't move its accuracy further than if they were all right or all wrong.
-- The division in `precision()` and `recall()`, that bars read back from JSON, and how a bar does on new items.
+- The division in `precision()` and `recall()`, that bars and a quorum read back from JSON, and how a bar does on new items.
 - That lone votes don't outweigh checked ones, and that a source that nothing checks changes no head start and no other estimate.
 - That no call panics, and so that the odds stay finite.
 - The wording of refusals, and the large inputs in test/large.stet.
 
 Labels, reports, scorecards, bars and fits are also tested against plain versions in tests/, which share no code with the package or its claims.
 
-Indexes and sums that aren't proved safe are checked at run time, as are the ranges of a weight, a bar, `label_count`, `min_margin`, `min_items` and `max_rounds`.
+Indexes and sums that aren't proved safe are checked at run time, as are the ranges of a weight, a bar, a quorum, `label_count`, `min_margin`, `min_items` and `max_rounds`.

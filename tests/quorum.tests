@@ -81,6 +81,13 @@ test "a rule with another weight or another group isn't a copy" {
   expect apart.label(item("1 1"), 0) == :labeled(1, 10_000)
 }
 
+test "a group's rules that nothing checks get the same weight, and so count once" {
+  words = ["prize", "free"].map(name => Rule { name, group: "words" })
+  model = fit(2, words, [item("1 -"), item("1 -"), item("- 1"), item("1 1")]).model
+  expect model.rules.map(rule => rule.weight) == [1585, 1585]
+  expect model.with_quorum(2).label(item("1 1"), 0) == :too_close(1585)
+}
+
 test "a quorum only withholds, and no label has fewer votes than it" (
   voters: List<Voter>,
   starts: HeadStarts?,
