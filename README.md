@@ -165,11 +165,15 @@ These hold for any numbers of labels, rules and items, on any call that returns.
 
 **Labels,** for any weights, head starts, bars and quorum:
 - An item with a known answer gets that answer.
-- Any other item gets no label if every rule abstains, if there's a tie, if no rule whose weight is above 0 voted for the leading label, if that label is closed or short of the quorum, or if the margin is below the required one or that label's bar. Otherwise it gets the label with the best score. The margin that's reported is exact.
-- So an item never gets a label that no rule voted for, however large that label's head start is.
-- A bar only withholds. With bars, a verdict is either the same as without them, or is too close by the margin with which it would have been labeled.
+- Any other item gets the label with the best score, except that it gets none if:
+  - every rule abstains, or there's a tie
+  - no rule whose weight is above 0 voted for that label
+  - that label is closed, or short of the quorum
+  - the margin is below the required one, or below that label's bar
+- The margin that's reported is exactly as described above.
+- An item never gets a label that no rule voted for, however large that label's head start is.
 - The rules never give a label that fewer of them voted for than the quorum.
-- A quorum only withholds. With any quorum, a verdict is either the same as with a quorum of 1, or is too close by the margin with which it would have been labeled. A quorum of 1 asks for nothing but the one vote with weight that every label needs.
+- Bars and quorums only withhold. They can turn a label from the rules into "too close", with the same margin, and they change no other verdict. A quorum of 1 withholds nothing.
 - A model has the head starts, bars and quorum that it was given, and bars of 0 and a quorum of 1 if it was given none. Giving it bars keeps its quorum, and giving it a quorum keeps its bars. One that's made from weights alone has head starts of 0 too, and then only the weights decide its verdicts and reports.
 
 **Reports:**
@@ -181,27 +185,29 @@ These hold for any numbers of labels, rules and items, on any call that returns.
 - Scored on the items that calibrated it, with the same quorum and a `min_margin` of 0, a label is either never given, or its `right` is at least the wanted percentage of its `given`. If it's given at all, and you wanted more than 0, it's given to at least `min_items`.
 
 **Fits:**
-- The weights, the head starts, the accuracies and the round at which a fit stops are those that estimate/definitions.stet defines, to the last bit. That shows that the code follows the method, and not that the method is good.
-- In every round, an item with a known answer counts wholly as having that label, whatever its votes. So a rule that only votes on such items gets its accuracy from those answers alone.
-- An item on which every rule abstains changes nothing in a fit.
+- The weights, the head starts, the accuracies and the round at which a fit stops are those that estimate/definitions.stet defines, to the last bit. That shows that the code follows the method, and not that the method is good. REVIEWS.md has inputs on which it settles on badly wrong weights.
+- In every round, the votes on an item with a known answer are judged against that answer, and never against a guess. So a rule that only votes on such items gets its accuracy from those answers alone. Its weight can still depend on guesses about how common each label is.
+- An item on which every rule abstains changes nothing in a fit, even if its answer is known.
 - A fitted model has the rules and groups that it was given, its bars are 0, its quorum is 1, and its smallest head start is 0.
 
 **Copies and order:**
 - If you add an exact copy of a rule to its group and fit again, the copy gets its original's weight, accuracy and counts. No other weight, accuracy or count changes, and nor does any head start, any verdict, any margin or the number of rounds.
-- The same goes for any number of copies and any order of the rules. With weights that you set yourself, verdicts and counts are unchanged if a copy has its original's weight and the head starts, bars and quorum are the same. So a copy never makes up a quorum.
-- In each of those cases, calibrating gives the same bars. A scorecard is the same too, before or after calibrating, except that it lists a copy with its original's counts.
+- The same goes for any number of copies and any order of the rules. With weights that you set yourself, verdicts and counts are unchanged if a copy has its original's weight and the head starts, bars and quorum are the same.
+- So an exact copy in its original's group never makes up a quorum. One in another group can, and so can a near copy whose weight differs.
+- With exact copies in their group, or the rules in another order, calibrating gives the same bars. A scorecard is the same too, before or after calibrating, except that it lists a copy with its original's counts.
 
 **Refusals:**
 - `label`, `fit`, `report`, `scorecard` and `calibrate` refuse exactly the items that don't fit the rules and labels. A refusal names the first such item, and a problem that it really has.
 - `Model.with_head_starts` refuses exactly the lists that don't have one head start for each label, and `with_bars` does the same for bars.
-- `calibrate` also refuses the wanted precisions, before any item, just if there isn't one from 0 to 100 for each label.
+- `calibrate` needs one wanted precision from 0 to 100 for each label. It accepts any such list, and refuses any other before it looks at the items.
 
 ## What's only tested
 
 - The quality of the estimates, and that the rounds settle, on invented data whose true labels are known. No real data set has been tried.
 - What depends on the values of floats: that an accuracy is between 0 and 1, that head starts, weights and margins are the logarithms of the odds described above, and that a rule's guessed votes can't move its accuracy further than if they were all right or all wrong.
 - The division in `precision()` and `recall()`, that bars and a quorum read back from JSON, and how a bar does on new items.
-- That lone votes don't outweigh checked ones, and that a source that nothing checks changes no head start and no other estimate.
+- That a source that nothing checks changes no head start and no other estimate.
+- That lone votes don't outweigh checked ones. REVIEWS.md has a case in which they do.
 - That no call panics, and so that the odds stay finite.
 - The wording of refusals, and the large inputs in test/large.stet.
 
