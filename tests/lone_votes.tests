@@ -3,6 +3,7 @@
 
 import random
 import roughvote { Item, Label, Rule, fit }
+import ./held_out { item }
 import ./polls
 import ./worlds { Habit, invent, separate_rules }
 
@@ -92,7 +93,7 @@ test "a source that nothing checks changes no head start, and no other rule's es
   old_count = poll.rules.size
   added = 1 + rng.below(3)
   poll.rules.grow_by(added, Rule { name: "loner", group: "loners" })
-  for edit item in poll.items { item.votes.grow_by(added, none) }
+  for edit earlier in poll.items { earlier.votes.grow_by(added, none) }
   for _ in 0..rng.below(100) {
     votes = List.filled_by(poll.rules.size, rule => {
       if rule >= old_count and rng.chance(0.8) { some(rng.below(poll.label_count)) } else { none }
@@ -105,4 +106,19 @@ test "a source that nothing checks changes no head start, and no other rule's es
   expect after.accuracies[..old_count] == before.accuracies and after.rounds == before.rounds
   expect after.model.rules[..old_count] == before.model.rules
   expect after.model.head_starts() == before.model.head_starts()
+}
+
+// The last three rules vote as independent ones that are right 80% of the time, on labels 0 and 1.
+fn items_of_a_panel() -> List<Item> {
+  split = ["- 0 0 1", "- 0 1 0", "- 1 0 0", "- 0 1 1", "- 1 0 1", "- 1 1 0"]
+  ["- 0 0 0", "- 1 1 1"].flat_map(votes => List.filled(520, item(votes)))
+    + split.flat_map(votes => List.filled(160, item(votes)))
+}
+
+test "lone votes for a third label don't lift a rule that's always contradicted" {
+  contradicted = List.filled(50, item("1 0 0 0"))
+  lone = List.filled(each(0, 20, 3000), item("2 - - -"))
+  fitted = fit(3, separate_rules(4), items_of_a_panel() + contradicted + lone)
+  expect fitted.is_settled and fitted.model.rules[0].weight == 0
+  expect fitted.model.label(item("1 0 0 0"), 0).label() == 0
 }
