@@ -122,3 +122,30 @@ test "lone votes for a third label don't lift a rule that's always contradicted"
   expect fitted.is_settled and fitted.model.rules[0].weight == 0
   expect fitted.model.label(item("1 0 0 0"), 0).label() == 0
 }
+
+// The panel may never vote for the labels of the first rule's votes, whether checked or lone.
+test "no lone votes lift a rule whose checked votes are no better than chance" (seed: u64) {
+  var rng = random.new(Int.wrap(seed))
+  label_count = 2 + rng.below(4)
+  var checked = items_of_a_panel()
+  if rng.chance(0.5) {
+    contradicted = Item { votes: [1 + rng.below(label_count - 1), 0, 0, 0] }
+    checked.grow_by(20 + rng.below(100), contradicted)
+  } else {
+    // It flips a coin, since each pattern of the panel's has an even number of items.
+    for index, edit flipped in checked { flipped.votes[0] = index % 2 }
+  }
+
+  var lone = List<Item>()
+  for _ in 0..1 + rng.below(2) {
+    count = rng.below(if rng.chance(0.5) { 50 } else { 3000 })
+    lone.grow_by(count, Item { votes: [rng.below(label_count), none, none, none] })
+  }
+
+  before = fit(label_count, separate_rules(4), checked).model
+  model = fit(label_count, separate_rules(4), checked + lone).model
+  expect model.rules[0].weight <= before.rules[0].weight + 50
+  for vote in 0..label_count {
+    expect model.label(Item { votes: [vote, 0, 0, 0] }, 0).label() == 0
+  }
+}
