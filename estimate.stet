@@ -21,6 +21,10 @@ const weight_per_doubling = 1000.0
 // perfect. They keep a short record from earning a huge weight.
 const imaginary_votes = 4.0
 
+// A vote is outvoted if this many other groups contradict it, and none agrees. Fewer won't do,
+// since a label's only keyword is contradicted wherever it meets another rule, however good it is.
+const groups_to_outvote = 3
+
 // How many of a rule's votes were right and wrong. A vote on a guessed item is partly each.
 pub data Record { right: F64 = 0.0, wrong: F64 = 0.0 }
 
@@ -158,10 +162,15 @@ fn Ballot.of(item: Item, group_numbers: [Size]) -> Ballot? {
   Ballot { casts, groups, known: item.known }
 }
 
-fn Ballot.rules(self) -> List<Size> { @casts.map(cast => cast.rule) }
-
 // Nothing checks its votes: the answer isn't known, and they all come from one group.
 fn Ballot.is_lone(self) -> Bool { @known is none and @groups.size < 2 }
+
+// Each such vote lets one of its rule's lone votes for the same label count in full.
+fn Ballot.vouches_for(self, cast: Cast) -> Bool {
+  if @known is not none or @is_lone() { return false }
+  @groups.size <= groups_to_outvote
+    or @casts.any(other => other.group != cast.group and other.label == cast.label)
+}
 
 // Returns the probability of each label. As in a model, a group backs a label only as much as its
 // strongest rule that voted for it.
@@ -218,15 +227,15 @@ type Evidence {
   label_count: LabelCount,
   group_numbers: List<Size>,
   ballots: List<Ballot>,
-  // What each rule's lone votes count for in its record.
-  lone_worths: List<F64>,
+  // What each rule's lone votes for each label count for in its record.
+  lone_worths: List<List<F64>>,
   // What each ballot counts for in the totals that all the rules share.
   item_worths: List<F64>,
   poll: ProofOnly<Poll>,
 }
   claim @label_count == @poll.label_count and are_numbers_of(@group_numbers, @poll.rules)
   claim @lone_worths.size == @group_numbers.size
-  claim every rule, worth in @lone_worths { identical(worth, @poll.lone_worth(rule)) }
+  claim every rule, row in @lone_worths { are_lone_worths_of(row, @poll, rule) }
   claim @ballots.size == @poll.items.size and @item_worths.size == @poll.items.size
   claim every index, item in @poll.items { identical(@item_worths[index], @poll.item_worth(item)) }
   claim every index, item in @poll.items {
@@ -254,12 +263,14 @@ fn Evidence.new(
     ballot_has_the_voting_groups(ballots[index], item, poll, group_numbers)
   }
 
-  lone_worths = lone_worths_of(ballots, group_numbers.size, ballot => ballot.rules())
-  prove every rule, worth in lone_worths { identical(worth, poll.lone_worth(rule)) } by {
-    ballots_count_as_their_items(ballots, poll.items, poll, group_numbers, rule)
+  lone_worths = lone_worths_of(ballots, group_numbers.size, label_count)
+  prove every rule, row in lone_worths { are_lone_worths_of(row, poll, rule) } by {
+    prove every label, worth in row { identical(worth, poll.lone_worth(rule, label)) } by {
+      ballots_count_as_their_items(ballots, poll.items, poll, group_numbers, rule, label)
+    }
   }
 
-  group_worths = lone_worths_of(ballots, group_numbers.size, ballot => ballot.groups)
+  group_worths = group_worths_of(ballots, group_numbers.size)
   item_worths =
     ballots.map(ballot => if ballot.is_lone() { group_worths[ballot.groups[0]] } else { 1.0 })
   prove every index, item in poll.items {
@@ -271,56 +282,80 @@ fn Evidence.new(
   Evidence { label_count, group_numbers, ballots, lone_worths, item_worths, poll: proof_only(poll) }
 }
 
-// Returns what each voter's lone votes are worth, where the voters are the rules or the groups. The
-// guess just repeats such a vote, so at full worth enough of them would let a source vouch for
-// itself.
-fn lone_worths_of(
-  ballots: [Ballot],
-  voter_count: Size,
-  voters_of: pure fn(Ballot) -> List<Size>,
-) -> List<F64> {
-  proved require every ballot in ballots { has_no_repeats(voters_of(ballot)) }
+// Returns what each rule's lone votes for each label are worth. The guess just repeats such a vote,
+// so at full worth enough of them would let a source vouch for itself. Checked votes for one label
+// say nothing of another, which may be so rare that a few votes for it would earn any weight.
+fn lone_worths_of(ballots: [Ballot], rule_count: Size, label_count: LabelCount) -> List<List<F64>> {
+  proved require every ballot in ballots { are_distinct(ballot.casts) }
 
-  claim result.size == voter_count
-  claim every voter, worth in result {
-    identical(
-      worth,
-      fraction_kept(
-        ballots.count(ballot => ballot.is_lone() and has_number(voters_of(ballot), voter)),
-        ballots.count(ballot => ballot.is_checked() and has_number(voters_of(ballot), voter)),
-      ),
-    )
+  claim result.size == rule_count and every rule, row in result {
+    row.size == label_count and every label, worth in row {
+      identical(
+        worth,
+        fraction_kept(lone_votes(ballots, rule, label), vouching_votes(ballots, rule, label)),
+      )
+    }
   }
 
-  var lone = List.filled(voter_count, 0), checked = List.filled(voter_count, 0)
+  var counts = List.filled(rule_count, List.filled(label_count, Checks {}))
   for index, ballot in ballots {
-    invariant every voter in 0..voter_count {
-      lone[voter]
-          == ballots[..index].count(done => done.is_lone() and has_number(voters_of(done), voter))
-        and checked[voter] == ballots[..index].count(
-          done => done.is_checked() and has_number(voters_of(done), voter)
-        )
+    invariant every rule, row in counts {
+      row.size == label_count and are_checks_of(row, ballots[..index], rule)
+    }
+
+    for at, cast in ballot.casts {
+      invariant every rule, row in counts {
+        row.size == label_count
+          and are_checks_of(row, ballots[..index + Int(has_rule(ballot.casts[..at], rule))], rule)
+      }
+
+      if ballot.is_lone() { counts[cast.rule][cast.label].lone += 1 }
+      if ballot.vouches_for(cast) { counts[cast.rule][cast.label].checked += 1 }
+    }
+  }
+
+  counts.map(row => row.map(checks => checks.lone_worth()))
+}
+
+// Returns what each group's lone items are worth, by its number.
+fn group_worths_of(ballots: [Ballot], group_count: Size) -> List<F64> {
+  proved require every ballot in ballots { is_rising(ballot.groups) }
+
+  claim result.size == group_count
+  claim every group, worth in result { identical(worth, lone_worth_among(ballots, group)) }
+
+  var counts = List.filled(group_count, Checks {})
+  for index, ballot in ballots {
+    invariant every group, checks in counts {
+      checks.lone
+          == ballots[..index].count(done => done.is_lone() and has_number(done.groups, group))
+        and checks.checked
+          == ballots[..index].count(done => done.is_checked() and has_number(done.groups, group))
     }
 
     if ballot.known is not none { continue }
-    voters = voters_of(ballot)
-    spec earlier_lone = lone
-    spec earlier_checked = checked
-    for at, voter in voters {
-      invariant every other in 0..voter_count {
-        is_done = has_number(voters[..at], other)
-        lone[other] == earlier_lone[other] + Int(is_done and ballot.is_lone())
-          and checked[other] == earlier_checked[other] + Int(is_done and ballot.is_checked())
+    spec earlier = counts
+    for at, group in ballot.groups {
+      invariant every other, checks in counts {
+        is_done = has_number(ballot.groups[..at], other)
+        checks.lone == earlier[other].lone + Int(is_done and ballot.is_lone())
+          and checks.checked == earlier[other].checked + Int(is_done and ballot.is_checked())
       }
 
-      if ballot.is_lone() { lone[voter] += 1 } else { checked[voter] += 1 }
+      if ballot.is_lone() { counts[group].lone += 1 } else { counts[group].checked += 1 }
     }
   }
 
-  // Together, the lone votes count for no more than the checked ones.
-  List.filled_by(voter_count, voter => {
-    if lone[voter] <= checked[voter] { 1.0 } else { F64(checked[voter]) / F64(lone[voter]) }
-  })
+  counts.map(checks => checks.lone_worth())
+}
+
+data Checks { lone: Int = 0, checked: Int = 0 }
+
+// Together, the lone votes count for no more than the checked ones.
+fn Checks.lone_worth(self) -> F64 {
+  claim identical(result, fraction_kept(@lone, @checked))
+
+  if @lone <= @checked { 1.0 } else { F64(@checked) / F64(@lone) }
 }
 
 fn Evidence.known_records(self) -> List<Record> {
@@ -400,7 +435,7 @@ fn Tally.add(
   ballot: Ballot,
   label: Label,
   share: F64,
-  lone_worths: [F64],
+  lone_worths: [List<F64>],
   item_worth: F64,
 ) {
   proved require are_distinct(ballot.casts) and is_rising(ballot.groups)
@@ -418,7 +453,7 @@ fn Tally.add(
       lone_worths,
     )
 
-    worth = if ballot.is_lone() { lone_worths[cast.rule] } else { 1.0 }
+    worth = if ballot.is_lone() { lone_worths[cast.rule][cast.label] } else { 1.0 }
     @records[cast.rule][label].add(cast.label == label, share * worth)
   }
 
@@ -528,7 +563,11 @@ fn Evidence.vote_counts(self) -> List<List<F64>> {
         are_votes_of(row, @poll, rule, index + Int(has_rule(ballot.casts[..at], rule)))
       }
 
-      counts[cast.rule][cast.label] += if ballot.is_lone() { @lone_worths[cast.rule] } else { 1.0 }
+      counts[cast.rule][cast.label] += if ballot.is_lone() {
+        @lone_worths[cast.rule][cast.label]
+      } else {
+        1.0
+      }
     }
   }
 

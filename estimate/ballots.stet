@@ -41,12 +41,6 @@ spec fn has_number(numbers: [Size], wanted: Int) -> Bool {
   any number in numbers { number == wanted }
 }
 
-spec fn has_no_repeats(numbers: [Size]) -> Bool {
-  every j in 0..numbers.size {
-    every i in 0..j { numbers[i] != numbers[j] }
-  }
-}
-
 spec fn is_rising(numbers: [Size]) -> Bool {
   every j in 0..numbers.size {
     every i in 0..j { numbers[i] < numbers[j] }
@@ -233,26 +227,78 @@ proof fn ballot_scores_as_its_item(
 
 spec fn Ballot.is_checked(self) -> Bool { @known is none and @groups.size >= 2 }
 
+spec fn Ballot.has_lone_vote(self, rule: Int, label: Int) -> Bool {
+  @is_lone() and any cast in @casts { cast.rule == rule and cast.label == label }
+}
+
+spec fn Ballot.has_vouching_vote(self, rule: Int, label: Int) -> Bool {
+  any cast in @casts {
+    cast.rule == rule and cast.label == label and @vouches_for(cast)
+  }
+}
+
+spec fn lone_votes(ballots: [Ballot], rule: Int, label: Int) -> Int {
+  ballots.count(ballot => ballot.has_lone_vote(rule, label))
+}
+
+spec fn vouching_votes(ballots: [Ballot], rule: Int, label: Int) -> Int {
+  ballots.count(ballot => ballot.has_vouching_vote(rule, label))
+}
+
+spec fn are_checks_of(row: [Checks], ballots: [Ballot], rule: Int) -> Bool {
+  every label, checks in row {
+    checks.lone == lone_votes(ballots, rule, label)
+      and checks.checked == vouching_votes(ballots, rule, label)
+  }
+}
+
+spec fn are_lone_worths_of(row: [F64], poll: Poll, rule: Int) -> Bool {
+  row.size == poll.label_count
+    and every label, worth in row { identical(worth, poll.lone_worth(rule, label)) }
+}
+
+proof fn ballot_counts_as_its_item(
+  ballot: Ballot,
+  item: Item,
+  poll: Poll,
+  group_numbers: [Size],
+  rule: Int,
+  label: Int,
+) {
+  require are_numbers_of(group_numbers, poll.rules) and ballot.is_of(item, group_numbers)
+  require ballot.groups.size == poll.group_count(item)
+
+  claim ballot.has_lone_vote(rule, label) == poll.is_lone_vote(item, rule, label)
+  claim ballot.has_vouching_vote(rule, label) == poll.is_vouching_vote(item, rule, label)
+
+  prove every cast in ballot.casts {
+    ballot.vouches_for(cast) == (poll.is_checked(item) and not poll.outvotes(item, cast.rule))
+  }
+}
+
 proof fn ballots_count_as_their_items(
   ballots: [Ballot],
   items: [Item],
   poll: Poll,
   group_numbers: [Size],
   rule: Int,
+  label: Int,
 ) {
+  require are_numbers_of(group_numbers, poll.rules)
   require ballots.size == items.size and every index, ballot in ballots {
     ballot.is_of(items[index], group_numbers)
       and ballot.groups.size == poll.group_count(items[index])
   }
 
-  claim ballots.count(ballot => ballot.is_lone() and has_number(ballot.rules(), rule))
-    == items.count(item => poll.is_lone(item) and item.vote_of(rule) is not none)
-  claim ballots.count(ballot => ballot.is_checked() and has_number(ballot.rules(), rule))
-    == items.count(item => poll.is_checked(item) and item.vote_of(rule) is not none)
+  claim lone_votes(ballots, rule, label)
+    == items.count(item => poll.is_lone_vote(item, rule, label))
+  claim vouching_votes(ballots, rule, label)
+    == items.count(item => poll.is_vouching_vote(item, rule, label))
 
   if ballots.is_empty() { return }
   last = ballots.size - 1
-  ballots_count_as_their_items(ballots[..last], items[..last], poll, group_numbers, rule)
+  ballots_count_as_their_items(ballots[..last], items[..last], poll, group_numbers, rule, label)
+  ballot_counts_as_its_item(ballots[last], items[last], poll, group_numbers, rule, label)
 }
 
 // The items that share a group with a lone one are those that its one group voted on.

@@ -72,7 +72,7 @@ proof fn label_votes_agree(a: Poll, b: Poll, picks: [Int], at: Int, label: Int, 
   if count <= 0 or count > a.items.size { return }
   label_votes_agree(a, b, picks, at, label, count - 1)
   same_groups_vote(a, a.items[count - 1], b, b.items[count - 1], picks)
-  vote_counts_agree(a, a.items, b, b.items, picks, at)
+  vote_counts_agree(a, a.items, b, b.items, picks, at, label)
 }
 
 spec fn Poll.is_picked_from(self, from: Poll, picks: [Int]) -> Bool {
@@ -185,8 +185,19 @@ proof fn label_totals_agree(a: Round, b: Round, picks: [Int], label: Int, count:
     picks,
   )
   prove identical(b.poll.item_worth(b.poll.items[last]), a.poll.item_worth(a.poll.items[last]))
-  prove every at, pick in picks { identical(b.poll.lone_worth(at), a.poll.lone_worth(pick)) } by {
-    vote_counts_agree(a.poll, a.poll.items, b.poll, b.poll.items, picks, at)
+  prove every at, pick in picks {
+    vote = a.poll.items[last].vote_of(pick) else 0
+    identical(b.poll.lone_worth(at, vote), a.poll.lone_worth(pick, vote))
+  } by {
+    vote_counts_agree(
+      a.poll,
+      a.poll.items,
+      b.poll,
+      b.poll.items,
+      picks,
+      at,
+      a.poll.items[last].vote_of(pick) else 0,
+    )
   }
 }
 
@@ -210,20 +221,22 @@ proof fn vote_counts_agree(
   b_items: [Item],
   picks: [Int],
   at: Int,
+  label: Int,
 ) {
   require are_rules_picked_from(b.rules, a.rules, picks)
     and are_picked_from(b_items, a_items, picks)
   require 0 <= at < picks.size and every item in a_items { item.votes.size == a.rules.size }
 
-  claim b_items.count(item => b.is_lone(item) and item.vote_of(at) is not none)
-    == a_items.count(item => a.is_lone(item) and item.vote_of(picks[at]) is not none)
-  claim b_items.count(item => b.is_checked(item) and item.vote_of(at) is not none)
-    == a_items.count(item => a.is_checked(item) and item.vote_of(picks[at]) is not none)
+  claim b_items.count(item => b.is_lone_vote(item, at, label))
+    == a_items.count(item => a.is_lone_vote(item, picks[at], label))
+  claim b_items.count(item => b.is_vouching_vote(item, at, label))
+    == a_items.count(item => a.is_vouching_vote(item, picks[at], label))
 
   if a_items.is_empty() { return }
   last = a_items.size - 1
-  vote_counts_agree(a, a_items[..last], b, b_items[..last], picks, at)
+  vote_counts_agree(a, a_items[..last], b, b_items[..last], picks, at, label)
   same_groups_vote(a, a_items[last], b, b_items[last], picks)
+  prove b.outvotes(b_items[last], at) == a.outvotes(a_items[last], picks[at])
 }
 
 proof fn item_counts_agree(

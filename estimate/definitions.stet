@@ -93,13 +93,31 @@ spec fn Poll.is_lone(self, item: Item) -> Bool { item.known is none and @group_c
 
 spec fn Poll.is_checked(self, item: Item) -> Bool { item.known is none and @group_count(item) >= 2 }
 
-// What each of a rule's votes on lone items counts for in its record.
-spec fn Poll.lone_worth(self, rule: Int) -> F64 {
+// Three or more other groups vote on the item, and none of them as this rule does.
+spec fn Poll.outvotes(self, item: Item, rule: Int) -> Bool {
+  @group_count(item) >= 4 and @rules.get(rule) is some(own) and every at, other in @rules {
+    other.group == own.group or item.vote_of(at) != item.vote_of(rule)
+  }
+}
+
+spec fn Poll.is_lone_vote(self, item: Item, rule: Int, label: Int) -> Bool {
+  @is_lone(item) and item.vote_of(rule) is some(vote) and vote == label
+}
+
+spec fn Poll.is_vouching_vote(self, item: Item, rule: Int, label: Int) -> Bool {
+  @is_checked(item)
+    and not @outvotes(item, rule)
+    and item.vote_of(rule) is some(vote)
+    and vote == label
+}
+
+// What each of a rule's lone votes for a label counts for in its record.
+spec fn Poll.lone_worth(self, rule: Int, label: Int) -> F64 {
   opaque
 
   fraction_kept(
-    @items.count(item => @is_lone(item) and item.vote_of(rule) is not none),
-    @items.count(item => @is_checked(item) and item.vote_of(rule) is not none),
+    @items.count(item => @is_lone_vote(item, rule, label)),
+    @items.count(item => @is_vouching_vote(item, rule, label)),
   )
 }
 
@@ -144,7 +162,7 @@ spec fn Round.record(self, rule: Int, label: Int, count: Int) -> Record {
   item = @poll.items[count - 1]
   earlier = @record(rule, label, count - 1)
   vote = item.vote_of(rule) else return earlier
-  worth = if @poll.is_lone(item) { @poll.lone_worth(rule) } else { 1.0 }
+  worth = if @poll.is_lone(item) { @poll.lone_worth(rule, vote) } else { 1.0 }
   earlier.with_vote(vote == label, @share(item, label) * worth)
 }
 
@@ -343,7 +361,7 @@ spec fn Poll.vote_count(self, rule: Int, label: Int, count: Int) -> F64 {
   if count <= 0 or count > @items.size { return 0.0 }
   item = @items[count - 1]
   earlier = @vote_count(rule, label, count - 1)
-  worth = if @is_lone(item) { @lone_worth(rule) } else { 1.0 }
+  worth = if @is_lone(item) { @lone_worth(rule, label) } else { 1.0 }
   if item.vote_of(rule) is some(vote) and vote == label { earlier + worth } else { earlier }
 }
 

@@ -36,7 +36,7 @@ spec fn Tally.is_after_adding(
   ballot: Ballot,
   label: Int,
   share: F64,
-  lone_worths: [F64],
+  lone_worths: [List<F64>],
   item_worth: F64,
 ) -> Bool {
   presence = share * item_worth.sqrt()
@@ -82,12 +82,17 @@ spec fn has_casts_added(
   is_lone: Bool,
   label: Int,
   share: F64,
-  lone_worths: [F64],
+  lone_worths: [List<F64>],
 ) -> Bool {
   rows.size == before.size
     and (every rule, row in rows { has_rule(casts, rule) or identical(row, before[rule]) })
     and every cast in casts {
-      worth = if is_lone { lone_worths.get(cast.rule) else 0.0 } else { 1.0 }
+      worth = if is_lone {
+        (lone_worths.get(cast.rule) else []).get(cast.label) else 0.0
+      } else {
+        1.0
+      }
+
       before.get(cast.rule) is some(row)
         and 0 <= label < row.size
         and identical(

@@ -78,6 +78,20 @@ fn lone_worth_among(guesses: [Guess]) -> F64 {
   if lone == 0 { 1.0 } else { F64(min(lone, checked)) / F64(lone) }
 }
 
+// The same for a rule's votes for each label, leaving out those that three other groups outvote.
+fn lone_worths(poll: Poll, guesses: [Guess], rule: Int) -> List<F64> {
+  standing = guesses.filter(guessed => {
+    guessed.groups.size < 4 or numbers(poll.rules.size).any(other => {
+      poll.rules[other].group != poll.rules[rule].group
+        and guessed.item.votes[other] == guessed.item.votes[rule]
+    })
+  })
+
+  numbers(poll.label_count).map(label => {
+    lone_worth_among(standing.filter(guessed => guessed.item.votes[rule] == label))
+  })
+}
+
 fn with_worths(guesses: [Guess]) -> List<Guess> {
   guesses.map(guessed => {
     if not guessed.is_lone() { return guessed }
@@ -91,13 +105,14 @@ fn with_worths(guesses: [Guess]) -> List<Guess> {
 // A rule's right and wrong votes, with its imaginary ones. Each label's items count by its factor.
 fn record(poll: Poll, guesses: [Guess], rule: Int, factors: [F64]) -> (F64, F64) {
   voted = guesses.filter(guessed => guessed.item.votes[rule] is not none)
-  lone_worth = lone_worth_among(voted)
+  worths = lone_worths(poll, voted, rule)
   var right = 0.0, wrong = 0.0
   for label, factor in factors {
     var hits = 0.0, misses = 0.0
     for guessed in voted {
-      amount = guessed.chances[label] * if guessed.is_lone() { lone_worth } else { 1.0 }
-      if guessed.item.votes[rule] == label { hits += amount } else { misses += amount }
+      vote = guessed.item.votes[rule] else panic("the rule voted")
+      amount = guessed.chances[label] * if guessed.is_lone() { worths[vote] } else { 1.0 }
+      if vote == label { hits += amount } else { misses += amount }
     }
 
     right += hits * factor
@@ -127,11 +142,11 @@ fn final_weight(poll: Poll, guesses: [Guess], rule: Int) -> Int {
   labels = numbers(poll.label_count)
   evenly = List.filled(poll.label_count, 1.0)
   voted = guesses.filter(guessed => guessed.item.votes[rule] is not none)
-  lone_worth = lone_worth_among(voted)
+  worths = lone_worths(poll, voted, rule)
   sizes = labels.map(label => guesses.sum(guessed => guessed.chances[label] * guessed.worth))
   votes = labels.map(label => {
     backed = voted.filter(guessed => guessed.item.votes[rule] == label)
-    backed.sum(guessed => if guessed.is_lone() { lone_worth } else { 1.0 })
+    backed.sum(guessed => if guessed.is_lone() { worths[label] } else { 1.0 })
   })
 
   imaginary = record(poll, [], rule, evenly)
