@@ -2,7 +2,7 @@
 
 import random
 import roughvote
-import roughvote { Fit, Item, Label, Model, Rule, WeightedRule }
+import roughvote { Fit, Item, Label, Model, Rule, Weight, WeightedRule }
 
 pub fn separate_rules(count: Size) -> List<Rule> {
   List.filled_by(count, at => Rule { name: "rule {at}", group: "group {at}" })
@@ -61,6 +61,50 @@ fn vote(
   }
 }
 
+// `counts` has each label's items. Within a label the rules are independent, in exactly the
+// proportions of their habits, to the nearest item.
+pub fn exactly(counts: [Int], habits: [Habit]) -> World {
+  var items = List<Item>(), truths = List<Label>()
+  choices: List<Label?> = [none] + List.filled_by(counts.size, label => some(label))
+  for truth, count in counts {
+    var patterns: List<(List<Label?>, F64)> = [([], F64(count))]
+    for habit in habits {
+      patterns = patterns.flat_map(((votes, size)) => {
+        choices.map(choice => (votes + [choice], size * chance(habit, choice, truth, counts.size)))
+      })
+    }
+
+    for (votes, size) in patterns {
+      items.grow_by(size.round().to_int() else panic("a count is finite"), Item { votes })
+    }
+
+    truths.grow_to(items.size, truth)
+  }
+
+  World { label_count: counts.size, rules: separate_rules(habits.size), items, truths }
+}
+
+fn chance(habit: Habit, choice: Label?, truth: Label, label_count: Int) -> F64 {
+  match habit {
+    :general(coverage, accuracy) => {
+      if choice is none { return 1.0 - coverage }
+      coverage * if choice == truth { accuracy } else { (1.0 - accuracy) / F64(label_count - 1) }
+    }
+    :keyword(label, hits, false_alarms) => {
+      share = if label == truth { hits } else { false_alarms }
+      if choice is none { 1.0 - share } else if choice == label { share } else { 0.0 }
+    }
+    :echo(_) => panic("an echo isn't independent")
+  }
+}
+
+pub fn are_about(numbers: [Weight], wanted: [Int]) -> Bool {
+  numbers.size == wanted.size
+    and List.filled_by(wanted.size, at => numbers[at] - wanted[at]).all(gap => gap.abs() <= 200)
+}
+
+pub fn weights_of(model: Model) -> List<Weight> { model.rules.map(rule => rule.weight) }
+
 pub fn World.tell(edit self, count: Size) {
   for index in 0..count { @items[index].known = @truths[index] }
 }
@@ -95,6 +139,13 @@ pub fn World.success(self, model: Model) -> F64 {
   }
 
   right / total
+}
+
+// The positions of the items whose votes alone get a wrong label.
+pub fn World.mistakes(self, model: Model) -> List<Int> {
+  List.filled_by(@items.size, at => at).filter(at => {
+    model.label(Item { votes: @items[at].votes }, 0).label() is some(given) and given != @truths[at]
+  })
 }
 
 // The success of giving every rule one vote.
