@@ -1,7 +1,8 @@
 // Independent rules that often meet get about their true weights, with no known answers.
 
+import random
 import ./held_out { item }
-import ./worlds { Habit, are_about, exactly, weights_of }
+import ./worlds { Habit, are_about, exactly, invent, weights_of }
 
 test "a label that never occurs gives no weight to coin flips" {
   habits = [0.9, 0.6, 0.6, 0.6, 0.5, 0.5].map(accuracy => Habit.general(1.0, accuracy))
@@ -11,4 +12,29 @@ test "a label that never occurs gives no weight to coin flips" {
   expect fitted.is_settled and are_about(weights_of(fitted.model), [2956, 605, 605, 605, 1, 1])
   expect fitted.model.label(item("0 1 1 1 1 1"), 0).label() == 0
   expect world.mistakes(fitted.model).size == 1000
+}
+
+fn between(low: F64, high: F64, edit rng: random.Rng) -> F64 { low + (high - low) * rng.float() }
+
+test "labels that never occur change no weight, whatever the rules are like" (seed: u64) {
+  var rng = random.new(Int.wrap(seed))
+  shares = List.filled_by(2 + rng.below(2), _ => between(1.0, 3.0, edit rng))
+  var habits = List.filled_by(3, _ => {
+    Habit.general(between(0.5, 1.0, edit rng), between(0.7, 0.85, edit rng))
+  })
+
+  for _ in 0..rng.below(4) {
+    habits.push(
+      if rng.chance(0.5) {
+        :general(1.0, 1.0 / F64(shares.size))
+      } else {
+        :keyword(rng.below(shares.size), 0.4, 0.1)
+      }
+    )
+  }
+
+  var world = invent(shares, habits, 2000, Int.wrap(seed))
+  before = weights_of(world.fit().model).map(weight => Int(weight))
+  world.label_count += 1 + rng.below(6)
+  expect are_about(weights_of(world.fit().model), before)
 }
