@@ -116,7 +116,7 @@ fn load() -> Model {
 
 For each label, `calibrate` takes the answered items whose votes would get it with no bars and a `min_margin` of 0, which leaves out any that are short of the quorum. Its bar is the smallest of their margins that at least `min_items` of them reach, with at least the wanted percentage of those right. If there's no such margin, the label is closed, so look at `model.bars()` afterward. Wanting 0 always gives a bar of 0.
 
-- **Precision on new items can fall short, most of all when a bar rests on few.** The lowest margin that passes may have passed by luck. On invented data, a bar for 90% was right on 192 of its own 212 items (91%), and on 163 of 200 new ones (82%, up from 68% without it). So use a large `min_items`, ask for a little more than you need, and score on other items.
+- **Precision on new items can fall short, most of all when a bar rests on few.** The lowest margin that passes may have passed by luck. On invented data, a bar for 90% was right on 225 of its own 250 items (90%), and on 195 of 247 new ones (79%, up from 69% without it). So use a large `min_items`, ask for a little more than you need, and score on other items.
 - A `min_margin` on top of the bars can lower the precision, even on the items that set them, since it may withhold right labels and keep wrong ones.
 - Bars suit the weights and head starts that they were found with, so calibrate again after each fit.
 

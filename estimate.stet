@@ -90,6 +90,7 @@ internal fn run(
   claim result.head_starts == poll.head_starts_after(result.rounds)
 
   evidence = Evidence.new(label_count, rules, group_numbers, items)
+  vote_counts = evidence.vote_counts()
 
   // The known answers choose the starting point, so a few can overrule a majority that's wrong.
   var belief = Belief {
@@ -103,13 +104,13 @@ internal fn run(
     decreases max_rounds - rounds
 
     tally = evidence.tally(belief)
-    next = tally.belief(group_numbers, proof_only(belief.about(poll)))
+    next = tally.belief(group_numbers, vote_counts, proof_only(belief.about(poll)))
     is_settled =
       are_near(next.strengths, belief.strengths) and are_near(next.head_starts, belief.head_starts)
     prove is_settled == poll.settles_in(rounds)
     if is_settled or rounds >= max_rounds {
       records = tally.records.map(combined)
-      weights = evidence.weights(records, tally.item_counts)
+      weights = weights_of(records, vote_counts, odds_of(tally.item_counts))
       head_starts = above_the_least(next.head_starts)
       return Estimate { records, weights, head_starts, rounds, is_settled }
     }
@@ -476,9 +477,15 @@ fn Tally.add(
   @item_counts[label] += share * item_worth
 }
 
-fn Tally.belief(self, group_numbers: [Size], round: ProofOnly<Round>) -> Belief {
+fn Tally.belief(
+  self,
+  group_numbers: [Size],
+  vote_counts: [List<F64>],
+  round: ProofOnly<Round>,
+) -> Belief {
   proved require @is_of(round, round.poll.items.size)
   proved require are_numbers_of(group_numbers, round.poll.rules)
+  proved require are_vote_counts_of(vote_counts, round.poll)
 
   claim result.about(round.poll) == round.next()
 
@@ -489,32 +496,26 @@ fn Tally.belief(self, group_numbers: [Size], round: ProofOnly<Round>) -> Belief 
   }
 
   Belief {
-    strengths: List.filled_by(group_numbers.size, rule => @strength(rule, group_numbers[rule])),
+    strengths: List.filled_by(
+      group_numbers.size,
+      rule => @strength(rule, group_numbers[rule], vote_counts[rule]),
+    ),
     head_starts: @item_counts.map(count => weight_of(1.0 + count)),
   }
 }
 
-// A rule's strength in the next guess is the weight that it would have if the other groups voted
-// equally often on each label's items. Its plain accuracy won't do: a rule that only ever votes for
-// one label would gain whenever that label was guessed more, until it was the only one guessed.
-fn Tally.strength(self, rule: Size, group: Size) -> Weight {
+// A rule's strength in the next guess is its weight, with each label taken to be as common as the
+// other groups' votes on its items are. Its plain accuracy won't do: a rule that only ever votes
+// for one label would gain whenever that label was guessed more, until it was the only one guessed.
+fn Tally.strength(self, rule: Size, group: Size, vote_counts: [F64]) -> Weight {
+  proved require vote_counts.size == @label_count
   proved require every row in @records { row.size == @label_count }
 
-  claim result == added_up(evened_out(@records[rule], @others(group))).points(@label_count)
+  claim result == strength_for(@records[rule], vote_counts, @others(group))
 
-  // The 1 stands in for a label on whose items no other group voted.
-  others =
-    List.filled_by(@label_count, label => { 1.0 + @turnout[label] - @group_turnouts[group][label] })
-
-  mean = others.sum() / F64(@label_count)
-  balanced =
-    List.filled_by(@label_count, label => @records[rule][label].scaled(mean / others[label]))
-  prove identical(balanced, evened_out(@records[rule], others))
-  combined(balanced).weight(@label_count)
-}
-
-fn Record.scaled(self, factor: F64) -> Record {
-  Record { right: @right * factor, wrong: @wrong * factor }
+  others = List.filled_by(@label_count, label => @turnout[label] - @group_turnouts[group][label])
+  prove identical(others, @others(group))
+  matching_weight(combined(@records[rule]).wrong, vote_counts, odds_of(others))
 }
 
 fn combined(records: [Record]) -> Record {
@@ -530,19 +531,24 @@ fn above_the_least(head_starts: [Weight]) -> List<Weight> {
   head_starts.map(start => start - least)
 }
 
+// Returns each label's odds against all the others. As in the head starts, each has one imaginary
+// item.
+fn odds_of(counts: [F64]) -> List<F64> {
+  claim identical(result, odds_for(counts))
+
+  total = counts.sum() + F64(counts.size)
+  counts.map(count => (1.0 + count) / (total - (1.0 + count)))
+}
+
 // Returns how far each rule's vote moves the odds of the label that it's for.
-fn Evidence.weights(self, records: [Record], item_counts: [F64]) -> List<Weight> {
-  proved require records.size == @poll.rules.size and item_counts.size == @label_count
+fn weights_of(records: [Record], vote_counts: [List<F64>], odds: [F64]) -> List<Weight> {
+  proved require odds.size >= 2 and every row in vote_counts { row.size == odds.size }
 
   claim result.size == records.size
   claim every rule, weight in result {
-    weight == weight_for(records[rule].wrong, @poll.vote_counts(rule), odds_for(item_counts))
+    weight == weight_for(records[rule].wrong, vote_counts[rule], odds)
   }
 
-  // As in the head starts, each label has one imaginary item.
-  total = item_counts.sum() + F64(item_counts.size)
-  odds = item_counts.map(count => (1.0 + count) / (total - (1.0 + count)))
-  vote_counts = @vote_counts()
   List.filled_by(
     records.size,
     rule => matching_weight(records[rule].wrong, vote_counts[rule], odds),
@@ -551,8 +557,7 @@ fn Evidence.weights(self, records: [Record], item_counts: [F64]) -> List<Weight>
 
 // Returns how often each rule voted for each label, with lone votes at their worth.
 fn Evidence.vote_counts(self) -> List<List<F64>> {
-  claim result.size == @poll.rules.size
-  claim every rule, row in result { identical(row, @poll.vote_counts(rule)) }
+  claim are_vote_counts_of(result, @poll)
 
   var counts = List.filled(@group_numbers.size, List.filled(@label_count, 0.0))
   for index, ballot in @ballots {

@@ -6,16 +6,16 @@ test "the demo labels the clear messages, and declines the others" {
   expect code == 0
   expect stdout.out.utf8_lossy().lines() == [
     "rule         accuracy   weight coverage conflict decisive",
-    "says prize       0.87     2919        4        0        0",
+    "says prize       0.87     2922        4        0        0",
     "says free        0.63      843        4        2        0",
-    "has a link       0.87     2929        4        0        0",
-    "shouts           0.69     1313        5        2        0",
-    "asks             0.89     2797        5        2        0",
-    "length           0.92     3572       14        4        3",
+    "has a link       0.87     2931        4        0        0",
+    "shouts           0.69     1312        5        2        0",
+    "asks             0.89     2803        5        2        0",
+    "length           0.92     3583       14        4        3",
     "",
-    "Collect a free prize at www.lucky.example  spam, by 9173",
-    "Dinner tonight?                            ham, by 6616",
-    "Try www.maps.example                       too close, at 890",
+    "Collect a free prize at www.lucky.example  spam, by 9186",
+    "Dinner tonight?                            ham, by 6636",
+    "Try www.maps.example                       too close, at 902",
     "The train is running late again            no votes",
   ]
 }

@@ -134,6 +134,7 @@ proof fn next_rounds_agree(a: Round, b: Round, picks: [Int]) {
 
   prove every at, pick in picks { b.next().strengths[at] == a.next().strengths[pick] } by {
     rule_totals_agree(a, b, picks, at)
+    weighing_totals_agree(a, b, picks, at)
   }
 
   prove every label in 0..a.poll.label_count {

@@ -198,24 +198,20 @@ spec fn Round.records(self, rule: Int) -> List<Record> {
   range_list(0, @poll.label_count).map(label => @record(rule, label, @poll.items.size))
 }
 
-// For each label, one more than how often the other groups voted on its items.
+// For each label, how often the other groups voted on its items.
 spec fn Round.others(self, rule: Int) -> List<F64> {
   all = @poll.items.size
   range_list(0, @poll.label_count)
-    .map(label => 1.0 + @turnout(label, all) - @own_turnout(rule, label, all))
+    .map(label => @turnout(label, all) - @own_turnout(rule, label, all))
 }
 
-// The records as they'd be if the others voted equally often on each label's items.
-spec fn evened_out(records: [Record], others: [F64]) -> List<Record> {
+spec fn strength_for(records: [Record], votes: [F64], others: [F64]) -> Weight {
   opaque
 
-  require records.size == others.size
+  // Proving this also shows that the function always has a value, which a `map` of it needs.
+  claim result >= 0
 
-  mean = others.sum() / float(others.size)
-  range_list(0, records.size).map(label => {
-    factor = mean / others[label]
-    Record { right: records[label].right * factor, wrong: records[label].wrong * factor }
-  })
+  weight_for(added_up(records).wrong, votes, odds_for(others))
 }
 
 spec fn added_up(records: [Record]) -> Record {
@@ -278,7 +274,7 @@ spec fn Round.next(self) -> Round {
   Round {
     poll: @poll,
     strengths: range_list(0, @poll.rules.size).map(rule => {
-      added_up(evened_out(@records(rule), @others(rule))).points(@poll.label_count)
+      strength_for(@records(rule), @poll.vote_counts(rule), @others(rule))
     }),
     head_starts: range_list(0, @poll.label_count)
       .map(label => { points_for(1.0 + @item_count(label, @poll.items.size)) }),

@@ -145,7 +145,7 @@ proof fn adding_counts_one_more_item(
 spec fn Tally.others(self, group: Int) -> List<F64> {
   own = @group_turnouts.get(group) else []
   range_list(0, @label_count)
-    .map(label => 1.0 + (@turnout.get(label) else 0.0) - (own.get(label) else 0.0))
+    .map(label => (@turnout.get(label) else 0.0) - (own.get(label) else 0.0))
 }
 
 proof fn tally_has_the_rules_totals(tally: Tally, round: Round, rule: Int, group: Int) {
@@ -181,4 +181,10 @@ proof fn group_shares_its_turnout(round: Round, rule: Int, other: Int, label: In
 spec fn are_votes_of(row: [F64], poll: Poll, rule: Int, count: Int) -> Bool {
   row.size == poll.label_count
     and every label, votes in row { identical(votes, poll.vote_count(rule, label, count)) }
+}
+
+spec fn are_vote_counts_of(rows: [List<F64>], poll: Poll) -> Bool {
+  rows.size == poll.rules.size and every rule, row in rows {
+    row.size == poll.label_count and identical(row, poll.vote_counts(rule))
+  }
 }

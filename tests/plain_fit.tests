@@ -18,26 +18,24 @@ data Guess { item: Item, groups: Set<Text>, chances: List<F64>, worth: F64 = 1.0
 pub fn fit(poll: Poll, max_rounds: Int) -> Outcome {
   rules = numbers(poll.rules.size)
   voted = poll.items.filter(item => item.votes.any(vote => vote is not none))
-  evenly = List.filled(poll.label_count, 1.0)
   known = voted.filter(item => item.known is not none).map(item => guess(poll, item, [], []))
-  var strengths = rules.map(rule => weight(poll, record(poll, known, rule, evenly)))
+  var strengths = rules.map(rule => weight(poll, record(poll, known, rule)))
   var head_starts = List.filled(poll.label_count, 0), rounds = 0
   loop {
     rounds += 1
     last = strengths + head_starts
     guesses = with_worths(voted.map(item => guess(poll, item, strengths, head_starts)))
-    strengths =
-      rules.map(rule => weight(poll, record(poll, guesses, rule, balance(poll, guesses, rule))))
-    head_starts = numbers(poll.label_count).map(label => {
-      points(1.0 + guesses.sum(guessed => guessed.chances[label] * guessed.worth))
-    })
+    sizes = numbers(poll.label_count)
+      .map(label => guesses.sum(guessed => guessed.chances[label] * guessed.worth))
+    strengths = rules.map(rule => weight_among(poll, guesses, rule, others(poll, guesses, rule)))
+    head_starts = sizes.map(size => points(1.0 + size))
 
     next = strengths + head_starts
     is_settled = numbers(next.size).all(at => last[at] - 1 <= next[at] <= last[at] + 1)
     if is_settled or rounds == max_rounds {
-      records = rules.map(rule => record(poll, guesses, rule, evenly))
+      records = rules.map(rule => record(poll, guesses, rule))
       return Outcome {
-        weights: rules.map(rule => final_weight(poll, guesses, rule)),
+        weights: rules.map(rule => weight_among(poll, guesses, rule, sizes)),
         head_starts: head_starts.map(start => start - head_starts.sorted()[0]),
         accuracies: records.map(((right, wrong)) => right / (right + wrong)),
         rounds,
@@ -102,12 +100,12 @@ fn with_worths(guesses: [Guess]) -> List<Guess> {
   })
 }
 
-// A rule's right and wrong votes, with its imaginary ones. Each label's items count by its factor.
-fn record(poll: Poll, guesses: [Guess], rule: Int, factors: [F64]) -> (F64, F64) {
+// A rule's right and wrong votes, with its imaginary ones.
+fn record(poll: Poll, guesses: [Guess], rule: Int) -> (F64, F64) {
   voted = guesses.filter(guessed => guessed.item.votes[rule] is not none)
   worths = lone_worths(poll, voted, rule)
   var right = 0.0, wrong = 0.0
-  for label, factor in factors {
+  for label in 0..poll.label_count {
     var hits = 0.0, misses = 0.0
     for guessed in voted {
       vote = guessed.item.votes[rule] else panic("the rule voted")
@@ -115,44 +113,40 @@ fn record(poll: Poll, guesses: [Guess], rule: Int, factors: [F64]) -> (F64, F64)
       if vote == label { hits += amount } else { misses += amount }
     }
 
-    right += hits * factor
-    wrong += misses * factor
+    right += hits
+    wrong += misses
   }
 
   halfway = (1.0 + 1.0 / F64(poll.label_count)) / 2.0
   (right + 4.0 * halfway, wrong + 4.0 * (1.0 - halfway))
 }
 
-// The factors that would make the other groups vote equally often on each label's items.
-fn balance(poll: Poll, guesses: [Guess], rule: Int) -> List<F64> {
+// How often the other groups vote on each label's items.
+fn others(poll: Poll, guesses: [Guess], rule: Int) -> List<F64> {
   own = guesses.filter(guessed => guessed.groups.has(poll.rules[rule].group))
-  others = numbers(poll.label_count).map(label => {
+  numbers(poll.label_count).map(label => {
     all = guesses.sum(
       guessed => guessed.chances[label] * guessed.worth.sqrt() * F64(guessed.groups.size)
     )
-    1.0 + all - own.sum(guessed => guessed.chances[label] * guessed.worth.sqrt())
+    all - own.sum(guessed => guessed.chances[label] * guessed.worth.sqrt())
   })
-
-  others.map(count => others.sum() / F64(poll.label_count) / count)
 }
 
 // The greatest weight at which, to the nearest point, the rule's votes are expected to be wrong at
 // least as often as they were.
-fn final_weight(poll: Poll, guesses: [Guess], rule: Int) -> Int {
+fn weight_among(poll: Poll, guesses: [Guess], rule: Int, sizes: [F64]) -> Int {
   labels = numbers(poll.label_count)
-  evenly = List.filled(poll.label_count, 1.0)
   voted = guesses.filter(guessed => guessed.item.votes[rule] is not none)
   worths = lone_worths(poll, voted, rule)
-  sizes = labels.map(label => guesses.sum(guessed => guessed.chances[label] * guessed.worth))
   votes = labels.map(label => {
     backed = voted.filter(guessed => guessed.item.votes[rule] == label)
     backed.sum(guessed => if guessed.is_lone() { worths[label] } else { 1.0 })
   })
 
-  imaginary = record(poll, [], rule, evenly)
+  imaginary = record(poll, [], rule)
   if votes.all(count => count == 0.0) { return weight(poll, imaginary) }
   usual = expected_wrong(votes, sizes, F64(poll.label_count + 1))
-  wrong = record(poll, guesses, rule, evenly).1 * usual / (usual + imaginary.1)
+  wrong = record(poll, guesses, rule).1 * usual / (usual + imaginary.1)
 
   var found = 0
   for step in [1000, 30, 1] {

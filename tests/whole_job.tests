@@ -69,9 +69,9 @@ test "a calibrated bar raises the precision on new items, but can fall short the
   fitted = invent(shares, habits, 3000, 1).fit().model
   held_out = answered(2)
   model = load(2, save(fitted.calibrate(held_out, [90, 90], 50)))
-  expect spam_counts(model, held_out) == (192, 212)
+  expect spam_counts(model, held_out) == (225, 250)
 
   unseen = answered(3)
-  expect spam_counts(fitted, unseen) == (284, 415)
-  expect spam_counts(model, unseen) == (163, 200)
+  expect spam_counts(fitted, unseen) == (277, 400)
+  expect spam_counts(model, unseen) == (195, 247)
 }
