@@ -38,3 +38,17 @@ test "labels that never occur change no weight, whatever the rules are like" (se
   world.label_count += 1 + rng.below(6)
   expect are_about(weights_of(world.fit().model), before)
 }
+
+test "three good rules that sometimes abstain find 2% of spam" {
+  fitted = exactly([392_000, 8000], List.filled(3, Habit.general(0.5, 0.9))).fit()
+  expect fitted.is_settled and are_about(weights_of(fitted.model), [3170; 3])
+  expect are_about(fitted.model.head_starts(), [5615, 0])
+  expect fitted.model.label(item("1 1 1"), 0).label() == 1
+}
+
+test "five weaker ones find 1% of spam" {
+  fitted = exactly([99_000, 1000], List.filled(5, Habit.general(0.5, 0.8))).fit()
+  expect fitted.is_settled and are_about(weights_of(fitted.model), [2000; 5])
+  expect are_about(fitted.model.head_starts(), [6629, 0])
+  expect fitted.model.label(item("1 1 1 1 1"), 0).label() == 1
+}
