@@ -2,7 +2,7 @@
 
 import random
 import ./held_out { item }
-import ./worlds { Habit, are_about, exactly, invent, weights_of }
+import ./worlds { Habit, are_about, exactly, invent, true_weight, weights_of }
 
 test "a label that never occurs gives no weight to coin flips" {
   habits = [0.9, 0.6, 0.6, 0.6, 0.5, 0.5].map(accuracy => Habit.general(1.0, accuracy))
@@ -51,4 +51,17 @@ test "five weaker ones find 1% of spam" {
   expect fitted.is_settled and are_about(weights_of(fitted.model), [2000; 5])
   expect are_about(fitted.model.head_starts(), [6629, 0])
   expect fitted.model.label(item("1 1 1 1 1"), 0).label() == 1
+}
+
+test "good rules get their true weights, however rare a label is" (seed: u64) {
+  set_time_limit(120s)
+  var rng = random.new(Int.wrap(seed))
+  var counts = List.filled_by(2 + rng.below(2), _ => 10_000 + rng.below(10_000))
+  counts[rng.below(counts.size)] = 100 * (2).pow(rng.below(6))
+  accuracies = List.filled_by(3 + rng.below(2), _ => between(0.8, 0.95, edit rng))
+  habits = accuracies.map(accuracy => Habit.general(between(0.4, 0.8, edit rng), accuracy))
+
+  fitted = exactly(counts, habits).fit()
+  truth = accuracies.map(accuracy => true_weight(accuracy, counts.size))
+  expect fitted.is_settled and are_about(weights_of(fitted.model), truth)
 }

@@ -98,6 +98,12 @@ fn chance(habit: Habit, choice: Label?, truth: Label, label_count: Int) -> F64 {
   }
 }
 
+// The weight of a general rule with this accuracy.
+pub fn true_weight(accuracy: F64, label_count: Int) -> Int {
+  odds = accuracy * F64(label_count - 1) / (1.0 - accuracy)
+  (1000.0 * odds.log2()).round().to_int() else panic("the odds are positive and finite")
+}
+
 pub fn are_about(numbers: [Weight], wanted: [Int]) -> Bool {
   numbers.size == wanted.size
     and List.filled_by(wanted.size, at => numbers[at] - wanted[at]).all(gap => gap.abs() <= 200)
