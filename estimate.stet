@@ -515,8 +515,38 @@ fn Tally.strength(self, rule: Size, group: Size, vote_counts: [F64]) -> Weight {
 
   others = List.filled_by(@label_count, label => @turnout[label] - @group_turnouts[group][label])
   prove identical(others, @others(group))
-  matching_weight(combined(@records[rule]).wrong, vote_counts, odds_of(others))
+  max(
+    matching_weight(combined(@records[rule]).wrong, vote_counts, odds_of(others)),
+    least_strength(@records[rule], vote_counts, @label_count),
+  )
 }
+
+// Returns the strength that a rule earns by telling its own items apart: its accuracy, over how
+// often it votes for a label on the other labels' items. A rule with only one label earns none.
+//
+// This doesn't depend on how common each label is. A weight does, and while a rare label's share is
+// still far off, it can fall to 0 for every rule at once, which no later round undoes.
+fn least_strength(records: [Record], vote_counts: [F64], label_count: LabelCount) -> Weight {
+  proved require records.size == label_count and vote_counts.size == label_count
+
+  claim result == floor_for(records, vote_counts)
+
+  // Each label's rate counts once for each wrong vote, so a rare or unused label has little say.
+  all = combined(records)
+  rates = List.filled_by(label_count, label => {
+    wrong = vote_counts[label] - records[label].right
+    wrong * (1.0 + wrong) / (1.0 + all.votes() - records[label].votes())
+  })
+
+  prove identical(rates, false_alarms(records, vote_counts))
+  imaginary = Record {}.smoothed(label_count).wrong
+  false_alarm_rate = (rates.sum() + imaginary) / (all.wrong + imaginary)
+
+  // A tenth is taken off, so that it's the weight that decides where the rounds end.
+  weight_of(0.9 * all.accuracy(label_count) / false_alarm_rate)
+}
+
+fn Record.votes(self) -> F64 { @right + @wrong }
 
 fn combined(records: [Record]) -> Record {
   claim identical(result, added_up(records))

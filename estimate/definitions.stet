@@ -211,7 +211,27 @@ spec fn strength_for(records: [Record], votes: [F64], others: [F64]) -> Weight {
   // Proving this also shows that the function always has a value, which a `map` of it needs.
   claim result >= 0
 
-  weight_for(added_up(records).wrong, votes, odds_for(others))
+  max(weight_for(added_up(records).wrong, votes, odds_for(others)), floor_for(records, votes))
+}
+
+// Nine tenths of a rule's accuracy, over its mean rate of false alarms. An imaginary one's is 1.
+spec fn floor_for(records: [Record], votes: [F64]) -> Weight {
+  opaque
+
+  all = added_up(records)
+  imaginary = Record {}.with_imaginary_votes(records.size).wrong
+  mean = (false_alarms(records, votes).sum() + imaginary) / (all.wrong + imaginary)
+  points_for(0.9 * all.share_right(records.size) / mean)
+}
+
+// The wrong votes for each label, times their share of the votes on the other labels' items.
+spec fn false_alarms(records: [Record], votes: [F64]) -> List<F64> {
+  all = added_up(records)
+  range_list(0, records.size).map(label => {
+    own = records[label]
+    wrong = (votes.get(label) else 0.0) - own.right
+    wrong * (1.0 + wrong) / (1.0 + (all.right + all.wrong) - (own.right + own.wrong))
+  })
 }
 
 spec fn added_up(records: [Record]) -> Record {

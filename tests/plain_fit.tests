@@ -27,7 +27,7 @@ pub fn fit(poll: Poll, max_rounds: Int) -> Outcome {
     guesses = with_worths(voted.map(item => guess(poll, item, strengths, head_starts)))
     sizes = numbers(poll.label_count)
       .map(label => guesses.sum(guessed => guessed.chances[label] * guessed.worth))
-    strengths = rules.map(rule => weight_among(poll, guesses, rule, others(poll, guesses, rule)))
+    strengths = rules.map(rule => strength(poll, guesses, rule))
     head_starts = sizes.map(size => points(1.0 + size))
 
     next = strengths + head_starts
@@ -100,12 +100,11 @@ fn with_worths(guesses: [Guess]) -> List<Guess> {
   })
 }
 
-// A rule's right and wrong votes, with its imaginary ones.
-fn record(poll: Poll, guesses: [Guess], rule: Int) -> (F64, F64) {
+// A rule's right and wrong votes on each label's items.
+fn marks(poll: Poll, guesses: [Guess], rule: Int) -> List<(F64, F64)> {
   voted = guesses.filter(guessed => guessed.item.votes[rule] is not none)
   worths = lone_worths(poll, voted, rule)
-  var right = 0.0, wrong = 0.0
-  for label in 0..poll.label_count {
+  numbers(poll.label_count).map(label => {
     var hits = 0.0, misses = 0.0
     for guessed in voted {
       vote = guessed.item.votes[rule] else panic("the rule voted")
@@ -113,12 +112,42 @@ fn record(poll: Poll, guesses: [Guess], rule: Int) -> (F64, F64) {
       if vote == label { hits += amount } else { misses += amount }
     }
 
-    right += hits
-    wrong += misses
+    (hits, misses)
+  })
+}
+
+// All of its right and wrong votes, with its imaginary ones.
+fn record(poll: Poll, guesses: [Guess], rule: Int) -> (F64, F64) {
+  by_label = marks(poll, guesses, rule)
+  halfway = (1.0 + 1.0 / F64(poll.label_count)) / 2.0
+  right = by_label.sum(((hits, _)) => hits)
+  wrong = by_label.sum(((_, misses)) => misses)
+  (right + 4.0 * halfway, wrong + 4.0 * (1.0 - halfway))
+}
+
+// How often it votes for each label.
+fn votes_of(poll: Poll, guesses: [Guess], rule: Int) -> List<F64> {
+  worths = lone_worths(poll, guesses, rule)
+  numbers(poll.label_count).map(label => {
+    backed = guesses.filter(guessed => guessed.item.votes[rule] == label)
+    backed.sum(guessed => if guessed.is_lone() { worths[label] } else { 1.0 })
+  })
+}
+
+fn strength(poll: Poll, guesses: [Guess], rule: Int) -> Int {
+  by_label = marks(poll, guesses, rule)
+  votes = votes_of(poll, guesses, rule)
+  total = by_label.sum(((hits, _)) => hits) + by_label.sum(((_, misses)) => misses)
+  var rates = 0.0
+  for label, (hits, misses) in by_label {
+    false_alarms = votes[label] - hits
+    rates += false_alarms * (1.0 + false_alarms) / (1.0 + total - (hits + misses))
   }
 
-  halfway = (1.0 + 1.0 / F64(poll.label_count)) / 2.0
-  (right + 4.0 * halfway, wrong + 4.0 * (1.0 - halfway))
+  (right, wrong) = record(poll, guesses, rule)
+  mean_rate = (rates + record(poll, [], rule).1) / wrong
+  least = points(0.9 * (right / (right + wrong)) / mean_rate)
+  max(least, weight_among(poll, guesses, rule, others(poll, guesses, rule)))
 }
 
 // How often the other groups vote on each label's items.
@@ -135,14 +164,7 @@ fn others(poll: Poll, guesses: [Guess], rule: Int) -> List<F64> {
 // The greatest weight at which, to the nearest point, the rule's votes are expected to be wrong at
 // least as often as they were.
 fn weight_among(poll: Poll, guesses: [Guess], rule: Int, sizes: [F64]) -> Int {
-  labels = numbers(poll.label_count)
-  voted = guesses.filter(guessed => guessed.item.votes[rule] is not none)
-  worths = lone_worths(poll, voted, rule)
-  votes = labels.map(label => {
-    backed = voted.filter(guessed => guessed.item.votes[rule] == label)
-    backed.sum(guessed => if guessed.is_lone() { worths[label] } else { 1.0 })
-  })
-
+  votes = votes_of(poll, guesses, rule)
   imaginary = record(poll, [], rule)
   if votes.all(count => count == 0.0) { return weight(poll, imaginary) }
   usual = expected_wrong(votes, sizes, F64(poll.label_count + 1))
