@@ -1,8 +1,9 @@
 // Answers that correct a model's mistakes are the worst sample of its rules that there is.
 
+import random
 import roughvote { Label }
 import ./held_out { item }
-import ./worlds { Habit, World, are_about, exactly, weights_of }
+import ./worlds { Habit, World, are_about, exactly, invent, true_weight, weights_of }
 
 // Makes the answer known for one more item that has these votes and this answer.
 fn correct(edit world: World, votes: Str, answer: Label) {
@@ -39,4 +40,40 @@ test "corrections that contradict every rule don't wipe them all out" {
   fitted = world.fit()
   expect fitted.is_settled and are_about(weights_of(fitted.model), [2000; 3])
   expect fitted.model.label(item("1 1 1"), 0).label() == 1
+}
+
+// More than ten corrections that favor a rule that's usually wrong look just like fair answers that
+// overrule a majority, so such a rule is only drawn beside ten or fewer.
+test "good rules keep their true weights, whichever mistakes are corrected" (seed: u64) {
+  set_time_limit(120s)
+  var rng = random.new(Int.wrap(seed))
+  counts = [10_000] + List.filled_by(1 + rng.below(2), _ => 2000 + rng.below(8000))
+  corrections = 1 + rng.below(24)
+  accuracies = List.filled_by(3, _ => 0.75 + 0.1 * rng.float())
+  coverage = if rng.chance(0.5) { 1.0 } else { 0.7 }
+  luck = if corrections <= 10 and rng.chance(0.5) { 0.5 } else { 1.0 }
+  useless = Habit.general(F64(rng.below(3)) / 2.0, luck / F64(counts.size))
+  var world = exactly(counts, accuracies.map(share => Habit.general(coverage, share)) + [useless])
+
+  // Half of the time, the mistakes that the useless rule got right come first.
+  var mistakes = world.mistakes(world.fit().model)
+  rng.shuffle(edit mistakes)
+  if rng.chance(0.5) {
+    mistakes.sort_by(at => world.items[at].votes[3] != world.truths[at])
+  }
+
+  for at in mistakes[..corrections] { world.items[at].known = world.truths[at] }
+
+  fitted = world.fit()
+  truth = accuracies.map(accuracy => true_weight(accuracy, counts.size))
+  expect fitted.is_settled and are_about(weights_of(fitted.model)[..3], truth)
+}
+
+test "a dozen fair answers still back one good rule against a majority, as do fewer in a small set" {
+  (size, answers) = each((2000, 12), (50_000, 12), (300, 6))
+  habits = [Habit.general(0.9, 0.9)] + List.filled(3, Habit.general(0.9, 0.15))
+  var world = invent([1.0, 1.0], habits, size, each(0..3))
+  world.tell(answers)
+  weights = weights_of(world.fit().model)
+  expect weights[0] > 1000 and weights[1..] == [0, 0, 0]
 }
