@@ -65,6 +65,9 @@ pub data Estimate {
   head_starts: List<Weight>,
   rounds: RoundLimit,
   is_settled: Bool,
+  // At least two groups have a rule that's clearly better or worse than chance. With just one, the
+  // guesses only repeat that group's votes, and whatever the others agree on is left unexplained.
+  is_borne_out: Bool,
 }
 
 // The rules are only for the claims, which go by the groups' names and not their numbers.
@@ -79,40 +82,60 @@ internal fn run(
   proved require are_numbers_of(group_numbers, rules)
   proved require every item in items { item.fits(rules.size, label_count) }
 
-  spec poll = Poll.of(label_count, rules, items)
-  claim poll.stops_at(result.rounds, result.is_settled, max_rounds)
-  claim result.records.size == rules.size
-  claim every rule, record in result.records {
-    identical(record, poll.record_after(result.rounds, rule))
-  }
+  claim result.is_of(Poll.of(label_count, rules, items).kept_attempt(max_rounds), max_rounds)
 
-  claim result.weights == poll.weights_after(result.rounds)
-  claim result.head_starts == poll.head_starts_after(result.rounds)
-
+  // Starting from the known answers lets a dozen overrule a majority that's wrong. But they may be
+  // corrections, which make every good rule look bad, so the votes have to bear the result out.
   evidence = Evidence.new(label_count, rules, group_numbers, items)
-  vote_counts = evidence.vote_counts()
-
-  // The known answers choose the starting point, so a few can overrule a majority that's wrong.
-  var belief = Belief {
-    strengths: evidence.known_records().map(record => record.weight(label_count)),
-    head_starts: List.filled(label_count, 0),
+  if evidence.has_answers_to_start_from() {
+    found = evidence.attempt(:answers, max_rounds)
+    if found.is_borne_out { return found }
   }
 
+  evidence.attempt(:equals, max_rounds)
+}
+
+// Each rule starts from its record on the known answers, or else they all start as equals.
+pub type Start = answers | equals
+
+fn Evidence.attempt(self, start: Start, max_rounds: RoundLimit) -> Estimate {
+  spec attempt = Attempt { poll: @poll, start }
+  claim result.is_of(attempt, max_rounds)
+  claim result.is_borne_out == attempt.is_borne_out_after(attempt.last_round(1, max_rounds))
+
+  first_records = match start {
+    :answers => @known_records()
+    :equals => List.filled(@group_numbers.size, Record {})
+  }
+
+  var belief = Belief {
+    strengths: first_records.map(record => record.weight(@label_count)),
+    head_starts: List.filled(@label_count, 0),
+  }
+
+  vote_counts = @vote_counts()
   var rounds = 1
   loop {
-    invariant 1 <= rounds <= max_rounds and belief.about(poll) == poll.round(rounds)
+    invariant 1 <= rounds <= max_rounds and belief.about(@poll) == attempt.round(rounds)
+    invariant attempt.last_round(rounds, max_rounds) == attempt.last_round(1, max_rounds)
     decreases max_rounds - rounds
 
-    tally = evidence.tally(belief)
-    next = tally.belief(group_numbers, vote_counts, proof_only(belief.about(poll)))
+    tally = @tally(belief)
+    next = tally.belief(@group_numbers, vote_counts, proof_only(belief.about(@poll)))
     is_settled =
       are_near(next.strengths, belief.strengths) and are_near(next.head_starts, belief.head_starts)
-    prove is_settled == poll.settles_in(rounds)
+    prove is_settled == attempt.settles_in(rounds)
     if is_settled or rounds >= max_rounds {
       records = tally.records.map(combined)
-      weights = weights_of(records, vote_counts, odds_of(tally.item_counts))
-      head_starts = above_the_least(next.head_starts)
-      return Estimate { records, weights, head_starts, rounds, is_settled }
+      odds = odds_of(tally.item_counts)
+      return Estimate {
+        weights: weights_of(records, vote_counts, odds),
+        head_starts: above_the_least(next.head_starts),
+        is_borne_out: two_groups_stand_out(@group_numbers, records, vote_counts, odds),
+        records,
+        rounds,
+        is_settled,
+      }
     }
 
     belief = next
@@ -166,9 +189,11 @@ fn Ballot.of(item: Item, group_numbers: [Size]) -> Ballot? {
 // Nothing checks its votes: the answer isn't known, and they all come from one group.
 fn Ballot.is_lone(self) -> Bool { @known is none and @groups.size < 2 }
 
+fn Ballot.is_checked(self) -> Bool { @known is none and @groups.size >= 2 }
+
 // Each such vote lets one of its rule's lone votes for the same label count in full.
 fn Ballot.vouches_for(self, cast: Cast) -> Bool {
-  if @known is not none or @is_lone() { return false }
+  if not @is_checked() { return false }
   @groups.size <= groups_to_outvote
     or @casts.any(other => other.group != cast.group and other.label == cast.label)
 }
@@ -357,6 +382,18 @@ fn Checks.lone_worth(self) -> F64 {
   claim identical(result, fraction_kept(@lone, @checked))
 
   if @lone <= @checked { 1.0 } else { F64(@checked) / F64(@lone) }
+}
+
+// Ten answers among a thousand checked items could all be corrections. If they favored a rule
+// that's usually wrong, the votes couldn't show it, since they'd be the same if only that rule were
+// good.
+fn Evidence.has_answers_to_start_from(self) -> Bool {
+  claim result == @poll.has_enough_answers()
+
+  known = @ballots.count(ballot => ballot.known is not none)
+  checked = @ballots.count(ballot => ballot.is_checked())
+  proof ballots_are_checked_as_their_items(@ballots, @poll.items, @poll)
+  known > 10 or 100 * known > checked
 }
 
 fn Evidence.known_records(self) -> List<Record> {
@@ -654,4 +691,60 @@ fn expected_wrong(vote_counts: [F64], odds: [F64], factor: F64) -> F64 {
   claim identical(result, misses(vote_counts, odds, factor))
 
   List.filled_by(odds.size, label => vote_counts[label] / (1.0 + odds[label] * factor)).sum()
+}
+
+fn two_groups_stand_out(
+  group_numbers: [Size],
+  records: [Record],
+  vote_counts: [List<F64>],
+  odds: [F64],
+) -> Bool {
+  proved require records.size == group_numbers.size and vote_counts.size == group_numbers.size
+  proved require every row in vote_counts { row.size == odds.size }
+
+  claim result == any a, a_group in group_numbers {
+    any b, b_group in group_numbers {
+      a_group != b_group
+        and is_beyond_chance(records[a].wrong, vote_counts[a], odds)
+        and is_beyond_chance(records[b].wrong, vote_counts[b], odds)
+    }
+  }
+
+  var found: Size? = none
+  for rule, group in group_numbers {
+    invariant every done in 0..rule {
+      if is_beyond_chance(records[done].wrong, vote_counts[done], odds) {
+        found == group_numbers[done]
+      }
+    }
+
+    invariant found is none or any done in 0..rule {
+      is_beyond_chance(records[done].wrong, vote_counts[done], odds)
+        and found == group_numbers[done]
+    }
+
+    if not stands_out(records[rule].wrong, vote_counts[rule], odds) { continue }
+    if found is some(other) and other != group { return true }
+    found = group
+  }
+
+  false
+}
+
+// The rule is better or worse than chance, by more than luck would explain. A rule with any
+// strength is scored against guesses that it helped to make, so to be better it has to beat a weak
+// rule.
+fn stands_out(wrong: F64, vote_counts: [F64], odds: [F64]) -> Bool {
+  proved require vote_counts.size == odds.size
+
+  claim result == is_beyond_chance(wrong, vote_counts, odds)
+
+  variances = List.filled_by(odds.size, label => {
+    vote_counts[label] * odds[label] / ((1.0 + odds[label]) * (1.0 + odds[label]))
+  })
+
+  prove identical(variances, blind_variances(vote_counts, odds))
+  luck = 2.5 * variances.sum().sqrt()
+  wrong > expected_wrong(vote_counts, odds, 1.0) + luck
+    or wrong < expected_wrong(vote_counts, odds, 1.25) - luck
 }

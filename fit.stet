@@ -38,19 +38,22 @@ pub fn fit(
   claim if succeeds { result.model.has_no_bars() and result.model.quorum == 1 }
 
   // Every bit of the result is as estimate/definitions.stet has it.
-  spec poll = estimate.Poll.of(label_count, rules, items)
-  claim if succeeds { poll.stops_at(result.rounds, result.is_settled, max_rounds) }
+  spec attempt = estimate.Poll.of(label_count, rules, items).kept_attempt(max_rounds)
+  claim if succeeds {
+    attempt.stops_at(result.rounds, result.is_settled, max_rounds)
+  }
+
   claim if succeeds {
     result.accuracies.size == rules.size and every at, rule in result.model.rules {
-      record = poll.record_after(result.rounds, at)
-      rule.weight == poll.weights_after(result.rounds)[at]
+      record = attempt.record_after(result.rounds, at)
+      rule.weight == attempt.weights_after(result.rounds)[at]
         and identical(result.accuracies[at], record.share_right(label_count))
     }
   }
 
   claim if succeeds {
     every label in 0..label_count {
-      result.model.start_of(label) == poll.head_starts_after(result.rounds)[label]
+      result.model.start_of(label) == attempt.head_starts_after(result.rounds)[label]
     }
   }
 

@@ -101,10 +101,10 @@ pub proof fn copies_and_order_change_no_fit(
       and fit(label_count, b_rules, b_items, max_rounds) returns b {
     // Neither fit can stop before the other.
     estimate.picked_estimates_agree(
-      label_count, a_rules, a_items, b_rules, b_items, picks, a.rounds,
+      label_count, a_rules, a_items, b_rules, b_items, picks, max_rounds, a.rounds,
     )
     estimate.picked_estimates_agree(
-      label_count, a_rules, a_items, b_rules, b_items, picks, b.rounds,
+      label_count, a_rules, a_items, b_rules, b_items, picks, max_rounds, b.rounds,
     )
   }
 }
@@ -127,7 +127,8 @@ pub proof fn no_vote_overrules_a_known_answer(
   }
 
   if fit(label_count, rules, items, max_rounds) returns fitted {
-    estimate.every_round_keeps_the_marks(label_count, rules, items, rule, fitted.rounds)
+    start = estimate.Poll.of(label_count, rules, items).kept_attempt(max_rounds).start
+    estimate.every_round_keeps_the_marks(label_count, rules, items, rule, start, fitted.rounds)
   }
 }
 

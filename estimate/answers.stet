@@ -24,14 +24,16 @@ pub proof fn every_round_keeps_the_marks(
   rules: [Rule],
   items: [Item],
   rule: Int,
+  start: Start,
   rounds: Int,
 ) {
   require every item in items { item.vote_of(rule) is none or item.known is not none }
 
   spec poll = Poll.of(label_count, rules, items)
-  claim identical(poll.record_after(rounds, rule), marked_record(items, rule, label_count))
+  spec attempt = Attempt { poll, start }
+  claim identical(attempt.record_after(rounds, rule), marked_record(items, rule, label_count))
 
-  round = poll.round(rounds)
+  round = attempt.round(rounds)
   prove every label in 0..label_count {
     identical(round.records(rule)[label], marks(items, rule, label))
   } by {

@@ -225,7 +225,19 @@ proof fn ballot_scores_as_its_item(
   }
 }
 
-spec fn Ballot.is_checked(self) -> Bool { @known is none and @groups.size >= 2 }
+proof fn ballots_are_checked_as_their_items(ballots: [Ballot], items: [Item], poll: Poll) {
+  require ballots.size == items.size and every index, ballot in ballots {
+    ballot.known == items[index].known and ballot.groups.size == poll.group_count(items[index])
+  }
+
+  claim ballots.count(ballot => ballot.known is not none)
+    == items.count(item => item.known is not none)
+  claim ballots.count(ballot => ballot.is_checked()) == items.count(item => poll.is_checked(item))
+
+  if ballots.is_empty() { return }
+  last = ballots.size - 1
+  ballots_are_checked_as_their_items(ballots[..last], items[..last], poll)
+}
 
 spec fn Ballot.has_lone_vote(self, rule: Int, label: Int) -> Bool {
   @is_lone() and any cast in @casts { cast.rule == rule and cast.label == label }

@@ -16,14 +16,15 @@ pub proof fn picked_estimates_agree(
   b_rules: [Rule],
   b_items: [Item],
   picks: [Int],
+  max_rounds: Int,
   rounds: Int,
 ) {
   require are_rules_picked_from(b_rules, a_rules, picks)
     and are_picked_from(b_items, a_items, picks)
   require every item in a_items { item.votes.size == a_rules.size }
 
-  spec a = Poll.of(label_count, a_rules, a_items)
-  spec b = Poll.of(label_count, b_rules, b_items)
+  spec a = Poll.of(label_count, a_rules, a_items).kept_attempt(max_rounds)
+  spec b = Poll.of(label_count, b_rules, b_items).kept_attempt(max_rounds)
   claim b.settles_in(rounds) == a.settles_in(rounds)
   claim every at, pick in picks {
     identical(b.record_after(rounds, at), a.record_after(rounds, pick))
@@ -33,9 +34,10 @@ pub proof fn picked_estimates_agree(
   claim every at, pick in picks { b.weights_after(rounds)[at] == a.weights_after(rounds)[pick] }
 
   same_items_have_votes(a_items, b_items, picks, a_rules.size)
+  same_attempt_is_kept(a.poll, b.poll, picks, max_rounds)
   rounds_agree(a, b, picks, rounds)
   rounds_agree(a, b, picks, rounds + 1)
-  prove b.settles_in(rounds) == a.settles_in(rounds)
+  both_settle(a, b, picks, rounds)
   prove every at, pick in picks {
     identical(b.round(rounds).records(at), a.round(rounds).records(pick))
   } by {
@@ -45,6 +47,69 @@ pub proof fn picked_estimates_agree(
   prove every at, pick in picks {
     b.weights_after(rounds)[at] == a.weights_after(rounds)[pick]
   } by {
+    weighing_totals_agree(a.round(rounds), b.round(rounds), picks, at)
+  }
+}
+
+proof fn same_attempt_is_kept(a: Poll, b: Poll, picks: [Int], max_rounds: Int) {
+  require b.is_picked_from(a, picks)
+
+  claim b.kept_attempt(max_rounds).start == a.kept_attempt(max_rounds).start
+
+  prove b.has_enough_answers() == a.has_enough_answers() by {
+    answer_counts_agree(a, a.items, b, b.items, picks)
+  }
+
+  a_first = Attempt { poll: a, start: :answers }
+  b_first = Attempt { poll: b, start: :answers }
+  last_rounds_agree(a_first, b_first, picks, 1, max_rounds)
+  both_are_borne_out(a_first, b_first, picks, a_first.last_round(1, max_rounds))
+}
+
+proof fn answer_counts_agree(a: Poll, a_items: [Item], b: Poll, b_items: [Item], picks: [Int]) {
+  require are_rules_picked_from(b.rules, a.rules, picks)
+    and are_picked_from(b_items, a_items, picks)
+  require every item in a_items { item.votes.size == a.rules.size }
+
+  claim b_items.count(item => item.known is not none)
+    == a_items.count(item => item.known is not none)
+  claim b_items.count(item => b.is_checked(item)) == a_items.count(item => a.is_checked(item))
+
+  if a_items.is_empty() { return }
+  last = a_items.size - 1
+  answer_counts_agree(a, a_items[..last], b, b_items[..last], picks)
+  same_groups_vote(a, a_items[last], b, b_items[last], picks)
+}
+
+proof fn both_settle(a: Attempt, b: Attempt, picks: [Int], number: Int) {
+  require b.is_picked_from(a, picks)
+
+  claim b.settles_in(number) == a.settles_in(number)
+
+  rounds_agree(a, b, picks, number)
+  rounds_agree(a, b, picks, number + 1)
+}
+
+proof fn last_rounds_agree(a: Attempt, b: Attempt, picks: [Int], number: Int, max_rounds: Int) {
+  require b.is_picked_from(a, picks)
+  decreases max_rounds - number
+
+  claim b.last_round(number, max_rounds) == a.last_round(number, max_rounds)
+
+  both_settle(a, b, picks, number)
+  if number < max_rounds { last_rounds_agree(a, b, picks, number + 1, max_rounds) }
+}
+
+proof fn both_are_borne_out(a: Attempt, b: Attempt, picks: [Int], rounds: Int) {
+  require b.is_picked_from(a, picks)
+
+  claim b.is_borne_out_after(rounds) == a.is_borne_out_after(rounds)
+
+  rounds_agree(a, b, picks, rounds)
+  prove every at, pick in picks {
+    b.stands_out_after(rounds, at) == a.stands_out_after(rounds, pick)
+  } by {
+    rule_totals_agree(a.round(rounds), b.round(rounds), picks, at)
     weighing_totals_agree(a.round(rounds), b.round(rounds), picks, at)
   }
 }
@@ -82,6 +147,10 @@ spec fn Poll.is_picked_from(self, from: Poll, picks: [Int]) -> Bool {
     and every item in from.items { item.votes.size == from.rules.size }
 }
 
+spec fn Attempt.is_picked_from(self, from: Attempt, picks: [Int]) -> Bool {
+  @start == from.start and @poll.is_picked_from(from.poll, picks)
+}
+
 spec fn Round.is_picked_from(self, from: Round, picks: [Int]) -> Bool {
   @poll.is_picked_from(from.poll, picks)
     and @head_starts == from.head_starts
@@ -102,16 +171,19 @@ proof fn same_items_have_votes(a: [Item], b: [Item], picks: [Int], rule_count: I
   prove has_votes(b[last]) == has_votes(a[last])
 }
 
-proof fn rounds_agree(a: Poll, b: Poll, picks: [Int], number: Int) {
+proof fn rounds_agree(a: Attempt, b: Attempt, picks: [Int], number: Int) {
   require b.is_picked_from(a, picks)
 
   claim b.round(number).is_picked_from(a.round(number), picks)
 
   if number <= 1 {
     prove every at, pick in picks {
-      identical(b.known_record(at, b.items.size), a.known_record(pick, a.items.size))
+      identical(
+        b.poll.known_record(at, b.poll.items.size),
+        a.poll.known_record(pick, a.poll.items.size),
+      )
     } by {
-      known_records_agree(a, b, picks, at, a.items.size)
+      known_records_agree(a.poll, b.poll, picks, at, a.poll.items.size)
     }
   } else {
     rounds_agree(a, b, picks, number - 1)

@@ -281,12 +281,16 @@ spec fn Poll.known_record(self, rule: Int, count: Int) -> Record {
   }
 }
 
-spec fn Poll.first_round(self) -> Round {
+// The rounds that follow from one start.
+pub spec data Attempt { poll: Poll, start: Start }
+
+spec fn Attempt.first_round(self) -> Round {
+  heeded = if @start is :answers { @poll.items.size } else { 0 }
   Round {
-    poll: self,
-    strengths: range_list(0, @rules.size)
-      .map(rule => @known_record(rule, @items.size).points(@label_count)),
-    head_starts: range_list(0, @label_count).map(_ => Weight(0)),
+    poll: @poll,
+    strengths: range_list(0, @poll.rules.size)
+      .map(rule => @poll.known_record(rule, heeded).points(@poll.label_count)),
+    head_starts: range_list(0, @poll.label_count).map(_ => Weight(0)),
   }
 }
 
@@ -302,15 +306,15 @@ spec fn Round.next(self) -> Round {
 }
 
 // Rounds are numbered from 1.
-spec fn Poll.round(self, number: Int) -> Round {
-  claim result.poll == self
-  claim result.strengths.size == @rules.size and result.head_starts.size == @label_count
+spec fn Attempt.round(self, number: Int) -> Round {
+  claim result.poll == @poll
+  claim result.strengths.size == @poll.rules.size and result.head_starts.size == @poll.label_count
 
   if number <= 1 { @first_round() } else { @round(number - 1).next() }
 }
 
 // This round moves no strength and no head start by more than 1.
-spec fn Poll.settles_in(self, number: Int) -> Bool {
+spec fn Attempt.settles_in(self, number: Int) -> Bool {
   opaque
 
   before = @round(number)
@@ -324,19 +328,27 @@ spec fn are_within_one(a: [Weight], b: [Weight]) -> Bool {
 }
 
 // A fit stops at the first round that settles, or else when its rounds run out.
-pub spec fn Poll.stops_at(self, rounds: Int, is_settled: Bool, max_rounds: Int) -> Bool {
+pub spec fn Attempt.stops_at(self, rounds: Int, is_settled: Bool, max_rounds: Int) -> Bool {
   1 <= rounds <= max_rounds
     and is_settled == @settles_in(rounds)
     and (is_settled or rounds == max_rounds)
     and every earlier in 1..rounds { not @settles_in(earlier) }
 }
 
-pub spec fn Poll.record_after(self, rounds: Int, rule: Int) -> Record {
+// The round at which it stops, if it gets as far as this one.
+spec fn Attempt.last_round(self, number: Int, max_rounds: Int) -> Int {
+  decreases max_rounds - number
+
+  if number >= max_rounds or @settles_in(number) { return number }
+  @last_round(number + 1, max_rounds)
+}
+
+pub spec fn Attempt.record_after(self, rounds: Int, rule: Int) -> Record {
   added_up(@round(rounds).records(rule))
 }
 
 // A model's head starts are those that the next round would have, less the smallest.
-pub spec fn Poll.head_starts_after(self, rounds: Int) -> List<Weight> {
+pub spec fn Attempt.head_starts_after(self, rounds: Int) -> List<Weight> {
   lowered(@round(rounds + 1).head_starts)
 }
 
@@ -352,10 +364,10 @@ spec fn smallest(starts: [Weight]) -> Int {
   if starts.size == 1 { last } else { min(smallest(starts[..starts.size - 1]), Int(last)) }
 }
 
-pub spec fn Poll.weights_after(self, rounds: Int) -> List<Weight> {
+pub spec fn Attempt.weights_after(self, rounds: Int) -> List<Weight> {
   odds = odds_for(@round(rounds).item_counts())
-  range_list(0, @rules.size)
-    .map(rule => weight_for(@record_after(rounds, rule).wrong, @vote_counts(rule), odds))
+  range_list(0, @poll.rules.size)
+    .map(rule => weight_for(@record_after(rounds, rule).wrong, @poll.vote_counts(rule), odds))
 }
 
 spec fn Round.item_counts(self) -> List<F64> {
@@ -418,4 +430,58 @@ spec fn halving(votes: [F64], odds: [F64], enough: F64, low: Weight, high: Weigh
   } else {
     halving(votes, odds, enough, low, middle - 1)
   }
+}
+
+// For each label, the variance of how many votes for it would be wrong if they said nothing.
+spec fn blind_variances(votes: [F64], odds: [F64]) -> List<F64> {
+  range_list(0, odds.size).map(label => {
+    (votes.get(label) else 0.0) * odds[label] / ((1.0 + odds[label]) * (1.0 + odds[label]))
+  })
+}
+
+// The misses are 2.5 standard deviations outside those of votes that multiply the odds by 1 to
+// 1.25.
+spec fn is_beyond_chance(wrong: F64, votes: [F64], odds: [F64]) -> Bool {
+  opaque
+
+  slack = 2.5 * blind_variances(votes, odds).sum().sqrt()
+  wrong > misses(votes, odds, 1.0) + slack or wrong < misses(votes, odds, 1.25) - slack
+}
+
+spec fn Attempt.stands_out_after(self, rounds: Int, rule: Int) -> Bool {
+  odds = odds_for(@round(rounds).item_counts())
+  is_beyond_chance(@record_after(rounds, rule).wrong, @poll.vote_counts(rule), odds)
+}
+
+spec fn Attempt.is_borne_out_after(self, rounds: Int) -> Bool {
+  opaque
+
+  any a, a_rule in @poll.rules {
+    any b, b_rule in @poll.rules {
+      a_rule.group != b_rule.group and @stands_out_after(rounds, a) and @stands_out_after(rounds, b)
+    }
+  }
+}
+
+// There are more than ten, or more than one for every hundred checked items.
+spec fn Poll.has_enough_answers(self) -> Bool {
+  opaque
+
+  answers = @items.count(item => item.known is not none)
+  answers > 10 or 100 * answers > @items.count(item => @is_checked(item))
+}
+
+// The attempt whose result a fit gives.
+pub spec fn Poll.kept_attempt(self, max_rounds: Int) -> Attempt {
+  first = Attempt { poll: self, start: :answers }
+  is_kept = @has_enough_answers() and first.is_borne_out_after(first.last_round(1, max_rounds))
+  Attempt { poll: self, start: if is_kept { :answers } else { :equals } }
+}
+
+pub spec fn Estimate.is_of(self, attempt: Attempt, max_rounds: Int) -> Bool {
+  attempt.stops_at(@rounds, @is_settled, max_rounds)
+    and @weights == attempt.weights_after(@rounds)
+    and @head_starts == attempt.head_starts_after(@rounds)
+    and @records.size == attempt.poll.rules.size
+    and every rule, record in @records { identical(record, attempt.record_after(@rounds, rule)) }
 }

@@ -16,9 +16,20 @@ pub data Outcome {
 data Guess { item: Item, groups: Set<Text>, chances: List<F64>, worth: F64 = 1.0 }
 
 pub fn fit(poll: Poll, max_rounds: Int) -> Outcome {
-  rules = numbers(poll.rules.size)
   voted = poll.items.filter(item => item.votes.any(vote => vote is not none))
   known = voted.filter(item => item.known is not none).map(item => guess(poll, item, [], []))
+  checked = voted.count(item => item.known is none and groups_of(poll, item).size > 1)
+  if known.size > min(10, checked / 100) {
+    (outcome, telling_groups) = attempt(poll, voted, known, max_rounds)
+    if telling_groups >= 2 { return outcome }
+  }
+
+  attempt(poll, voted, [], max_rounds).0
+}
+
+// Starts from the rules' records on `known`. It also returns how many groups stand out from chance.
+fn attempt(poll: Poll, voted: [Item], known: [Guess], max_rounds: Int) -> (Outcome, Int) {
+  rules = numbers(poll.rules.size)
   var strengths = rules.map(rule => weight(poll, record(poll, known, rule)))
   var head_starts = List.filled(poll.label_count, 0), rounds = 0
   loop {
@@ -34,23 +45,31 @@ pub fn fit(poll: Poll, max_rounds: Int) -> Outcome {
     is_settled = numbers(next.size).all(at => last[at] - 1 <= next[at] <= last[at] + 1)
     if is_settled or rounds == max_rounds {
       records = rules.map(rule => record(poll, guesses, rule))
-      return Outcome {
+      outcome = Outcome {
         weights: rules.map(rule => weight_among(poll, guesses, rule, sizes)),
         head_starts: head_starts.map(start => start - head_starts.sorted()[0]),
         accuracies: records.map(((right, wrong)) => right / (right + wrong)),
         rounds,
         is_settled,
       }
+
+      telling = rules.filter(rule => stands_out(poll, guesses, rule, sizes))
+      return (outcome, Set.of(telling.map(rule => poll.rules[rule].group)).size)
     }
   }
 }
 
 fn numbers(count: Int) -> List<Int> { List.filled_by(count, at => at) }
 
+fn groups_of(poll: Poll, item: Item) -> Set<Text> {
+  voters = numbers(poll.rules.size).filter(rule => item.votes[rule] is not none)
+  Set.of(voters.map(rule => poll.rules[rule].group))
+}
+
 fn guess(poll: Poll, item: Item, strengths: [Int], head_starts: [Int]) -> Guess {
   labels = numbers(poll.label_count)
   voters = numbers(poll.rules.size).filter(rule => item.votes[rule] is not none)
-  groups = Set.of(voters.map(rule => poll.rules[rule].group))
+  groups = groups_of(poll, item)
   if item.known is some(answer) {
     return Guess { item, groups, chances: labels.map(label => F64(Int(label == answer))) }
   }
@@ -180,12 +199,27 @@ fn weight_among(poll: Poll, guesses: [Guess], rule: Int, sizes: [F64]) -> Int {
   found
 }
 
+fn stands_out(poll: Poll, guesses: [Guess], rule: Int, sizes: [F64]) -> Bool {
+  votes = votes_of(poll, guesses, rule)
+  wrong = marks(poll, guesses, rule).sum(((_, misses)) => misses)
+  variance = numbers(sizes.size).sum(label => {
+    odds = odds_of(label, sizes)
+    votes[label] * odds / ((1.0 + odds) * (1.0 + odds))
+  })
+
+  fewest = expected_wrong(votes, sizes, 1.25) - 2.5 * variance.sqrt()
+  most = expected_wrong(votes, sizes, 1.0) + 2.5 * variance.sqrt()
+  not (fewest <= wrong <= most)
+}
+
 // `votes` has a rule's votes for each label, and `sizes` has each label's items.
 fn expected_wrong(votes: [F64], sizes: [F64], factor: F64) -> F64 {
-  numbers(sizes.size).sum(label => {
-    own = 1.0 + sizes[label]
-    votes[label] / (1.0 + own / (sizes.sum() + F64(sizes.size) - own) * factor)
-  })
+  numbers(sizes.size).sum(label => votes[label] / (1.0 + odds_of(label, sizes) * factor))
+}
+
+fn odds_of(label: Label, sizes: [F64]) -> F64 {
+  own = 1.0 + sizes[label]
+  own / (sizes.sum() + F64(sizes.size) - own)
 }
 
 fn weight(poll: Poll, counts: (F64, F64)) -> Int {
