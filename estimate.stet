@@ -128,8 +128,12 @@ fn Evidence.attempt(self, start: Start, max_rounds: RoundLimit) -> Estimate {
     if is_settled or rounds >= max_rounds {
       records = tally.records.map(combined)
       odds = odds_of(tally.item_counts)
+      prove identical(tally.item_counts, attempt.round(rounds).item_counts())
+      prove every rule, record in records { identical(record, attempt.record_after(rounds, rule)) }
+      weights = weights_of(records, vote_counts, odds)
+      prove every rule, weight in weights { weight == attempt.weights_after(rounds)[rule] }
       return Estimate {
-        weights: weights_of(records, vote_counts, odds),
+        weights,
         head_starts: above_the_least(next.head_starts),
         is_borne_out: two_groups_stand_out(@group_numbers, records, vote_counts, odds),
         records,
@@ -568,19 +572,28 @@ fn least_strength(records: [Record], vote_counts: [F64], label_count: LabelCount
 
   claim result == floor_for(records, vote_counts)
 
-  // Each label's rate counts once for each wrong vote, so a rare or unused label has little say.
   all = combined(records)
-  rates = List.filled_by(label_count, label => {
+  imaginary = Record {}.smoothed(label_count).wrong
+  mean_rate = (false_alarm_rates(records, vote_counts) + imaginary) / (all.wrong + imaginary)
+
+  // A tenth is taken off, so that it's the weight that decides where the rounds end.
+  weight_of(0.9 * all.accuracy(label_count) / mean_rate)
+}
+
+// Adds up how often a rule votes for each label on the other labels' items. Each rate counts once
+// for each such vote, so that a rare or unused label has little say.
+fn false_alarm_rates(records: [Record], vote_counts: [F64]) -> F64 {
+  proved require vote_counts.size == records.size
+
+  claim identical(result, false_alarms(records, vote_counts))
+
+  all = combined(records)
+  rates = List.filled_by(records.size, label => {
     wrong = vote_counts[label] - records[label].right
     wrong * (1.0 + wrong) / (1.0 + all.votes() - records[label].votes())
   })
 
-  prove identical(rates, false_alarms(records, vote_counts))
-  imaginary = Record {}.smoothed(label_count).wrong
-  false_alarm_rate = (rates.sum() + imaginary) / (all.wrong + imaginary)
-
-  // A tenth is taken off, so that it's the weight that decides where the rounds end.
-  weight_of(0.9 * all.accuracy(label_count) / false_alarm_rate)
+  rates.sum()
 }
 
 fn Record.votes(self) -> F64 { @right + @wrong }
@@ -739,12 +752,20 @@ fn stands_out(wrong: F64, vote_counts: [F64], odds: [F64]) -> Bool {
 
   claim result == is_beyond_chance(wrong, vote_counts, odds)
 
+  luck = 2.5 * variance_by_chance(vote_counts, odds).sqrt()
+  wrong > expected_wrong(vote_counts, odds, 1.0) + luck
+    or wrong < expected_wrong(vote_counts, odds, 1.25) - luck
+}
+
+// The variance of how many of these votes would be wrong, if they said nothing.
+fn variance_by_chance(vote_counts: [F64], odds: [F64]) -> F64 {
+  proved require vote_counts.size == odds.size
+
+  claim identical(result, blind_variance(vote_counts, odds))
+
   variances = List.filled_by(odds.size, label => {
     vote_counts[label] * odds[label] / ((1.0 + odds[label]) * (1.0 + odds[label]))
   })
 
-  prove identical(variances, blind_variances(vote_counts, odds))
-  luck = 2.5 * variances.sum().sqrt()
-  wrong > expected_wrong(vote_counts, odds, 1.0) + luck
-    or wrong < expected_wrong(vote_counts, odds, 1.25) - luck
+  variances.sum()
 }

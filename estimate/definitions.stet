@@ -220,18 +220,22 @@ spec fn floor_for(records: [Record], votes: [F64]) -> Weight {
 
   all = added_up(records)
   imaginary = Record {}.with_imaginary_votes(records.size).wrong
-  mean = (false_alarms(records, votes).sum() + imaginary) / (all.wrong + imaginary)
+  mean = (false_alarms(records, votes) + imaginary) / (all.wrong + imaginary)
   points_for(0.9 * all.share_right(records.size) / mean)
 }
 
-// The wrong votes for each label, times their share of the votes on the other labels' items.
-spec fn false_alarms(records: [Record], votes: [F64]) -> List<F64> {
+// Adds up the wrong votes for each label, times their share of the votes on other labels' items.
+spec fn false_alarms(records: [Record], votes: [F64]) -> F64 {
+  opaque
+
   all = added_up(records)
-  range_list(0, records.size).map(label => {
-    own = records[label]
-    wrong = (votes.get(label) else 0.0) - own.right
-    wrong * (1.0 + wrong) / (1.0 + (all.right + all.wrong) - (own.right + own.wrong))
-  })
+  range_list(0, records.size)
+    .map(label => {
+      own = records[label]
+      wrong = (votes.get(label) else 0.0) - own.right
+      wrong * (1.0 + wrong) / (1.0 + (all.right + all.wrong) - (own.right + own.wrong))
+    })
+    .sum()
 }
 
 spec fn added_up(records: [Record]) -> Record {
@@ -432,11 +436,15 @@ spec fn halving(votes: [F64], odds: [F64], enough: F64, low: Weight, high: Weigh
   }
 }
 
-// For each label, the variance of how many votes for it would be wrong if they said nothing.
-spec fn blind_variances(votes: [F64], odds: [F64]) -> List<F64> {
-  range_list(0, odds.size).map(label => {
-    (votes.get(label) else 0.0) * odds[label] / ((1.0 + odds[label]) * (1.0 + odds[label]))
-  })
+// The variance of how many of the votes would be wrong if they said nothing.
+spec fn blind_variance(votes: [F64], odds: [F64]) -> F64 {
+  opaque
+
+  range_list(0, odds.size)
+    .map(label => {
+      (votes.get(label) else 0.0) * odds[label] / ((1.0 + odds[label]) * (1.0 + odds[label]))
+    })
+    .sum()
 }
 
 // The misses are 2.5 standard deviations outside those of votes that multiply the odds by 1 to
@@ -444,7 +452,7 @@ spec fn blind_variances(votes: [F64], odds: [F64]) -> List<F64> {
 spec fn is_beyond_chance(wrong: F64, votes: [F64], odds: [F64]) -> Bool {
   opaque
 
-  slack = 2.5 * blind_variances(votes, odds).sum().sqrt()
+  slack = 2.5 * blind_variance(votes, odds).sqrt()
   wrong > misses(votes, odds, 1.0) + slack or wrong < misses(votes, odds, 1.25) - slack
 }
 
