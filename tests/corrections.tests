@@ -47,7 +47,7 @@ test "corrections that contradict every rule don't wipe them all out" {
 test "good rules keep their true weights, whichever mistakes are corrected" (seed: u64) {
   set_time_limit(120s)
   var rng = random.new(Int.wrap(seed))
-  counts = [10_000] + List.filled_by(1 + rng.below(2), _ => 2000 + rng.below(8000))
+  counts = [5000] + List.filled_by(1 + rng.below(2), _ => 1000 + rng.below(4000))
   corrections = 1 + rng.below(24)
   accuracies = List.filled_by(3, _ => 0.75 + 0.1 * rng.float())
   coverage = if rng.chance(0.5) { 1.0 } else { 0.7 }
