@@ -5,7 +5,7 @@ import random
 import roughvote { Item, Label, Rule, fit }
 import ./held_out { item }
 import ./polls
-import ./worlds { Habit, invent, separate_rules }
+import ./worlds { Habit, invent, items_of_a_panel, separate_rules }
 
 test "a rule that's contradicted whenever it's checked gets no weight by also voting alone" {
   checked =
@@ -76,7 +76,7 @@ test "a broad rule that knows nothing can't make itself look perfect" {
   expect accuracies_beside_a_broad_rule(4000, each(0..3))[0] < 0.85
 }
 
-// The narrow rules seldom meet each other, so this can't be promised. NOTES.md has the question.
+// The narrow rules seldom meet each other, so this can't be promised.
 test "a broad rule that knows nothing usually ranks below narrow ones that do" {
   set_time_limit(120s)
   fits = List.filled_by(6, seed => accuracies_beside_a_broad_rule(12_000, seed))
@@ -106,13 +106,6 @@ test "a source that nothing checks changes no head start, and no other rule's es
   expect after.accuracies[..old_count] == before.accuracies and after.rounds == before.rounds
   expect after.model.rules[..old_count] == before.model.rules
   expect after.model.head_starts() == before.model.head_starts()
-}
-
-// The last three rules vote as independent ones that are right 80% of the time, on labels 0 and 1.
-fn items_of_a_panel() -> List<Item> {
-  split = ["- 0 0 1", "- 0 1 0", "- 1 0 0", "- 0 1 1", "- 1 0 1", "- 1 1 0"]
-  ["- 0 0 0", "- 1 1 1"].flat_map(votes => List.filled(520, item(votes)))
-    + split.flat_map(votes => List.filled(160, item(votes)))
 }
 
 test "lone votes for a third label don't lift a rule that's always contradicted" {

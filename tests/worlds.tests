@@ -3,6 +3,7 @@
 import random
 import roughvote
 import roughvote { Fit, Item, Label, Model, Rule, Weight, WeightedRule }
+import ./held_out
 
 pub fn separate_rules(count: Size) -> List<Rule> {
   List.filled_by(count, at => Rule { name: "rule {at}", group: "group {at}" })
@@ -96,6 +97,13 @@ fn chance(habit: Habit, choice: Label?, truth: Label, label_count: Int) -> F64 {
     }
     :echo(_) => panic("an echo isn't independent")
   }
+}
+
+// The last three rules vote as independent ones that are right 80% of the time, on labels 0 and 1.
+pub fn items_of_a_panel() -> List<Item> {
+  split = ["- 0 0 1", "- 0 1 0", "- 1 0 0", "- 0 1 1", "- 1 0 1", "- 1 1 0"]
+  ["- 0 0 0", "- 1 1 1"].flat_map(votes => List.filled(520, held_out.item(votes)))
+    + split.flat_map(votes => List.filled(160, held_out.item(votes)))
 }
 
 // The weight of a general rule with this accuracy.

@@ -1,0 +1,60 @@
+// README.md's advice on broad rules. Each one here knows nothing, and the model is right without
+// it.
+
+import roughvote { Item, Label, Model, fit }
+import ./held_out { item }
+import ./worlds { Habit, World, are_about, exactly, items_of_a_panel, separate_rules, weights_of }
+
+const ham = 0
+const spam = 1
+
+const keywords: List<Habit> = List.filled(4, Habit.keyword(spam, 0.5, 0.02))
+
+// Each item comes once with each of these votes from one more rule.
+fn with_blind_rule(items: [Item], votes: [Label?]) -> List<Item> {
+  items.flat_map(base => votes.map(vote => Item { votes: base.votes + [vote] }))
+}
+
+// How many items are right, if those without votes are then taken to be ham.
+fn right_with_default(take world: World, model: Model) -> Int {
+  world.tell(world.items.size)
+  card = model.scorecard(world.items, 0)
+  card.labels.sum(counts => counts.right) + card.labels[ham].no_votes
+}
+
+test "a catch-all ruins good keywords, as a scorecard shows, and a default afterward doesn't" {
+  world = exactly([14_000, 6000], keywords)
+  model = world.fit().model
+  expect model.label(item("1 1 1 1"), 0).label() == spam
+  expect right_with_default(world, model) == 18_538
+
+  spoiled = exactly([14_000, 6000], keywords + [Habit.keyword(ham, 1.0, 1.0)])
+  expect right_with_default(spoiled, spoiled.fit().model) == 13_999
+}
+
+fn each_of(ways: [Str], count: Size) -> List<Item> {
+  ways.flat_map(votes => List.filled(count, item(votes)))
+}
+
+test "narrow rules keep their weight beside a coin flip, but not beside a second blind rule" {
+  narrow = each_of(["- - -"], 17_000)
+    + each_of(["0 - -", "- 0 -", "- - 0", "1 - -", "- 1 -", "- - 1"], 450)
+    + each_of(["0 0 -", "- 0 0", "0 - 0", "1 1 -", "- 1 1", "1 - 1"], 20)
+    + each_of(["0 1 -", "- 0 1", "0 - 1", "1 0 -", "- 1 0", "1 - 0"], 4)
+  items = with_blind_rule(narrow, [ham, spam])
+  model = fit(2, separate_rules(4), items).model
+  expect are_about(weights_of(model), [3221, 3221, 3221, 0])
+  expect model.label(item("1 1 1 0"), 0).label() == spam
+
+  spoiled = fit(2, separate_rules(5), with_blind_rule(items, [none, spam])).model
+  expect are_about(weights_of(spoiled)[..3], [0; 3])
+}
+
+test "a coin flip makes a contradicted rule's lone votes look checked" {
+  items = items_of_a_panel() + each_of(["1 0 0 0"], 50) + each_of(["1 - - -"], 3000)
+  model = fit(2, separate_rules(4), items).model
+  expect model.rules[0].weight == 0 and model.label(item("1 0 - -"), 0).label() == ham
+
+  spoiled = fit(2, separate_rules(5), with_blind_rule(items, [ham, spam])).model
+  expect spoiled.rules[0].weight > 3000
+}
