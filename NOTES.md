@@ -1,7 +1,7 @@
 # Notes
 
 ## Open questions about the spec
-- Is it right that rules with the same group and weight count once toward a quorum? The ticket counts "different rules", and an exact copy must change nothing (rule 3), so a copy can't count. A copy may have any name, so on one item a model can't tell it from another rule with the same group, weight and vote. So those count once too, even if they vote differently elsewhere, as a group's rules may when nothing checks them in a fit. To have both count, give them different weights, even by 1. The alternative is to go by names, but then a renamed copy would make up a quorum.
+- Is ten the right number of answers to treat as possible corrections? More than ten that favor a rule that's usually wrong look just like fair answers that overrule a bad majority, and are taken as such. So rule 14 only covers more than ten corrections if no rule is usually wrong.
 
 ## What must always hold
 1. An item on which every rule abstains gets no label from the rules.
@@ -10,16 +10,17 @@
 4. An answer that I supplied is never overwritten by an estimate.
 5. An item never gets a label that no rule voted for, however common that label is.
 6. Votes that don't fit the rules or the labels are refused, and never guessed at.
-7. Votes that nothing checks never outweigh those that were checked, and a source that nothing checks changes no head start and no other rule's estimate.
+7. In a rule's own record, its lone votes never outweigh its checked ones, whichever label they're for. A source that nothing checks changes no head start and no other rule's estimate.
 8. A model made from weights alone has head starts and bars of 0, and a quorum of 1, so only its weights decide its verdicts and reports.
 9. A bar only withholds. It never changes a margin, swaps one label for another, or touches a known answer.
 10. Scored on the items that calibrated it, with the same quorum and a required margin of 0, each label reaches its wanted precision or is never given.
 11. The rules never give a label that fewer of them voted for than the quorum. A rule whose weight is 0 doesn't count, and rules with the same group and weight count once.
 12. A quorum only withholds. It never changes a margin, swaps one label for another, or touches a known answer.
 13. A quorum of 1 withholds nothing.
+14. Three or more independent rules that are each well better than chance on every label, and often meet, get about their true weights. A rare label, an unused label or a few corrections among thousands of items doesn't change that.
 
 ## Other rules
-I've settled these eight:
+I've settled these twelve:
 - I don't supply the labels' shares to a fit.
 - A known answer counts as one item.
 - A fit whose rounds run out returns its latest model, marked as not settled.
@@ -28,6 +29,10 @@ I've settled these eight:
 - A group's lone items count toward head starts for no more than its checked ones.
 - A weight is measured against the items that have votes.
 - A rule has one weight, whichever label it votes for.
+- Rules with the same group and weight count once toward a quorum.
+- A rule that nothing checks keeps its usual weight, so it can beat a weak rule that was checked.
+- With many labels, a rule with a short record can keep some weight though it's never been right.
+- Splitting a rule that's equally sure of its labels can make a fit worse.
 
 And also:
 - An item with a known answer is checked like any other, so bad votes on it are refused.
@@ -44,4 +49,5 @@ And also:
 - Each rule starts with four imaginary votes, whose accuracy is halfway between a blind guess and perfect. A rule that nothing checks keeps that accuracy, and the weight that goes with it, however common the labels are. With two labels, those are 75% and 1585.
 - Each label starts with one imaginary item, so a label that never occurs has a head start of 0, and enough votes can still give it.
 - A rule whose vote makes its label less likely isn't reversed. It has no say, and its accuracy is still reported.
+- A rule's accuracy leaves out its lone votes for a label if none of its votes for that label was checked.
 - A fit has settled once a round moves no rule's strength, and no label's head start, by more than 1 on the scale of the weights.

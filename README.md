@@ -48,7 +48,7 @@ demo/main.stet is a longer program, whose rules read text messages.
 
 | Call | What it gives |
 |-|-|
-| `fit(label_count, rules, items, max_rounds = 500)` | The `model`, each rule's estimated accuracy in `accuracies`, the `rounds` it took, and `is_settled`, which is false if they ran out first. |
+| `fit(label_count, rules, items, max_rounds = 500)` | The `model`, each rule's estimated accuracy in `accuracies`, the `rounds` it took, and `is_settled`, which is false if they ran out first. A fit that starts again, as described below, gets `max_rounds` afresh, and reports only those rounds. |
 | `model.label(item, min_margin)` | One of the four verdicts above. `verdict.label()` is just the label, or none. |
 | `model.report(items, min_margin)` | Each rule's `coverage`, `conflicts` and `decisive` votes. |
 | `model.scorecard(items, min_margin)` | How often the votes alone get the known answers, by label and by rule. |
@@ -144,20 +144,47 @@ A scorecard judges each answered item by its votes alone, and has these fields:
 
 ## How it estimates
 
-Each rule starts from its record on the known answers. Then each round guesses the other items' labels from the rules, and scores the rules against the guesses, until nothing moves. Where only one group votes, the guess just repeats its vote, so a rule's lone votes together count for no more than those that another group checked. Such items are also scaled down in what the rules share, such as how common each label is, so a source that nothing checks has no effect on the others. Rules that vote for just one label, such as keywords, are measured against the other groups' votes, so that one label doesn't take over.
+Each round guesses the labels of the items without answers from the rules, and scores the rules against the guesses and the answers, until nothing moves. Rules that vote for just one label, such as keywords, are measured against the other groups' votes, so that one label doesn't take over. Three or more independent rules that are well better than chance on every label, and often meet, get about their true weights, even with a rare label, an unused label or a few corrections.
+
+Where only one group votes, the guess just repeats its vote. So a rule's lone votes for a label together count for no more than its votes for that label that another group checked, leaving out any that three other groups contradicted and none backed. Such items are also scaled down in what the rules share, such as how common each label is, so a source that nothing checks has no effect on the others.
+
+Each rule starts from its record on the known answers if there are more than ten, or more than one for every hundred other items on which groups meet. Only answers on items with votes count. So a dozen answers can overrule a majority that's usually wrong. With fewer, the rules start as equals. A fit also starts again that way if the answers led it to a model in which fewer than two groups are clearly better or worse than chance.
 
 The last round's guesses give the accuracies and the head starts. A rule's weight is then the one at which the model, given that vote alone, would expect it to be wrong as often as it was.
 
 - Agreement is taken as a sign of being right. Rules in different groups that make the same mistakes look better than they are, and so do rules that all vote for the same one label.
+- The votes can't tell good rules beside one that's usually wrong from bad rules beside a good one, so the number of answers decides. **Among thousands of items, ten answers or fewer don't overrule a majority, and more than ten corrections can,** if they favor a rule that's usually wrong. So if you give that many corrections, give more answers that you chose at random.
 - Accuracies are rough when rules each vote for one label, and there are few of them or they seldom meet. There the model usually does about as well as a plain majority, and sometimes much worse. A broad rule that knows nothing can still look good. Two rules for different labels, with nothing else to check them, get about 70% however good they are. Known answers help in each case.
 - The votes can't always settle how common a label is. If every rule votes for the same label, a fit takes nearly every item to have it. If there are just a few one-label rules, or they're narrow and seldom meet, a head start can be off by thousands either way. Then a rare label can still be missed, or given too often.
-- Known answers help with that, but it takes hundreds. With five spam rules and 5000 items, the head start was off by about 10,000 with no answers, 7000 with 30, 1000 with 300 and 200 with 1500. Choose the items to answer at random, since they count toward how common each label is.
+- Known answers help with that, but it takes hundreds. With five spam rules and 5000 items, the head start was off by about 10,000 with no answers, 8000 with 30, 1000 with 300 and 200 with 1500. Choose the items to answer at random, since they count toward how common each label is.
 - A known answer counts as one item, so many agreeing guesses can outweigh a few answers in a rule's estimate. Two groups that agree on 1000 items get over 90%, even if 12 known answers all contradict one of them.
 - Head starts count lone items only as far as described above, so a label whose rules mostly vote alone looks rarer than it is.
-- A weight is measured against the other items that have votes. So if all the rules vote for one label, the weaker ones can get 0 though they're usually right, and a rule that's the only one gets next to nothing. Known answers don't mend that, so add a broad rule for another label.
-- A rule has one weight for all its votes. If it's much surer of a rare label than of the others, as in "spam if it says prize, and otherwise ham", the rare label can be missed. Make it two rules in one group, one for each label.
+- A weight is measured against the other items that have votes. So if all the rules vote for one label, the weaker ones can get 0 though they're usually right, and a rule that's the only one gets next to nothing. Known answers don't mend that. A rule for another label does, but only if it really tells the labels apart, so read "Broad rules" below first.
+- A rule has one weight for all its votes. If its accuracy differs between the labels and one is rare, that weight can be several hundred from what known answers would give. If it's much surer of a rare label than of the others, as in "spam if it says prize, and otherwise ham", the rare label can be missed. Make it two rules in one group, one for each label. But don't split a rule that's equally sure of its labels, since that can make a fit worse.
+- A rule that nothing checks keeps its usual weight, which is 1585 with two labels, so it can beat a weak rule that was checked. Lone votes are only held to the checked ones in the same rule's record.
+- A rule that's the only one for its label can earn weight from its lone votes, though one or two groups contradict it wherever they meet it. That's just how a good keyword looks.
+- With many labels, a rule with a short record can keep some weight though it's never been right.
 
-Fitting 200,000 items with 40 rules takes under a second. A round's time grows with the votes cast times the labels, and its memory with the rules times the labels, whether or not any rule votes for them. Labeling an item takes time in proportion to the rules times the different labels voted for. Scoring or calibrating on those 200,000 items takes about 0.2 s, which is less than a report on them without their answers. Both also keep a little for every label, voted for or not. A quorum above 1 adds about 0.1 s to labeling, reporting, scoring or calibrating on those items.
+### Broad rules
+
+**A broad rule helps only if it really tells the labels apart.** One that votes on many items and knows nothing can ruin a model, and the fit still says that it has settled:
+
+- It can wipe out good keywords. Beside a rule that always votes ham, four good spam keywords got weight 0, and no spam was found.
+- It can harm rules that vote for both labels too. Two such broad rules took three good narrow ones from about 3200 to about 0, and a coin flip then overruled them.
+- It makes lone votes look checked. A coin flip lifted a rule that the good rules always contradicted from 0 to over 3000.
+
+**Leave a catch-all, such as "always ham", out of the fit.** Apply that default afterward, to the items without votes:
+
+```stet
+verdict = model.label(item, min_margin)
+label = if verdict is :no_votes { some(ham) } else { verdict.label() }
+```
+
+**To judge a doubtful rule, fit once with it and once without,** and get each model's scorecard on the same answered items, which you kept out of both fits. Compare each label's precision and recall, and keep the rule only if they're better with it. Its own `right` and `wrong` won't tell you, since "always ham" is usually right if ham is common. If you apply a default, count the `no_votes` items as getting it. The four keywords above, with ham as the default, got 93% of the items right. With the catch-all they got 70%, and spam's recall fell to 0.
+
+### Speed
+
+Fitting 200,000 items with 40 rules takes from 0.2 s to about 7 s, depending mostly on the rounds. It's usually under a second if the labels are about equally common. With keywords or narrow rules and 1% spam, it can take hundreds of rounds, or run out of them. A fit that starts again can take twice as long. A round's time grows with the votes cast times the labels, and its time and memory with the rules times the labels, whether or not any rule votes for them. Labeling an item takes time in proportion to the rules times the different labels voted for. Scoring or calibrating on those 200,000 items takes about 0.2 s, which is less than a report on them without their answers. Both also keep a little for every label, voted for or not. A quorum above 1 adds about 0.1 s to labeling, reporting, scoring or calibrating on those items.
 
 ## What's proved
 
@@ -185,7 +212,7 @@ These hold for any numbers of labels, rules and items, on any call that returns.
 - Scored on the items that calibrated it, with the same quorum and a `min_margin` of 0, a label is either never given, or its `right` is at least the wanted percentage of its `given`. If it's given at all, and you wanted more than 0, it's given to at least `min_items`.
 
 **Fits:**
-- The weights, the head starts, the accuracies and the round at which a fit stops are those that estimate/definitions.stet defines, to the last bit. That shows that the code follows the method, and not that the method is good. REVIEWS.md has inputs on which it settles on badly wrong weights.
+- The weights, the head starts, the accuracies and the round at which a fit stops are those that estimate/definitions.stet defines, to the last bit. That shows that the code follows the method, and not that the method is good. "Broad rules" above has inputs on which it settles on badly wrong weights.
 - In every round, the votes on an item with a known answer are judged against that answer, and never against a guess. So a rule that only votes on such items gets its accuracy from those answers alone. Its weight can still depend on guesses about how common each label is.
 - An item on which every rule abstains changes nothing in a fit, even if its answer is known.
 - A fitted model has the rules and groups that it was given, its bars are 0, its quorum is 1, and its smallest head start is 0.
@@ -203,11 +230,11 @@ These hold for any numbers of labels, rules and items, on any call that returns.
 
 ## What's only tested
 
-- The quality of the estimates, and that the rounds settle, on invented data whose true labels are known. No real data set has been tried.
+- The quality of the estimates, and that the rounds settle, on invented data whose true labels are known. That includes good rules getting their true weights with rare labels, unused labels and corrections. No real data set has been tried.
 - What depends on the values of floats: that an accuracy is between 0 and 1, that head starts, weights and margins are the logarithms of the odds described above, and that a rule's guessed votes can't move its accuracy further than if they were all right or all wrong.
 - The division in `precision()` and `recall()`, that bars and a quorum read back from JSON, and how a bar does on new items.
 - That a source that nothing checks changes no head start and no other estimate.
-- That lone votes don't outweigh checked ones. REVIEWS.md has a case in which they do.
+- That lone votes don't outweigh checked ones.
 - That no call panics, and so that the odds stay finite.
 - The wording of refusals, and the large inputs in test/large.stet.
 

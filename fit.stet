@@ -11,6 +11,7 @@ pub data Fit {
   model: Model,
   // The estimated share of each rule's votes that are right, in the rules' order.
   accuracies: List<F64>,
+  // If the fit started again, this only counts the rounds since then.
   rounds: RoundLimit,
   // This is false if the estimates were still moving when the rounds ran out.
   is_settled: Bool,
