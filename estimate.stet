@@ -745,8 +745,8 @@ fn two_groups_stand_out(
 }
 
 // The rule is better or worse than chance, by more than luck would explain. A rule with any
-// strength is scored against guesses that it helped to make, so to be better it has to beat a weak
-// rule.
+// strength is scored against guesses that it helped to make, which can give a coin flip a weight of
+// several hundred. So to count as better, its vote has to double its label's odds.
 fn stands_out(wrong: F64, vote_counts: [F64], odds: [F64]) -> Bool {
   proved require vote_counts.size == odds.size
 
@@ -754,7 +754,7 @@ fn stands_out(wrong: F64, vote_counts: [F64], odds: [F64]) -> Bool {
 
   luck = 2.5 * variance_by_chance(vote_counts, odds).sqrt()
   wrong > expected_wrong(vote_counts, odds, 1.0) + luck
-    or wrong < expected_wrong(vote_counts, odds, 1.25) - luck
+    or wrong < expected_wrong(vote_counts, odds, 2.0) - luck
 }
 
 // The variance of how many of these votes would be wrong, if they said nothing.

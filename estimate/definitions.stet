@@ -447,13 +447,12 @@ spec fn blind_variance(votes: [F64], odds: [F64]) -> F64 {
     .sum()
 }
 
-// The misses are 2.5 standard deviations outside those of votes that multiply the odds by 1 to
-// 1.25.
+// The misses are 2.5 standard deviations outside those of votes that multiply the odds by 1 to 2.
 spec fn is_beyond_chance(wrong: F64, votes: [F64], odds: [F64]) -> Bool {
   opaque
 
   slack = 2.5 * blind_variance(votes, odds).sqrt()
-  wrong > misses(votes, odds, 1.0) + slack or wrong < misses(votes, odds, 1.25) - slack
+  wrong > misses(votes, odds, 1.0) + slack or wrong < misses(votes, odds, 2.0) - slack
 }
 
 spec fn Attempt.stands_out_after(self, rounds: Int, rule: Int) -> Bool {

@@ -42,6 +42,12 @@ test "corrections that contradict every rule don't wipe them all out" {
   expect fitted.model.label(item("1 1 1"), 0).label() == 1
 }
 
+test "two coin flips that agree on all the corrections don't bear each other out" {
+  var world = exactly([10_000, 10_000], good_rules + List.filled(2, Habit.general(1.0, 0.5)))
+  world.items += List.filled(40, item("1 1 1 0 0", 0)) + List.filled(40, item("0 0 0 1 1", 1))
+  expect are_about(weights_of(world.fit().model), [2000, 2000, 2000, 0, 0])
+}
+
 // More than ten corrections that favor a rule that's usually wrong look just like fair answers that
 // overrule a majority, so such a rule is only drawn beside ten or fewer.
 test "good rules keep their true weights, whichever mistakes are corrected" (seed: u64) {

@@ -207,7 +207,7 @@ fn stands_out(poll: Poll, guesses: [Guess], rule: Int, sizes: [F64]) -> Bool {
     votes[label] * odds / ((1.0 + odds) * (1.0 + odds))
   })
 
-  fewest = expected_wrong(votes, sizes, 1.25) - 2.5 * variance.sqrt()
+  fewest = expected_wrong(votes, sizes, 2.0) - 2.5 * variance.sqrt()
   most = expected_wrong(votes, sizes, 1.0) + 2.5 * variance.sqrt()
   not (fewest <= wrong <= most)
 }
