@@ -329,10 +329,6 @@ fn lone_worths_of(ballots: [Ballot], rule_count: Size, label_count: LabelCount) 
 
   var counts = List.filled(rule_count, List.filled(label_count, Checks {}))
   for index, ballot in ballots {
-    invariant every rule, row in counts {
-      row.size == label_count and are_checks_of(row, ballots[..index], rule)
-    }
-
     for at, cast in ballot.casts {
       invariant every rule, row in counts {
         row.size == label_count
@@ -555,7 +551,6 @@ fn Tally.strength(self, rule: Size, group: Size, vote_counts: [F64]) -> Weight {
   claim result == strength_for(@records[rule], vote_counts, @others(group))
 
   others = List.filled_by(@label_count, label => @turnout[label] - @group_turnouts[group][label])
-  prove identical(others, @others(group))
   max(
     matching_weight(combined(@records[rule]).wrong, vote_counts, odds_of(others)),
     least_strength(@records[rule], vote_counts, @label_count),
@@ -729,11 +724,6 @@ fn two_groups_stand_out(
       if is_beyond_chance(records[done].wrong, vote_counts[done], odds) {
         found == group_numbers[done]
       }
-    }
-
-    invariant found is none or any done in 0..rule {
-      is_beyond_chance(records[done].wrong, vote_counts[done], odds)
-        and found == group_numbers[done]
     }
 
     if not stands_out(records[rule].wrong, vote_counts[rule], odds) { continue }

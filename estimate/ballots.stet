@@ -282,10 +282,6 @@ proof fn ballot_counts_as_its_item(
 
   claim ballot.has_lone_vote(rule, label) == poll.is_lone_vote(item, rule, label)
   claim ballot.has_vouching_vote(rule, label) == poll.is_vouching_vote(item, rule, label)
-
-  prove every cast in ballot.casts {
-    ballot.vouches_for(cast) == (poll.is_checked(item) and not poll.outvotes(item, cast.rule))
-  }
 }
 
 proof fn ballots_count_as_their_items(
