@@ -25,6 +25,18 @@ test "a group that disagrees with itself backs both labels" {
   expect mail_model().label(Item { votes: [spam, ham, none, none] }, 0) == :labeled(spam, 10)
 }
 
+test "a group's name is matched exactly" {
+  (group, label, counts) = each(("words", 0, [0, 0, 1]), ("Words", 1, [1, 1, 0]))
+  model = Model.new(2, [
+    WeightedRule { name: "says prize", group: "words", weight: 30 },
+    WeightedRule { name: "says free", group, weight: 20 },
+    WeightedRule { name: "has a link", group: "links", weight: 40 },
+  ])
+  item = Item { votes: [spam, spam, ham] }
+  expect model.label(item, 0) == :labeled(label, 10)
+  expect model.report([item], 0).map(report => report.decisive) == counts
+}
+
 test "a margin that just reaches the required one is enough" {
   item = Item { votes: [spam, none, ham, none] }
   expect mail_model().label(item, 10) == :labeled(ham, 10)

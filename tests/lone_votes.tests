@@ -142,3 +142,13 @@ test "no lone votes lift a rule whose checked votes are no better than chance" (
     expect model.label(Item { votes: [vote, 0, 0, 0] }, 0).label() == 0
   }
 }
+
+test "a vote that two groups contradict vouches for a lone one, but not if three do" {
+  (votes, before, after) = each(("1 0 0 0", "0.067", "0.067"), ("1 0 0 -", "0.103", "0.286"))
+  checked = items_of_a_panel() + List.filled(50, item(votes))
+  for (lone_count, accuracy) in [(0, before), (50, after)] {
+    fitted = fit(2, separate_rules(4), checked + List.filled(lone_count, item("1 - - -")))
+    expect fitted.accuracies[0].to_fixed(3) == accuracy
+    expect fitted.is_settled and fitted.model.rules[0].weight == 0
+  }
+}

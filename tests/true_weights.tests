@@ -1,6 +1,7 @@
 // Independent rules that often meet get about their true weights, with no known answers.
 
 import random
+import roughvote { fit }
 import ./held_out { item }
 import ./worlds { Habit, are_about, exactly, invent, true_weight, weights_of }
 
@@ -44,6 +45,17 @@ test "three good rules that sometimes abstain find 2% of spam" {
   expect fitted.is_settled and are_about(weights_of(fitted.model), [3170; 3])
   expect are_about(fitted.model.head_starts(), [5615, 0])
   expect fitted.model.label(item("1 1 1"), 0).label() == 1
+}
+
+test "the floor under a strength sets how fast a rare label is found" {
+  world = exactly([392_000, 8000], List.filled(3, Habit.general(0.5, 0.9)))
+  fitted = world.fit()
+  expect weights_of(fitted.model) == [3170; 3] and fitted.model.head_starts() == [5617, 0]
+  expect fitted.rounds == 15 and fitted.is_settled
+
+  stopped = fit(2, world.rules, world.items, max_rounds: 3)
+  expect weights_of(stopped.model) == [759; 3] and stopped.model.head_starts() == [3608, 0]
+  expect not stopped.is_settled
 }
 
 test "five weaker ones find 1% of spam" {
