@@ -1,6 +1,7 @@
 import roughvote { Bar, Item, Model, Rule, WeightedRule, WrongBarCount, fit }
-import ./cases { Bars, HeadStarts, SmallMargin, Voter, item_of, model_of }
-import ./held_out { barred_model, calibrated_model, item, open_model }
+import ./helpers/sample_model { barred_model, calibrated_model, open_model }
+import ./helpers/shorthand { item }
+import ./helpers/small_inputs { Bars, HeadStarts, SmallMargin, Voter, item_of, model_of }
 
 test "a label has to reach both its bar and the required margin" {
   model = each(barred_model(), calibrated_model())

@@ -2,8 +2,8 @@
 // it.
 
 import roughvote { Item, Label, Model, fit }
-import ./held_out { item }
-import ./worlds { Habit, World, are_about, exactly, items_of_a_panel, separate_rules, weights_of }
+import ./helpers/invented_data { Habit, World, exactly, items_of_a_panel }
+import ./helpers/shorthand { are_about, item, separate_rules, weights_of }
 
 const ham = 0
 const spam = 1

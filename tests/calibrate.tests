@@ -1,7 +1,8 @@
 import roughvote { BadItem, BadPrecisions }
-import ./cases { label_count }
-import ./exams
-import ./held_out { calibrated_model, item, items, open_model }
+import ./helpers/sample_model { calibrated_model, items, open_model }
+import ./helpers/scoring_inputs
+import ./helpers/shorthand { item }
+import ./helpers/small_inputs { label_count }
 import ./plain_scores
 
 test "calibrating changes only the bars" {
@@ -64,7 +65,7 @@ type Wishes = [PercentIndex; label_count]
 type FewItems = Int where 1 <= it <= 8
 
 test "bars match the plain version" (seed: Int, wishes: Wishes, min_items: FewItems) {
-  exam = exams.draw(seed, each(1, 2, 3))
+  exam = scoring_inputs.draw(seed, each(1, 2, 3))
   wanted = wishes.map(at => percents[at])
   expect exam.model().calibrate(exam.items(), wanted, min_items).bars()
     == plain_scores.bars(exam, wanted, min_items)
@@ -75,7 +76,7 @@ test "on its own items, a label reaches its wanted precision or is never given" 
   wishes: Wishes,
   min_items: FewItems,
 ) {
-  exam = exams.draw(seed, each(1, 2, 3))
+  exam = scoring_inputs.draw(seed, each(1, 2, 3))
   wanted = wishes.map(at => percents[at])
   card = exam.model().calibrate(exam.items(), wanted, min_items).scorecard(exam.items(), 0)
   for label, counts in card.labels {
@@ -92,7 +93,7 @@ test "a copy of a rule changes no bar" (
   which: u8,
   place: u8,
 ) {
-  exam = exams.draw(seed, each(1, 2, 3))
+  exam = scoring_inputs.draw(seed, each(1, 2, 3))
   larger = exam.with_copied_rule(which, place)
   wanted = wishes.map(at => percents[at])
   expect larger.model().calibrate(larger.items(), wanted, min_items).bars()

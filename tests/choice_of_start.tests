@@ -2,8 +2,7 @@
 // as equals if the votes don't bear the result out.
 
 import roughvote { Item, Weight, fit }
-import ./held_out { item }
-import ./worlds { separate_rules, weights_of }
+import ./helpers/shorthand { item, separate_rules, weights_of }
 
 fn settled_weights(items: [Item]) -> List<Weight> {
   fitted = fit(2, separate_rules(4), items)

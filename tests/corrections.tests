@@ -2,8 +2,8 @@
 
 import random
 import roughvote { Label }
-import ./held_out { item }
-import ./worlds { Habit, World, are_about, exactly, invent, true_weight, weights_of }
+import ./helpers/invented_data { Habit, World, exactly, invent, true_weight }
+import ./helpers/shorthand { are_about, item, weights_of }
 
 // Makes the answer known for one more item that has these votes and this answer.
 fn correct(edit world: World, votes: Str, answer: Label) {

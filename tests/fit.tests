@@ -1,9 +1,11 @@
 import random
 import roughvote { BadItem, Fit, Item, Label, Rule, fit }
-import ./cases { Answers, Column, Small, as_label, items_of, label_count, rules_of, with_copy }
+import ./helpers/fit_inputs
+import ./helpers/invented_data { Habit, invent }
+import ./helpers/small_inputs {
+  Answers, Column, Small, as_label, items_of, label_count, rules_of, with_copy,
+}
 import ./plain_fit
-import ./polls
-import ./worlds { Habit, invent }
 
 fn rules_named(names: [Str]) -> List<Rule> { names.map(name => Rule { name, group: name }) }
 
@@ -194,7 +196,7 @@ test "items on which every rule abstains change no estimate" (
 
 test "shuffling and copying rules changes no bit of a fit or its report, at any size" (seed: u64) {
   var rng = random.new(Int.wrap(seed))
-  poll = polls.draw(edit rng)
+  poll = fit_inputs.draw(edit rng)
   var picks = List.filled_by(poll.rules.size, at => at)
   for _ in 0..each(0, 1, 5) { picks.push(rng.below(poll.rules.size)) }
   rng.shuffle(edit picks)
@@ -227,7 +229,7 @@ test "a known answer stands against unanimous groups, whichever label it is" {
 // they meet if it only voted on items with known answers.
 test "no guess takes back a right or a wrong vote on a known answer" (seed: u64) {
   var rng = random.new(Int.wrap(seed))
-  var poll = polls.draw(edit rng)
+  var poll = fit_inputs.draw(edit rng)
   if each(false, true) {
     for edit item in poll.items {
       if item.known is none { item.votes[0] = none }
@@ -246,7 +248,7 @@ test "no guess takes back a right or a wrong vote on a known answer" (seed: u64)
 
 test "a fit matches the plain version to the last bit, wherever it's stopped" (seed: u64) {
   var rng = random.new(Int.wrap(seed))
-  poll = polls.draw(edit rng)
+  poll = fit_inputs.draw(edit rng)
   max_rounds = each(1, 2 + rng.below(5), 500)
   fitted = fit(poll.label_count, poll.rules, poll.items, max_rounds)
   expect plain_fit.fit(poll, max_rounds) == plain_fit.Outcome {

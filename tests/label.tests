@@ -1,5 +1,5 @@
 import roughvote { Item, Model, Problem, WeightedRule }
-import ./cases {
+import ./helpers/small_inputs {
   Bars, HeadStarts, Small, SmallMargin, SmallQuorum, Voter, item_of, model_of, with_copy,
 }
 import ./plain

@@ -3,9 +3,9 @@
 
 import random
 import roughvote { Item, Label, Rule, fit }
-import ./held_out { item }
-import ./polls
-import ./worlds { Habit, invent, items_of_a_panel, separate_rules }
+import ./helpers/fit_inputs
+import ./helpers/invented_data { Habit, invent, items_of_a_panel }
+import ./helpers/shorthand { item, separate_rules }
 
 test "a rule that's contradicted whenever it's checked gets no weight by also voting alone" {
   checked =
@@ -87,7 +87,7 @@ test "a source that nothing checks changes no head start, and no other rule's es
   seed: u64,
 ) {
   var rng = random.new(Int.wrap(seed))
-  var poll = polls.draw(edit rng)
+  var poll = fit_inputs.draw(edit rng)
   before = poll.fit()
 
   old_count = poll.rules.size

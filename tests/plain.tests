@@ -1,7 +1,7 @@
 // A slow, obvious version of the count. It calls none of the package's code.
 
 import roughvote { Label, RuleReport, Verdict }
-import ./cases { Answers, Bars, Column, HeadStarts, Voter, label_count, voters_on }
+import ./helpers/small_inputs { Answers, Bars, Column, HeadStarts, Voter, label_count, voters_on }
 
 fn support(voters: [Voter], label: Label) -> Int {
   var total = 0

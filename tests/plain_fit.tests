@@ -2,7 +2,7 @@
 // out from the items when it's needed. Floats are added in the items' order, so the bits match.
 
 import roughvote { Item, Label }
-import ./polls { Poll }
+import ./helpers/fit_inputs { Poll }
 
 pub data Outcome {
   weights: List<Int>,

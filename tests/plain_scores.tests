@@ -1,8 +1,8 @@
 // A slow, obvious version of scorecards and calibrating. It calls none of the package's code.
 
 import roughvote { Bar, Label, LabelCounts, MixUp, RuleCounts, Scorecard, Verdict }
-import ./cases { Bars, label_count }
-import ./exams { Exam }
+import ./helpers/scoring_inputs { Exam }
+import ./helpers/small_inputs { Bars, label_count }
 import ./plain
 
 data Marked { answer: Label, verdict: Verdict }

@@ -1,6 +1,8 @@
 import roughvote { BadItem, Bar, Item, LabelCounts, MixUp, Model, Quorum, Rule, WeightedRule, fit }
-import ./cases { Bars, HeadStarts, SmallMargin, SmallQuorum, Voter, item_of, model_of }
-import ./held_out { item }
+import ./helpers/shorthand { item }
+import ./helpers/small_inputs {
+  Bars, HeadStarts, SmallMargin, SmallQuorum, Voter, item_of, model_of,
+}
 
 const rules: List<WeightedRule> = [
   WeightedRule { name: "A", group: "A", weight: 5000 },

@@ -2,7 +2,8 @@
 
 import random
 import roughvote { Item, Label, Model, Rule, Verdict, fit }
-import ./worlds { Habit, World, invent, separate_rules }
+import ./helpers/invented_data { Habit, World, invent }
+import ./helpers/shorthand { separate_rules }
 
 const ham = 0
 const spam = 1

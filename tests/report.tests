@@ -1,5 +1,5 @@
 import roughvote { BadItem, Item, Model, Quorum, RuleReport, WeightedRule }
-import ./cases {
+import ./helpers/small_inputs {
   Answers, Bars, Column, HeadStarts, SmallMargin, SmallQuorum, items_of, model_of, voters_on,
   with_copy,
 }

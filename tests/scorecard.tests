@@ -1,7 +1,8 @@
 import roughvote { BadItem, LabelCounts, MixUp, RuleCounts, Scorecard }
-import ./cases { SmallMargin, with_copy }
-import ./exams
-import ./held_out { barred_model, calibrated_model, item, items, open_model }
+import ./helpers/sample_model { barred_model, calibrated_model, items, open_model }
+import ./helpers/scoring_inputs
+import ./helpers/shorthand { item }
+import ./helpers/small_inputs { SmallMargin, with_copy }
 import ./plain_scores
 
 test "a scorecard judges each answered item by its votes alone" {
@@ -56,7 +57,7 @@ test "a scorecard refuses the first item that doesn't fit, answered or not" {
 }
 
 test "scorecards match the plain version" (seed: Int, margin: SmallMargin) {
-  exam = exams.draw(seed, each(1, 2, 3))
+  exam = scoring_inputs.draw(seed, each(1, 2, 3))
   expect exam.model().scorecard(exam.items(), margin) == plain_scores.scorecard(exam, margin)
 }
 
@@ -66,7 +67,7 @@ test "a copy adds only its own counts to a scorecard" (
   place: u8,
   margin: SmallMargin,
 ) {
-  exam = exams.draw(seed, each(1, 2, 3))
+  exam = scoring_inputs.draw(seed, each(1, 2, 3))
   larger = exam.with_copied_rule(which, place)
   before = exam.model().scorecard(exam.items(), margin)
   expect larger.model().scorecard(larger.items(), margin)

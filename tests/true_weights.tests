@@ -2,8 +2,8 @@
 
 import random
 import roughvote { fit }
-import ./held_out { item }
-import ./worlds { Habit, are_about, exactly, invent, true_weight, weights_of }
+import ./helpers/invented_data { Habit, exactly, invent, true_weight }
+import ./helpers/shorthand { are_about, item, weights_of }
 
 test "a label that never occurs gives no weight to coin flips" {
   habits = [0.9, 0.6, 0.6, 0.6, 0.5, 0.5].map(accuracy => Habit.general(1.0, accuracy))

@@ -2,8 +2,8 @@
 
 import json { Json }
 import roughvote { Bar, Item, Model, Quorum, Weight, WeightedRule }
-import ./held_out { barred_model }
-import ./worlds { Habit, invent }
+import ./helpers/invented_data { Habit, invent }
+import ./helpers/sample_model { barred_model }
 
 data Saved is Json {
   rules: List<WeightedRule>,

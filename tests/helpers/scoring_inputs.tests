@@ -1,8 +1,11 @@
-// Generated models, each with dozens of items. Their margins are small, so that they often tie.
+// Generated inputs for scorecards and calibrating: a model, with dozens of items that mostly have
+// answers. Their margins are small, so that they often tie.
 
 import random
 import roughvote { Item, Label, Model, Quorum }
-import ./cases { Bars, HeadStarts, SmallWeight, Voter, item_of, label_count, model_of, with_copy }
+import ./small_inputs {
+  Bars, HeadStarts, SmallWeight, Voter, item_of, label_count, model_of, with_copy,
+}
 
 // An item, with the rule that cast each of its votes.
 pub data Question { voters: List<Voter>, answer: Label? }

@@ -2,12 +2,8 @@
 
 import random
 import roughvote
-import roughvote { Fit, Item, Label, Model, Rule, Weight, WeightedRule }
-import ./held_out
-
-pub fn separate_rules(count: Size) -> List<Rule> {
-  List.filled_by(count, at => Rule { name: "rule {at}", group: "group {at}" })
-}
+import roughvote { Fit, Item, Label, Model, Rule, WeightedRule }
+import ./shorthand { item, separate_rules }
 
 pub type Habit =
   // It votes on a share of all items, for any label.
@@ -102,8 +98,8 @@ fn chance(habit: Habit, choice: Label?, truth: Label, label_count: Int) -> F64 {
 // The last three rules vote as independent ones that are right 80% of the time, on labels 0 and 1.
 pub fn items_of_a_panel() -> List<Item> {
   split = ["- 0 0 1", "- 0 1 0", "- 1 0 0", "- 0 1 1", "- 1 0 1", "- 1 1 0"]
-  ["- 0 0 0", "- 1 1 1"].flat_map(votes => List.filled(520, held_out.item(votes)))
-    + split.flat_map(votes => List.filled(160, held_out.item(votes)))
+  ["- 0 0 0", "- 1 1 1"].flat_map(votes => List.filled(520, item(votes)))
+    + split.flat_map(votes => List.filled(160, item(votes)))
 }
 
 // The weight of a general rule with this accuracy.
@@ -111,13 +107,6 @@ pub fn true_weight(accuracy: F64, label_count: Int) -> Int {
   odds = accuracy * F64(label_count - 1) / (1.0 - accuracy)
   (1000.0 * odds.log2()).round().to_int() else panic("the odds are positive and finite")
 }
-
-pub fn are_about(numbers: [Weight], wanted: [Int]) -> Bool {
-  numbers.size == wanted.size
-    and List.filled_by(wanted.size, at => numbers[at] - wanted[at]).all(gap => gap.abs() <= 200)
-}
-
-pub fn weights_of(model: Model) -> List<Weight> { model.rules.map(rule => rule.weight) }
 
 pub fn World.tell(edit self, count: Size) {
   for index in 0..count { @items[index].known = @truths[index] }

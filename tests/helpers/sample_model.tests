@@ -1,6 +1,7 @@
 // A model that's made by hand, and items for the examples of bars, scorecards and calibrating.
 
-import roughvote { Item, Label, Model, WeightedRule }
+import roughvote { Item, Model, WeightedRule }
+import ./shorthand { item }
 
 const rules: List<WeightedRule> = [
   WeightedRule { name: "A", group: "A", weight: 3000 },
@@ -16,11 +17,6 @@ pub fn barred_model() -> Model {
 }
 
 pub fn calibrated_model() -> Model { open_model().calibrate(items(), [75, 75, 75], 1) }
-
-// Reads votes such as "1 - 2 -", where a dash is an abstention.
-pub fn item(votes: Str, known: Label? = none) -> Item {
-  Item { votes: votes.words().map(word => word.to_int()), known }
-}
 
 pub fn items() -> List<Item> {
   [

@@ -1,4 +1,5 @@
-// Small generated problems. There are few groups, weights and labels, so that they often tie.
+// Types for a test's parameters, from which it can make a small model, item or fit. There are few
+// groups, weights and labels, so that they often tie.
 
 import roughvote { Bar, Item, Label, Model, Rule, Weight, WeightedRule }
 
