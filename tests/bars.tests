@@ -1,6 +1,6 @@
-import roughvote { Bar, Item, Model, Rule, WeightedRule, WrongBarCount, fit }
+import roughvote { Bar, Model, Rule, WeightedRule, WrongBarCount, fit }
 import ./helpers/sample_model { barred_model, calibrated_model, open_model }
-import ./helpers/shorthand { item }
+import ./helpers/shorthand { decisive, item }
 import ./helpers/small_inputs { Bars, HeadStarts, SmallMargin, Voter, item_of, model_of }
 
 test "a label has to reach both its bar and the required margin" {
@@ -15,10 +15,6 @@ test "a closed label competes for the lead, but is only ever a known answer" {
   expect model.label(item("2 2 2 1"), 0) == :too_close(5500)
   expect model.label(item("2 2 2 1", 2), 0) == :known(2)
   expect model.label(item("1 2 1 2"), 0) == :too_close(2000)
-}
-
-fn decisive(model: Model, items: [Item]) -> List<Size> {
-  model.report(items, 0).map(report => report.decisive)
 }
 
 test "a vote is decisive if the bar needs it" {

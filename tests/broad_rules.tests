@@ -3,7 +3,7 @@
 
 import roughvote { Item, Label, Model, fit }
 import ./helpers/invented_data { Habit, World, exactly, items_of_a_panel }
-import ./helpers/shorthand { are_about, item, separate_rules, weights_of }
+import ./helpers/shorthand { are_within, each_of, item, separate_rules, weights_of }
 
 const ham = 0
 const spam = 1
@@ -32,10 +32,6 @@ test "a catch-all ruins good keywords, as a scorecard shows, and a default after
   expect right_with_default(spoiled, spoiled.fit().model) == 13_999
 }
 
-fn each_of(ways: [Str], count: Size) -> List<Item> {
-  ways.flat_map(votes => List.filled(count, item(votes)))
-}
-
 test "narrow rules keep their weight beside a coin flip, but not beside a second blind rule" {
   narrow = each_of(["- - -"], 17_000)
     + each_of(["0 - -", "- 0 -", "- - 0", "1 - -", "- 1 -", "- - 1"], 450)
@@ -43,11 +39,11 @@ test "narrow rules keep their weight beside a coin flip, but not beside a second
     + each_of(["0 1 -", "- 0 1", "0 - 1", "1 0 -", "- 1 0", "1 - 0"], 4)
   items = with_blind_rule(narrow, [ham, spam])
   model = fit(2, separate_rules(4), items).model
-  expect are_about(weights_of(model), [3221, 3221, 3221, 0])
+  expect are_within(200, weights_of(model), [3221, 3221, 3221, 0])
   expect model.label(item("1 1 1 0"), 0).label() == spam
 
   spoiled = fit(2, separate_rules(5), with_blind_rule(items, [none, spam])).model
-  expect are_about(weights_of(spoiled)[..3], [0; 3])
+  expect are_within(200, weights_of(spoiled)[..3], [0; 3])
 }
 
 test "a coin flip makes a contradicted rule's lone votes look checked" {

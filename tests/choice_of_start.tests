@@ -2,7 +2,7 @@
 // as equals if the votes don't bear the result out.
 
 import roughvote { Item, Weight, fit }
-import ./helpers/shorthand { item, separate_rules, weights_of }
+import ./helpers/shorthand { each_of, item, separate_rules, weights_of }
 
 fn settled_weights(items: [Item]) -> List<Weight> {
   fitted = fit(2, separate_rules(4), items)
@@ -36,9 +36,8 @@ test "more than one answer for every hundred checked items chooses the start" {
 }
 
 test "a fit that starts again gets its rounds afresh" {
-  split = ["0 0 1", "0 1 0", "1 0 0", "0 1 1", "1 0 1", "1 1 0"]
-  items = ["0 0 0", "1 1 1"].flat_map(votes => List.filled(520, item(votes)))
-    + split.flat_map(votes => List.filled(160, item(votes)))
+  items = each_of(["0 0 0", "1 1 1"], 520)
+    + each_of(["0 0 1", "0 1 0", "1 0 0", "0 1 1", "1 0 1", "1 1 0"], 160)
     + List.filled(6, item("1 1 1", 0))
     + List.filled(6, item("0 0 0", 1))
   fitted = fit(2, separate_rules(3), items)

@@ -3,7 +3,7 @@
 import random
 import roughvote { Label }
 import ./helpers/invented_data { Habit, World, exactly, invent, true_weight }
-import ./helpers/shorthand { are_about, item, weights_of }
+import ./helpers/shorthand { are_within, item, weights_of }
 
 // Makes the answer known for one more item that has these votes and this answer.
 fn correct(edit world: World, votes: Str, answer: Label) {
@@ -25,7 +25,7 @@ test "two corrections don't hand the labels to a coin flip" {
   correct(edit world, "1 1 1 0", 0)
   correct(edit world, "0 0 0 1", 1)
   fitted = world.fit()
-  expect fitted.is_settled and are_about(weights_of(fitted.model), [2000, 2000, 2000, 0])
+  expect fitted.is_settled and are_within(200, weights_of(fitted.model), [2000, 2000, 2000, 0])
   expect fitted.model.label(item("1 1 1 0"), 0).label() == 1
   expect world.mistakes(fitted.model).size == 1040
 }
@@ -38,14 +38,14 @@ test "corrections that contradict every rule don't wipe them all out" {
   }
 
   fitted = world.fit()
-  expect fitted.is_settled and are_about(weights_of(fitted.model), [2000; 3])
+  expect fitted.is_settled and are_within(200, weights_of(fitted.model), [2000; 3])
   expect fitted.model.label(item("1 1 1"), 0).label() == 1
 }
 
 test "two coin flips that agree on all the corrections don't bear each other out" {
   var world = exactly([10_000, 10_000], good_rules + List.filled(2, Habit.general(1.0, 0.5)))
   world.items += List.filled(40, item("1 1 1 0 0", 0)) + List.filled(40, item("0 0 0 1 1", 1))
-  expect are_about(weights_of(world.fit().model), [2000, 2000, 2000, 0, 0])
+  expect are_within(200, weights_of(world.fit().model), [2000, 2000, 2000, 0, 0])
 }
 
 // More than ten corrections that favor a rule that's usually wrong look just like fair answers that
@@ -72,7 +72,7 @@ test "good rules keep their true weights, whichever mistakes are corrected" (see
 
   fitted = world.fit()
   truth = accuracies.map(accuracy => true_weight(accuracy, counts.size))
-  expect fitted.is_settled and are_about(weights_of(fitted.model)[..3], truth)
+  expect fitted.is_settled and are_within(200, weights_of(fitted.model)[..3], truth)
 }
 
 test "a dozen fair answers still back one good rule against a majority, as do fewer in a small set" {

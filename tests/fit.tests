@@ -2,35 +2,33 @@ import random
 import roughvote { BadItem, Fit, Item, Label, Rule, fit }
 import ./helpers/fit_inputs
 import ./helpers/invented_data { Habit, invent }
+import ./helpers/shorthand { separate_rules, weights_of }
 import ./helpers/small_inputs {
   Answers, Column, Small, as_label, items_of, label_count, rules_of, with_copy,
 }
 import ./plain_fit
 
-fn rules_named(names: [Str]) -> List<Rule> { names.map(name => Rule { name, group: name }) }
-
-fn weights(fitted: Fit) -> List<Int> { fitted.model.rules.map(rule => Int(rule.weight)) }
-
 test "with nothing to go on, a rule is taken to be halfway between chance and perfect" {
-  fitted = fit(2, rules_named(["a"]), [])
-  expect fitted.accuracies == [0.75] and weights(fitted) == [1585]  // The odds are 3 to 1.
-  expect weights(fit(3, rules_named(["a"]), [Item { votes: [none] }])) == [2000]
+  fitted = fit(2, separate_rules(1), [])
+  expect fitted.accuracies == [0.75]
+  expect weights_of(fitted.model) == [1585]  // The odds are 3 to 1.
+  expect weights_of(fit(3, separate_rules(1), [Item { votes: [none] }]).model) == [2000]
   expect fit(2, [], [Item { votes: [] }]).model.rules.is_empty()
 }
 
 test "known answers are counted as they were given, however many rules disagree" {
   items = List.filled(12, Item { votes: [1, 0, 0, 0], known: 1 })
-  fitted = fit(2, rules_named(["a", "b", "c", "d"]), items)
+  fitted = fit(2, separate_rules(4), items)
   expect fitted.accuracies == [15.0 / 16.0, 3.0 / 16.0, 3.0 / 16.0, 3.0 / 16.0]
 
   // Label 1 starts at 13 to 1, and a's vote takes that to 51 to 1.
-  expect fitted.model.head_starts() == [0, 3700] and weights(fitted) == [1972, 0, 0, 0]
+  expect fitted.model.head_starts() == [0, 3700] and weights_of(fitted.model) == [1972, 0, 0, 0]
   expect fitted.model.label(Item { votes: [1, 0, 0, 0] }, 0) == :labeled(1, 5672)
 }
 
 test "a fit says which item it refused" {
   items = [Item { votes: [1] }, Item { votes: [1], known: 2 }]
-  expect fit(2, rules_named(["a"]), items) fails BadItem {
+  expect fit(2, separate_rules(1), items) fails BadItem {
     index: 1,
     problem: :known_out_of_range(2),
   }
@@ -68,7 +66,7 @@ test "a few known answers overrule a majority that's usually wrong" {
   var world = invent([1.0, 1.0], habits, 2000, each(0..3))
   world.tell(12)
   fitted = world.fit()
-  expect weights(fitted)[2..] == [0, 0, 0]
+  expect weights_of(fitted.model)[2..] == [0, 0, 0]
   expect world.success(fitted.model) > 0.85
 }
 
@@ -79,9 +77,8 @@ test "a fit says when its rounds ran out" {
 }
 
 test "hundreds of unanimous rules don't overflow the odds" {
-  rules = List.filled_by(600, at => Rule { name: "{at}", group: "{at}" })
   items = List.filled_by(60, index => Item { votes: List.filled(600, some(index % 2)) })
-  expect fit(2, rules, items).accuracies.all(accuracy => accuracy == 63.0 / 64.0)
+  expect fit(2, separate_rules(600), items).accuracies.all(accuracy => accuracy == 63.0 / 64.0)
 }
 
 fn fit_to(columns: [Column], answers: Answers) -> Fit {
@@ -130,7 +127,7 @@ test "if the labels are equally common, a weight is the logarithm of its accurac
   for at, accuracy in fitted.accuracies {
     expect 0.0 < accuracy < 1.0
     exact = 1000.0 * (2.0 * accuracy / (1.0 - accuracy)).ln() / (2.0).ln()
-    expect (F64(weights(fitted)[at]) - max(exact, 0.0)).abs() <= 0.501
+    expect (F64(weights_of(fitted.model)[at]) - max(exact, 0.0)).abs() <= 0.501
   }
 }
 
@@ -160,7 +157,7 @@ test "one keyword rule for each label is enough" {
   habits = List.filled_by(count, label => Habit.keyword(label, 0.5, 0.03 * F64(label + 1)))
   world = invent(List.filled(count, 1.0), habits, 2000, each(0..3))
   fitted = world.fit()
-  expect weights(fitted).all(weight => weight > 1000)
+  expect weights_of(fitted.model).all(weight => weight > 1000)
   expect world.success(fitted.model) > world.majority_success() - 0.02
 }
 
@@ -174,11 +171,11 @@ test "a few known answers aren't drowned out by votes that nothing checks" {
   unchecked = List.filled(1000, Item { votes: [1, none] })
   refuted = List.filled(12, Item { votes: [1, none], known: 0 })
   checked = List.filled(each(0, 1, 3), Item { votes: [1, 1] })
-  expect weights(fit(2, rules_named(["a", "b"]), unchecked + refuted + checked))[0] == 0
+  expect fit(2, separate_rules(2), unchecked + refuted + checked).model.rules[0].weight == 0
 
   // It's right on 20 of the 32 known answers.
   confirmed = List.filled(20, Item { votes: [1, none], known: 1 })
-  fitted = fit(2, rules_named(["a", "b"]), unchecked + refuted + confirmed + checked)
+  fitted = fit(2, separate_rules(2), unchecked + refuted + confirmed + checked)
   expect (fitted.accuracies[0] - 20.0 / 32.0).abs() < 0.05
 }
 
@@ -216,13 +213,13 @@ test "shuffling and copying rules changes no bit of a fit or its report, at any 
 test "a known answer stands against unanimous groups, whichever label it is" {
   answer = each(0..4)
   vote = (answer + each(1..4)) % 4
-  rules = rules_named(["a", "b", "c", "d", "e"][..each(1, 2, 5)])
+  rules = separate_rules(each(1, 2, 5))
   item = Item { votes: List.filled(rules.size, some(vote)), known: answer }
 
   // The only right votes are 2.5 of the four imaginary ones.
   fitted = fit(4, rules, List.filled(12, item))
   expect fitted.accuracies == List.filled(rules.size, 2.5 / 16.0)
-  expect weights(fitted) == List.filled(rules.size, 0)
+  expect weights_of(fitted.model) == List.filled(rules.size, 0)
 }
 
 // The bounds are what a rule would get if all its other votes were wrong, or all were right. So
@@ -252,7 +249,7 @@ test "a fit matches the plain version to the last bit, wherever it's stopped" (s
   max_rounds = each(1, 2 + rng.below(5), 500)
   fitted = fit(poll.label_count, poll.rules, poll.items, max_rounds)
   expect plain_fit.fit(poll, max_rounds) == plain_fit.Outcome {
-    weights: weights(fitted),
+    weights: weights_of(fitted.model).map(weight => Int(weight)),
     head_starts: fitted.model.head_starts().map(start => Int(start)),
     accuracies: fitted.accuracies,
     rounds: fitted.rounds,

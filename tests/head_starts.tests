@@ -1,6 +1,7 @@
 // Models that are made by hand, with head starts.
 
 import roughvote { Item, Label, Model, Verdict, Weight, WeightedRule, WrongHeadStartCount }
+import ./helpers/shorthand { decisive, item }
 
 const rules: List<WeightedRule> = [
   WeightedRule { name: "A", group: "A", weight: 2000 },
@@ -15,19 +16,15 @@ fn verdict(votes: [Label?], min_margin: Size = 0) -> Verdict {
   model().label(Item { votes }, min_margin)
 }
 
-fn decisive(votes: [Label?]) -> List<Size> {
-  model().report([Item { votes }], 0).map(report => report.decisive)
-}
-
 test "a margin is taken over every label, voted for or not" {
   expect verdict([1, 1, none, none], each(0, 1500)) == :labeled(1, 1500)
   expect verdict([1, 1, none, none], 1501) == :too_close(1500)
-  expect decisive([1, 1, none, none]) == [1, 1, 0, 0]
+  expect decisive(model(), [item("1 1 - -")]) == [1, 1, 0, 0]
 }
 
 test "a label's only vote is decisive, even if its head start would keep it ahead" {
   expect verdict([1, none, 0, none]) == :labeled(0, 1500)
-  expect decisive([1, none, 0, none]) == [0, 0, 1, 0]
+  expect decisive(model(), [item("1 - 0 -")]) == [0, 0, 1, 0]
 }
 
 test "a head start alone gives no label" {

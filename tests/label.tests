@@ -1,4 +1,5 @@
 import roughvote { Item, Model, Problem, WeightedRule }
+import ./helpers/shorthand { decisive }
 import ./helpers/small_inputs {
   Bars, HeadStarts, Small, SmallMargin, SmallQuorum, Voter, item_of, model_of, with_copy,
 }
@@ -34,7 +35,7 @@ test "a group's name is matched exactly" {
   ])
   item = Item { votes: [spam, spam, ham] }
   expect model.label(item, 0) == :labeled(label, 10)
-  expect model.report([item], 0).map(report => report.decisive) == counts
+  expect decisive(model, [item]) == counts
 }
 
 test "a margin that just reaches the required one is enough" {

@@ -1,5 +1,5 @@
 import roughvote { BadItem, Bar, Item, LabelCounts, MixUp, Model, Quorum, Rule, WeightedRule, fit }
-import ./helpers/shorthand { item }
+import ./helpers/shorthand { decisive, item }
 import ./helpers/small_inputs {
   Bars, HeadStarts, SmallMargin, SmallQuorum, Voter, item_of, model_of,
 }
@@ -104,24 +104,20 @@ test "a quorum only withholds, and no label has fewer votes than it" (
   if after is :labeled(label, _) { expect voters.count(voter => voter.vote == label) >= quorum }
 }
 
-fn decisive(model: Model, votes: Str) -> List<Size> {
-  model.report([item(votes)], 0).map(report => report.decisive)
-}
-
 test "a vote is decisive if the quorum needs it" {
-  expect decisive(needing(each(1, 3)), "1 1 - - -") == [0, 0, 0, 0, 0]
-  expect decisive(needing(2), "1 1 - - -") == [1, 1, 0, 0, 0]
-  expect decisive(needing(2), "1 1 1 - -") == [0, 0, 0, 0, 0]
-  expect decisive(needing(3), "1 1 1 - -") == [1, 1, 1, 0, 0]
+  expect decisive(needing(each(1, 3)), [item("1 1 - - -")]) == [0, 0, 0, 0, 0]
+  expect decisive(needing(2), [item("1 1 - - -")]) == [1, 1, 0, 0, 0]
+  expect decisive(needing(2), [item("1 1 1 - -")]) == [0, 0, 0, 0, 0]
+  expect decisive(needing(3), [item("1 1 1 - -")]) == [1, 1, 1, 0, 0]
 }
 
 test "a vote with no weight, or for another label, isn't decisive and doesn't stand in for one" {
-  expect decisive(needing(2), "1 1 - 2 1") == [1, 1, 0, 0, 0]
+  expect decisive(needing(2), [item("1 1 - 2 1")]) == [1, 1, 0, 0, 0]
 }
 
 test "a copy doesn't hide that the quorum needs a vote" {
   model = Model.new(3, rules + [WeightedRule { ..rules[1], name: "B again" }]).with_quorum(2)
-  expect decisive(model, "1 1 - - - 1") == [1, 1, 0, 0, 0, 1]
+  expect decisive(model, [item("1 1 - - - 1")]) == [1, 1, 0, 0, 0, 1]
 }
 
 fn answered() -> List<Item> {

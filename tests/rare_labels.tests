@@ -2,8 +2,8 @@
 
 import random
 import roughvote { Item, Label, Model, Rule, Verdict, fit }
-import ./helpers/invented_data { Habit, World, invent }
-import ./helpers/shorthand { separate_rules }
+import ./helpers/invented_data { Habit, World, invent, points }
+import ./helpers/shorthand { is_within, separate_rules }
 
 const ham = 0
 const spam = 1
@@ -42,8 +42,6 @@ fn usually(answer: Label, odds: Int, label_count: Int) -> Mix {
 
 fn verdict_on(model: Model, votes: [Label?]) -> Verdict { model.label(Item { votes }, 0) }
 
-fn is_near(number: Int, wanted: Int) -> Bool { (number - wanted).abs() <= 100 }
-
 test "rules for a rare label earn weight, though they're wrong more often than right" {
   items = exact_items(ham, 16_000, List.filled(3, sometimes(spam, 1, 20)) + [sometimes(ham, 1, 2)])
     + exact_items(spam, 400, List.filled(3, sometimes(spam, 1, 2)) + [sometimes(ham, 1, 10)])
@@ -65,10 +63,11 @@ test "a bare majority for a rare label isn't enough, whether or not the answers 
   }
 
   model = fit(2, separate_rules(3), items).model
-  expect is_near(model.head_starts()[ham], 4248) and model.head_starts()[spam] == 0
-  expect model.rules.all(rule => is_near(rule.weight, 2000))
-  expect verdict_on(model, [spam, spam, spam]) is :labeled(1, margin) and is_near(margin, 1752)
-  expect verdict_on(model, [spam, spam, ham]) is :labeled(0, lead) and is_near(lead, 2248)
+  expect is_within(100, model.head_starts()[ham], 4248) and model.head_starts()[spam] == 0
+  expect model.rules.all(rule => is_within(100, rule.weight, 2000))
+  expect verdict_on(model, [spam, spam, spam]) is :labeled(1, margin)
+    and is_within(100, margin, 1752)
+  expect verdict_on(model, [spam, spam, ham]) is :labeled(0, lead) and is_within(100, lead, 2248)
 }
 
 // Fits without known answers, and returns each new item's true label and the one that it's given.
@@ -96,10 +95,6 @@ test "the same rules still do well when neither label is rare" {
 // How many items each label has, in parts. One may be 60 times as common as another.
 fn draw_shares(edit rng: random.Rng) -> List<Int> {
   List.filled_by(2 + rng.below(2), _ => 1 + rng.below(if rng.chance(0.5) { 3 } else { 60 }))
-}
-
-fn points(odds: F64) -> Int {
-  (1000.0 * odds.log2()).round().to_int() else panic("the odds are positive and finite")
 }
 
 // Rules like these are just what a model can describe, so counting the items gives the right
@@ -130,7 +125,7 @@ test "a verdict gives the odds among the items that have those votes" (seed: u64
   model = fit(shares.size, separate_rules(odds.size), items).model
   rarest = shares.sorted()[0]
   for label, start in model.head_starts() {
-    expect is_near(start, points(F64(shares[label]) / F64(rarest)))
+    expect is_within(100, start, points(F64(shares[label]) / F64(rarest)))
   }
 
   for votes, by_label in counts {
@@ -139,8 +134,8 @@ test "a verdict gives the odds among the items that have those votes" (seed: u64
     lead = points(F64(ranked[0].0) / F64(ranked[1].0))
     match verdict_on(model, votes) {
       :labeled(label, margin) =>
-        expect is_near(if label == likeliest { margin } else { -margin }, lead)
-      else => expect is_near(lead, 0) or not votes.has(likeliest)
+        expect is_within(100, if label == likeliest { margin } else { -margin }, lead)
+      else => expect is_within(100, lead, 0) or not votes.has(likeliest)
     }
   }
 }
@@ -162,7 +157,11 @@ test "a one-label rule's weight is how far its vote moves that label's odds" (se
 
   voted = items.filter(item => item.votes[0] == label)
   moved = points(odds_of(label, voted) / odds_of(label, items))
-  expect is_near(fit(shares.size, separate_rules(2), items).model.rules[0].weight, max(moved, 0))
+  expect is_within(
+    100,
+    fit(shares.size, separate_rules(2), items).model.rules[0].weight,
+    max(moved, 0),
+  )
 }
 
 fn odds_of(label: Label, items: [Item]) -> F64 {

@@ -1,4 +1,5 @@
 import roughvote { BadItem, Item, Model, Quorum, RuleReport, WeightedRule }
+import ./helpers/shorthand { decisive }
 import ./helpers/small_inputs {
   Answers, Bars, Column, HeadStarts, SmallMargin, SmallQuorum, items_of, model_of, voters_on,
   with_copy,
@@ -31,10 +32,10 @@ test "a report counts each rule's coverage, conflicts and decisive votes" {
 
 test "a vote is decisive if the required margin needs it" {
   items = [Item { votes: [1, none, 1] }]
-  expect abc_model().report(items, 25).map(rule => rule.decisive) == [0, 0, 0]
-  expect abc_model().report(items, 26).map(rule => rule.decisive) == [1, 0, 0]
-  expect abc_model().report(items, 55).map(rule => rule.decisive) == [1, 0, 1]
-  expect abc_model().report(items, 56).map(rule => rule.decisive) == [0, 0, 0]
+  expect decisive(abc_model(), items, 25) == [0, 0, 0]
+  expect decisive(abc_model(), items, 26) == [1, 0, 0]
+  expect decisive(abc_model(), items, 55) == [1, 0, 1]
+  expect decisive(abc_model(), items, 56) == [0, 0, 0]
 }
 
 test "a report says which item it refused" {

@@ -3,14 +3,15 @@
 import random
 import roughvote { fit }
 import ./helpers/invented_data { Habit, exactly, invent, true_weight }
-import ./helpers/shorthand { are_about, item, weights_of }
+import ./helpers/shorthand { are_within, item, weights_of }
 
 test "a label that never occurs gives no weight to coin flips" {
   habits = [0.9, 0.6, 0.6, 0.6, 0.5, 0.5].map(accuracy => Habit.general(1.0, accuracy))
   var world = exactly([5000, 5000], habits)
   world.label_count = each(2, 3)
   fitted = world.fit()
-  expect fitted.is_settled and are_about(weights_of(fitted.model), [2956, 605, 605, 605, 1, 1])
+  expect fitted.is_settled
+    and are_within(200, weights_of(fitted.model), [2956, 605, 605, 605, 1, 1])
   expect fitted.model.label(item("0 1 1 1 1 1"), 0).label() == 0
   expect world.mistakes(fitted.model).size == 1000
 }
@@ -37,13 +38,13 @@ test "labels that never occur change no weight, whatever the rules are like" (se
   var world = invent(shares, habits, 2000, Int.wrap(seed))
   before = weights_of(world.fit().model).map(weight => Int(weight))
   world.label_count += 1 + rng.below(6)
-  expect are_about(weights_of(world.fit().model), before)
+  expect are_within(200, weights_of(world.fit().model), before)
 }
 
 test "three good rules that sometimes abstain find 2% of spam" {
   fitted = exactly([392_000, 8000], List.filled(3, Habit.general(0.5, 0.9))).fit()
-  expect fitted.is_settled and are_about(weights_of(fitted.model), [3170; 3])
-  expect are_about(fitted.model.head_starts(), [5615, 0])
+  expect fitted.is_settled and are_within(200, weights_of(fitted.model), [3170; 3])
+  expect are_within(200, fitted.model.head_starts(), [5615, 0])
   expect fitted.model.label(item("1 1 1"), 0).label() == 1
 }
 
@@ -60,8 +61,8 @@ test "the floor under a strength sets how fast a rare label is found" {
 
 test "five weaker ones find 1% of spam" {
   fitted = exactly([99_000, 1000], List.filled(5, Habit.general(0.5, 0.8))).fit()
-  expect fitted.is_settled and are_about(weights_of(fitted.model), [2000; 5])
-  expect are_about(fitted.model.head_starts(), [6629, 0])
+  expect fitted.is_settled and are_within(200, weights_of(fitted.model), [2000; 5])
+  expect are_within(200, fitted.model.head_starts(), [6629, 0])
   expect fitted.model.label(item("1 1 1 1 1"), 0).label() == 1
 }
 
@@ -75,5 +76,5 @@ test "good rules get their true weights, however rare a label is" (seed: u64) {
 
   fitted = exactly(counts, habits).fit()
   truth = accuracies.map(accuracy => true_weight(accuracy, counts.size))
-  expect fitted.is_settled and are_about(weights_of(fitted.model), truth)
+  expect fitted.is_settled and are_within(200, weights_of(fitted.model), truth)
 }

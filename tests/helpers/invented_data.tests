@@ -3,7 +3,7 @@
 import random
 import roughvote
 import roughvote { Fit, Item, Label, Model, Rule, WeightedRule }
-import ./shorthand { item, separate_rules }
+import ./shorthand { each_of, separate_rules }
 
 pub type Habit =
   // It votes on a share of all items, for any label.
@@ -97,15 +97,18 @@ fn chance(habit: Habit, choice: Label?, truth: Label, label_count: Int) -> F64 {
 
 // The last three rules vote as independent ones that are right 80% of the time, on labels 0 and 1.
 pub fn items_of_a_panel() -> List<Item> {
-  split = ["- 0 0 1", "- 0 1 0", "- 1 0 0", "- 0 1 1", "- 1 0 1", "- 1 1 0"]
-  ["- 0 0 0", "- 1 1 1"].flat_map(votes => List.filled(520, item(votes)))
-    + split.flat_map(votes => List.filled(160, item(votes)))
+  each_of(["- 0 0 0", "- 1 1 1"], 520)
+    + each_of(["- 0 0 1", "- 0 1 0", "- 1 0 0", "- 0 1 1", "- 1 0 1", "- 1 1 0"], 160)
+}
+
+// Odds on the scale of weights and margins.
+pub fn points(odds: F64) -> Int {
+  (1000.0 * odds.log2()).round().to_int() else panic("the odds are positive and finite")
 }
 
 // The weight of a general rule with this accuracy.
 pub fn true_weight(accuracy: F64, label_count: Int) -> Int {
-  odds = accuracy * F64(label_count - 1) / (1.0 - accuracy)
-  (1000.0 * odds.log2()).round().to_int() else panic("the odds are positive and finite")
+  points(accuracy * F64(label_count - 1) / (1.0 - accuracy))
 }
 
 pub fn World.tell(edit self, count: Size) {
