@@ -2,49 +2,17 @@
 
 import random
 import roughvote { Item, Label, Model, Rule, Verdict, fit }
-import ./helpers/invented_data { Habit, World, invent, points }
+import ./helpers/invented_data { Habit, World, exactly_answered, invent, points }
 import ./helpers/shorthand { is_within, separate_rules }
 
 const ham = 0
 const spam = 1
 
-// How a rule votes on one label's items: each vote, with its number of parts.
-data Mix { parts: List<(Label?, Int)> }
-
-// Items with this answer, on which the rules are independent in exactly these proportions.
-fn exact_items(answer: Label, count: Int, mixes: [Mix]) -> List<Item> {
-  var patterns: List<(List<Label?>, Int)> = [([], count)]
-  for mix in mixes {
-    whole = mix.parts.sum(((_, part)) => part)
-    patterns = patterns.flat_map(((votes, size)) => {
-      mix.parts.map(((vote, part)) => (votes + [vote], size * part / whole))
-    })
-  }
-
-  items = patterns.flat_map(((votes, size)) => List.filled(size, Item { votes, known: answer }))
-  expect items.size == count
-  items
-}
-
-fn sometimes(label: Label, part: Int, whole: Int) -> Mix {
-  Mix { parts: [(label, part), (none, whole - part)] }
-}
-
-// It always votes, and picks the answer `odds` times as often as any one other label.
-fn usually(answer: Label, odds: Int, label_count: Int) -> Mix {
-  Mix {
-    parts: List.filled_by(
-      label_count,
-      label => (some(label), if label == answer { odds } else { 1 }),
-    ),
-  }
-}
-
 fn verdict_on(model: Model, votes: [Label?]) -> Verdict { model.label(Item { votes }, 0) }
 
 test "rules for a rare label earn weight, though they're wrong more often than right" {
-  items = exact_items(ham, 16_000, List.filled(3, sometimes(spam, 1, 20)) + [sometimes(ham, 1, 2)])
-    + exact_items(spam, 400, List.filled(3, sometimes(spam, 1, 2)) + [sometimes(ham, 1, 10)])
+  habits = List.filled(3, Habit.keyword(spam, 0.5, 0.05)) + [Habit.keyword(ham, 0.5, 0.1)]
+  items = exactly_answered([16_000, 400], habits)
   fitted = fit(2, separate_rules(4), items)
   model = fitted.model
   expect fitted.accuracies[..3].all(accuracy => accuracy.to_fixed(3) == "0.202")
@@ -56,8 +24,7 @@ test "rules for a rare label earn weight, though they're wrong more often than r
 }
 
 test "a bare majority for a rare label isn't enough, whether or not the answers are known" {
-  var items = exact_items(ham, 9500, List.filled(3, usually(ham, 4, 2)))
-    + exact_items(spam, 500, List.filled(3, usually(spam, 4, 2)))
+  var items = exactly_answered([9500, 500], List.filled(3, Habit.general(1.0, 0.8)))
   if each(false, true) {
     for edit item in items { item.known = none }
   }
@@ -108,15 +75,9 @@ test "a verdict gives the odds among the items that have those votes" (seed: u64
   for parts in whole { unit *= parts }
   unit *= (200).ceil_div(unit)
 
-  var items = List<Item>(), counts = Map<List<Label?>, List<Int>>()
-  for answer, share in shares {
-    items += exact_items(
-      answer,
-      share * unit,
-      odds.map(right => usually(answer, right, shares.size)),
-    )
-  }
-
+  habits = List.filled_by(odds.size, at => Habit.general(1.0, F64(odds[at]) / F64(whole[at])))
+  items = exactly_answered(shares.map(share => share * unit), habits)
+  var counts = Map<List<Label?>, List<Int>>()
   for item in items {
     answer = item.known else panic("every answer is known")
     counts.get_or_insert(item.votes, List.filled(shares.size, 0))[answer] += 1
@@ -144,16 +105,13 @@ test "a one-label rule's weight is how far its vote moves that label's odds" (se
   var rng = random.new(Int.wrap(seed))
   shares = draw_shares(edit rng)
   label = rng.below(shares.size)
+  rates = List.filled_by(shares.size, answer => {
+    F64(2 + rng.below(if answer == label { 8 } else { 3 })) / 10.0
+  })
 
   // The second rule always votes, so that every item counts.
-  var items = List<Item>()
-  for answer, share in shares {
-    mixes = [
-      sometimes(label, 2 + rng.below(if answer == label { 8 } else { 3 }), 10),
-      sometimes(0, 1, 1),
-    ]
-    items += exact_items(answer, share * 300, mixes)
-  }
+  habits = [Habit.uneven_keyword(label, rates), Habit.keyword(0, 1.0, 1.0)]
+  items = exactly_answered(shares.map(share => share * 300), habits)
 
   voted = items.filter(item => item.votes[0] == label)
   moved = points(odds_of(label, voted) / odds_of(label, items))

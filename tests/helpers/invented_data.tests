@@ -10,6 +10,8 @@ pub type Habit =
   | general(coverage: F64, accuracy: F64)
   // It votes for just one label, on a share of that label's items and a share of the others.
   | keyword(label: Label, hits: F64, false_alarms: F64)
+  // The same, with its own share of each label's items.
+  | uneven_keyword(label: Label, shares: List<F64>)
   // It votes as an earlier rule does, in that rule's group, but sometimes abstains.
   | echo(rule: Size)
 
@@ -54,6 +56,7 @@ fn vote(
     } else {
       none
     }
+    :uneven_keyword(label, shares) => if rng.chance(shares[truth]) { label } else { none }
     :echo(rule) => if rng.chance(0.9) { earlier[rule] } else { none }
   }
 }
@@ -81,18 +84,29 @@ pub fn exactly(counts: [Int], habits: [Habit]) -> World {
   World { label_count: counts.size, rules: separate_rules(habits.size), items, truths }
 }
 
+// The same items, with every answer known. The habits have to divide the counts evenly.
+pub fn exactly_answered(counts: [Int], habits: [Habit]) -> List<Item> {
+  var world = exactly(counts, habits)
+  for label, count in counts { expect world.truths.count(truth => truth == label) == count }
+  world.tell(world.items.size)
+  world.items
+}
+
 fn chance(habit: Habit, choice: Label?, truth: Label, label_count: Int) -> F64 {
   match habit {
     :general(coverage, accuracy) => {
       if choice is none { return 1.0 - coverage }
       coverage * if choice == truth { accuracy } else { (1.0 - accuracy) / F64(label_count - 1) }
     }
-    :keyword(label, hits, false_alarms) => {
-      share = if label == truth { hits } else { false_alarms }
-      if choice is none { 1.0 - share } else if choice == label { share } else { 0.0 }
-    }
+    :keyword(label, hits, false_alarms) =>
+      keyword_chance(label, if label == truth { hits } else { false_alarms }, choice)
+    :uneven_keyword(label, shares) => keyword_chance(label, shares[truth], choice)
     :echo(_) => panic("an echo isn't independent")
   }
+}
+
+fn keyword_chance(label: Label, share: F64, choice: Label?) -> F64 {
+  if choice is none { 1.0 - share } else if choice == label { share } else { 0.0 }
 }
 
 // The last three rules vote as independent ones that are right 80% of the time, on labels 0 and 1.
