@@ -1,8 +1,8 @@
-// README.md's advice on broad rules. Each one here knows nothing, and the model is right without
-// it.
+// What a broad rule that knows nothing does to a fit. README.md's advice on broad rules rests on
+// these cases.
 
 import roughvote { Item, Label, Model, fit }
-import ./helpers/invented_data { Habit, World, exactly, items_of_a_panel }
+import ./helpers/invented_data { Habit, World, exactly, invent, items_of_a_panel }
 import ./helpers/shorthand { are_within, each_of, item, separate_rules, weights_of }
 
 const ham = 0
@@ -53,4 +53,23 @@ test "a coin flip makes a contradicted rule's lone votes look checked" {
 
   spoiled = fit(2, separate_rules(5), with_blind_rule(items, [ham, spam])).model
   expect spoiled.rules[0].weight > 3000
+}
+
+// The first rule votes for label 1 on most items, whichever label they have.
+fn accuracies_beside_a_broad_rule(size: Size, seed: Int) -> List<F64> {
+  habits = [Habit.keyword(1, 0.6, 0.6)]
+    + List.filled(4, Habit.keyword(0, 0.06, 0.01))
+    + List.filled(4, Habit.keyword(1, 0.06, 0.01))
+  invent([1.0, 1.0], habits, size, seed).fit().accuracies
+}
+
+test "among narrow keywords, a blind rule that votes on 60% of the items looks under 85% right" {
+  expect accuracies_beside_a_broad_rule(4000, each(0..3))[0] < 0.85
+}
+
+// The narrow rules seldom meet each other, so this can't be promised.
+test "a broad rule that knows nothing usually ranks below narrow ones that do" {
+  set_time_limit(120s)
+  fits = List.filled_by(6, seed => accuracies_beside_a_broad_rule(12_000, seed))
+  expect fits.count(accuracies => accuracies[1..].all(narrow => narrow > accuracies[0])) >= 5
 }

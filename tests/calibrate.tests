@@ -1,5 +1,7 @@
-import roughvote { BadItem, BadPrecisions }
+import roughvote { BadItem, BadPrecisions, Item, Model }
+import ./helpers/invented_data { Habit, invent }
 import ./helpers/sample_model { calibrated_model, items, open_model }
+import ./helpers/saved_models { load, save }
 import ./helpers/scoring_inputs
 import ./helpers/shorthand { item }
 import ./helpers/small_inputs { label_count }
@@ -98,4 +100,37 @@ test "a copy of a rule changes no bar" (
   wanted = wishes.map(at => percents[at])
   expect larger.model().calibrate(larger.items(), wanted, min_items).bars()
     == exam.model().calibrate(exam.items(), wanted, min_items).bars()
+}
+
+const shares = [0.8, 0.2]
+
+const habits: List<Habit> = [
+  :general(0.6, 0.8),
+  :general(0.6, 0.75),
+  :general(0.5, 0.7),
+  :general(0.4, 0.85),
+  :general(0.5, 0.65),
+]
+
+fn answered(seed: Int) -> List<Item> {
+  var world = invent(shares, habits, 3000, seed)
+  world.tell(3000)
+  world.items
+}
+
+fn spam_counts(model: Model, items: [Item]) -> (Size, Size) {
+  counts = model.scorecard(items, 0).labels[1]
+  (counts.right, counts.given)
+}
+
+// README.md quotes these numbers.
+test "a calibrated bar raises the precision on new items, but can fall short there" {
+  fitted = invent(shares, habits, 3000, 1).fit().model
+  held_out = answered(2)
+  model = load(2, save(fitted.calibrate(held_out, [90, 90], 50)))
+  expect spam_counts(model, held_out) == (225, 250)
+
+  unseen = answered(3)
+  expect spam_counts(fitted, unseen) == (277, 400)
+  expect spam_counts(model, unseen) == (195, 247)
 }

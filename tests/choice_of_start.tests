@@ -2,6 +2,7 @@
 // as equals if the votes don't bear the result out.
 
 import roughvote { Item, Weight, fit }
+import ./helpers/invented_data { Habit, invent }
 import ./helpers/shorthand { each_of, item, separate_rules, weights_of }
 
 fn settled_weights(items: [Item]) -> List<Weight> {
@@ -33,6 +34,25 @@ test "more than one answer for every hundred checked items chooses the start" {
 
   // A lone item isn't checked, so it doesn't make up the four hundred.
   expect settled_weights(disputes(200, 199) + answers + [item("1 - - -")]) == [2807, 0, 0, 0]
+}
+
+test "a dozen known answers overrule a majority that's usually wrong" {
+  habits: List<Habit> =
+    [:general(0.9, 0.9), :general(0.9, 0.85)] + List.filled(3, Habit.general(0.9, 0.15))
+  var world = invent([1.0, 1.0], habits, 2000, each(0..3))
+  world.tell(12)
+  fitted = world.fit()
+  expect weights_of(fitted.model)[2..] == [0, 0, 0]
+  expect world.success(fitted.model) > 0.85
+}
+
+test "a dozen fair answers still back one good rule against a majority, as do fewer in a small set" {
+  (size, answers) = each((2000, 12), (50_000, 12), (300, 6))
+  habits = [Habit.general(0.9, 0.9)] + List.filled(3, Habit.general(0.9, 0.15))
+  var world = invent([1.0, 1.0], habits, size, each(0..3))
+  world.tell(answers)
+  weights = weights_of(world.fit().model)
+  expect weights[0] > 1000 and weights[1..] == [0, 0, 0]
 }
 
 test "a fit that starts again gets its rounds afresh" {

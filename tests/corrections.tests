@@ -2,7 +2,7 @@
 
 import random
 import roughvote { Label }
-import ./helpers/invented_data { Habit, World, exactly, invent, true_weight }
+import ./helpers/invented_data { Habit, World, exactly, true_weight }
 import ./helpers/shorthand { are_within, item, weights_of }
 
 // Makes the answer known for one more item that has these votes and this answer.
@@ -73,13 +73,4 @@ test "good rules keep their true weights, whichever mistakes are corrected" (see
   fitted = world.fit()
   truth = accuracies.map(accuracy => true_weight(accuracy, counts.size))
   expect fitted.is_settled and are_within(200, weights_of(fitted.model)[..3], truth)
-}
-
-test "a dozen fair answers still back one good rule against a majority, as do fewer in a small set" {
-  (size, answers) = each((2000, 12), (50_000, 12), (300, 6))
-  habits = [Habit.general(0.9, 0.9)] + List.filled(3, Habit.general(0.9, 0.15))
-  var world = invent([1.0, 1.0], habits, size, each(0..3))
-  world.tell(answers)
-  weights = weights_of(world.fit().model)
-  expect weights[0] > 1000 and weights[1..] == [0, 0, 0]
 }

@@ -1,5 +1,8 @@
+// What holds of any fit. Lone votes, known answers, the choice of a start, and particular kinds of
+// rules and labels have files of their own.
+
 import random
-import roughvote { BadItem, Fit, Item, Label, Rule, fit }
+import roughvote { BadItem, Fit, Item, Label, fit }
 import ./helpers/fit_inputs
 import ./helpers/invented_data { Habit, invent }
 import ./helpers/shorthand { separate_rules, weights_of }
@@ -14,16 +17,6 @@ test "with nothing to go on, a rule is taken to be halfway between chance and pe
   expect weights_of(fitted.model) == [1585]  // The odds are 3 to 1.
   expect weights_of(fit(3, separate_rules(1), [Item { votes: [none] }]).model) == [2000]
   expect fit(2, [], [Item { votes: [] }]).model.rules.is_empty()
-}
-
-test "known answers are counted as they were given, however many rules disagree" {
-  items = List.filled(12, Item { votes: [1, 0, 0, 0], known: 1 })
-  fitted = fit(2, separate_rules(4), items)
-  expect fitted.accuracies == [15.0 / 16.0, 3.0 / 16.0, 3.0 / 16.0, 3.0 / 16.0]
-
-  // Label 1 starts at 13 to 1, and a's vote takes that to 51 to 1.
-  expect fitted.model.head_starts() == [0, 3700] and weights_of(fitted.model) == [1972, 0, 0, 0]
-  expect fitted.model.label(Item { votes: [1, 0, 0, 0] }, 0) == :labeled(1, 5672)
 }
 
 test "a fit says which item it refused" {
@@ -58,16 +51,6 @@ test "near copies in a group don't vouch for each other" {
   fitted = world.fit()
   expect world.worst_error(fitted) < 0.05
   expect world.success(fitted.model) > world.majority_success() + 0.15
-}
-
-test "a few known answers overrule a majority that's usually wrong" {
-  habits: List<Habit> =
-    [:general(0.9, 0.9), :general(0.9, 0.85)] + List.filled(3, Habit.general(0.9, 0.15))
-  var world = invent([1.0, 1.0], habits, 2000, each(0..3))
-  world.tell(12)
-  fitted = world.fit()
-  expect weights_of(fitted.model)[2..] == [0, 0, 0]
-  expect world.success(fitted.model) > 0.85
 }
 
 test "a fit says when its rounds ran out" {
@@ -131,54 +114,6 @@ test "if the labels are equally common, a weight is the logarithm of its accurac
   }
 }
 
-// Each of these votes for one label only. Scored by plain agreement, one label's rules end up
-// winning every conflict, and the other's get no weight.
-const keywords: List<Habit> = [
-  :keyword(0, 0.5, 0.05),
-  :keyword(0, 0.3, 0.1),
-  :keyword(0, 0.4, 0.2),
-  :keyword(0, 0.25, 0.03),
-  :keyword(1, 0.45, 0.04),
-  :keyword(1, 0.35, 0.15),
-  :keyword(1, 0.5, 0.25),
-  :keyword(1, 0.3, 0.06),
-]
-
-test "rules that vote for only one label are weighed fairly" {
-  shares = [each(1.0, 2.0), 1.0]
-  fitted = invent(shares, keywords, 3000, each(0..3)).fit()
-  unseen = invent(shares, keywords, 3000, 99)
-  expect fitted.is_settled and unseen.worst_error(fitted) < 0.12
-  expect unseen.success(fitted.model) > unseen.majority_success()
-}
-
-test "one keyword rule for each label is enough" {
-  count = each(2, 4)
-  habits = List.filled_by(count, label => Habit.keyword(label, 0.5, 0.03 * F64(label + 1)))
-  world = invent(List.filled(count, 1.0), habits, 2000, each(0..3))
-  fitted = world.fit()
-  expect weights_of(fitted.model).all(weight => weight > 1000)
-  expect world.success(fitted.model) > world.majority_success() - 0.02
-}
-
-test "a source that nothing checks can't vouch for itself" {
-  rules = [Rule { name: "a", group: "only" }, Rule { name: "b", group: "only" }]
-  fitted = fit(2, rules, List.filled(1000, Item { votes: [1, 1] }))
-  expect fitted.is_settled and fitted.accuracies == [0.75, 0.75]
-}
-
-test "a few known answers aren't drowned out by votes that nothing checks" {
-  unchecked = List.filled(1000, Item { votes: [1, none] })
-  refuted = List.filled(12, Item { votes: [1, none], known: 0 })
-  checked = List.filled(each(0, 1, 3), Item { votes: [1, 1] })
-  expect fit(2, separate_rules(2), unchecked + refuted + checked).model.rules[0].weight == 0
-
-  // It's right on 20 of the 32 known answers.
-  confirmed = List.filled(20, Item { votes: [1, none], known: 1 })
-  fitted = fit(2, separate_rules(2), unchecked + refuted + confirmed + checked)
-  expect (fitted.accuracies[0] - 20.0 / 32.0).abs() < 0.05
-}
-
 test "items on which every rule abstains change no estimate" (
   columns: List<Column>,
   answers: Answers,
@@ -208,39 +143,6 @@ test "shuffling and copying rules changes no bit of a fit or its report, at any 
 
   reports = before.model.report(poll.items, 1000)
   expect after.model.report(picked.items, 1000) == picks.map(at => reports[at])
-}
-
-test "a known answer stands against unanimous groups, whichever label it is" {
-  answer = each(0..4)
-  vote = (answer + each(1..4)) % 4
-  rules = separate_rules(each(1, 2, 5))
-  item = Item { votes: List.filled(rules.size, some(vote)), known: answer }
-
-  // The only right votes are 2.5 of the four imaginary ones.
-  fitted = fit(4, rules, List.filled(12, item))
-  expect fitted.accuracies == List.filled(rules.size, 2.5 / 16.0)
-  expect weights_of(fitted.model) == List.filled(rules.size, 0)
-}
-
-// The bounds are what a rule would get if all its other votes were wrong, or all were right. So
-// they meet if it only voted on items with known answers.
-test "no guess takes back a right or a wrong vote on a known answer" (seed: u64) {
-  var rng = random.new(Int.wrap(seed))
-  var poll = fit_inputs.draw(edit rng)
-  if each(false, true) {
-    for edit item in poll.items {
-      if item.known is none { item.votes[0] = none }
-    }
-  }
-
-  for rule, accuracy in poll.fit().accuracies {
-    voted = poll.items.filter(item => item.votes[rule] is not none)
-    guessed = F64(voted.count(item => item.known is none))
-    confirmed = F64(voted.count(item => item.known == item.votes[rule]))
-    right = confirmed + 2.0 + 2.0 / F64(poll.label_count)
-    all = F64(voted.size) + 4.0
-    expect right / all - 1e-12 <= accuracy <= (right + guessed) / all + 1e-12
-  }
 }
 
 test "a fit matches the plain version to the last bit, wherever it's stopped" (seed: u64) {

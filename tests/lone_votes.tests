@@ -53,6 +53,24 @@ test "a rule's checked votes make up at least half of its record" (seed: u64) {
   expect F64(confirmed) / all <= accuracy <= F64(confirmed + checks + 4) / all
 }
 
+test "a source that nothing checks can't vouch for itself" {
+  rules = [Rule { name: "a", group: "only" }, Rule { name: "b", group: "only" }]
+  fitted = fit(2, rules, List.filled(1000, Item { votes: [1, 1] }))
+  expect fitted.is_settled and fitted.accuracies == [0.75, 0.75]
+}
+
+test "a few known answers aren't drowned out by votes that nothing checks" {
+  unchecked = List.filled(1000, Item { votes: [1, none] })
+  refuted = List.filled(12, Item { votes: [1, none], known: 0 })
+  checked = List.filled(each(0, 1, 3), Item { votes: [1, 1] })
+  expect fit(2, separate_rules(2), unchecked + refuted + checked).model.rules[0].weight == 0
+
+  // It's right on 20 of the 32 known answers.
+  confirmed = List.filled(20, Item { votes: [1, none], known: 1 })
+  fitted = fit(2, separate_rules(2), unchecked + refuted + confirmed + checked)
+  expect (fitted.accuracies[0] - 20.0 / 32.0).abs() < 0.05
+}
+
 test "a rule that votes alone on items of its own doesn't spoil the others' weights" {
   habits = List.filled(3, Habit.keyword(0, 0.4, 0.1))
     + List.filled(3, Habit.keyword(1, 0.4, 0.1))
@@ -62,25 +80,6 @@ test "a rule that votes alone on items of its own doesn't spoil the others' weig
   world.items += List.filled(1000, Item { votes: [none, none, none, none, none, none, 1] })
   expect world.fit().accuracies.map(share => share.to_fixed(2))
     == before.map(share => share.to_fixed(2))
-}
-
-// The first rule votes for label 1 on most items, whichever label they have.
-fn accuracies_beside_a_broad_rule(size: Size, seed: Int) -> List<F64> {
-  habits = [Habit.keyword(1, 0.6, 0.6)]
-    + List.filled(4, Habit.keyword(0, 0.06, 0.01))
-    + List.filled(4, Habit.keyword(1, 0.06, 0.01))
-  invent([1.0, 1.0], habits, size, seed).fit().accuracies
-}
-
-test "a broad rule that knows nothing can't make itself look perfect" {
-  expect accuracies_beside_a_broad_rule(4000, each(0..3))[0] < 0.85
-}
-
-// The narrow rules seldom meet each other, so this can't be promised.
-test "a broad rule that knows nothing usually ranks below narrow ones that do" {
-  set_time_limit(120s)
-  fits = List.filled_by(6, seed => accuracies_beside_a_broad_rule(12_000, seed))
-  expect fits.count(accuracies => accuracies[1..].all(narrow => narrow > accuracies[0])) >= 5
 }
 
 test "a source that nothing checks changes no head start, and no other rule's estimate" (

@@ -1,14 +1,12 @@
 // A fitted model has to allow for how common each label is.
 
 import random
-import roughvote { Item, Label, Model, Rule, Verdict, fit }
-import ./helpers/invented_data { Habit, World, exactly_answered, invent, points }
-import ./helpers/shorthand { is_within, separate_rules }
+import roughvote { Item, Label, Rule, fit }
+import ./helpers/invented_data { Habit, exactly, exactly_answered, invent, points }
+import ./helpers/shorthand { is_within, separate_rules, verdict_on, weights_of }
 
 const ham = 0
 const spam = 1
-
-fn verdict_on(model: Model, votes: [Label?]) -> Verdict { model.label(Item { votes }, 0) }
 
 test "rules for a rare label earn weight, though they're wrong more often than right" {
   habits = List.filled(3, Habit.keyword(spam, 0.5, 0.05)) + [Habit.keyword(ham, 0.5, 0.1)]
@@ -57,6 +55,17 @@ test "keyword rules find a rare label without any known answer" {
 test "the same rules still do well when neither label is rare" {
   outcomes = keyword_outcomes(0.5, each(0..3))
   expect 100 * outcomes.count(((truth, given)) => given == truth) >= 76 * outcomes.size
+}
+
+test "the floor under a strength sets how fast a rare label is found" {
+  world = exactly([392_000, 8000], List.filled(3, Habit.general(0.5, 0.9)))
+  fitted = world.fit()
+  expect weights_of(fitted.model) == [3170; 3] and fitted.model.head_starts() == [5617, 0]
+  expect fitted.rounds == 15 and fitted.is_settled
+
+  stopped = fit(2, world.rules, world.items, max_rounds: 3)
+  expect weights_of(stopped.model) == [759; 3] and stopped.model.head_starts() == [3608, 0]
+  expect not stopped.is_settled
 }
 
 // How many items each label has, in parts. One may be 60 times as common as another.
@@ -151,32 +160,6 @@ test "a common label's rule earns little by missing a few rare items" {
   expect 1585 < fit(2, separate_rules(2), items).model.rules[0].weight < 2500
 }
 
-fn world_without_label_2(share_of_1: F64) -> World {
-  var world = invent([1.0, share_of_1, 0.0], List.filled(4, Habit.general(0.7, 0.8)), 5000, 0)
-  world.tell(5000)
-  world
-}
-
-// Each rule picks the right label 8 times as often as either wrong one.
-test "a label that no item has costs the rules no weight" {
-  model = world_without_label_2(1.0).fit().model
-  expect model.head_starts()[2] == 0
-  expect model.rules.all(rule => 2800 < rule.weight < 3200)
-}
-
-test "if every item has the same label, rules that vote for it can still give it" {
-  world = world_without_label_2(0.0)
-  model = world.fit().model
-  expect world.items.all(item => (verdict_on(model, item.votes).label() == 0) == item.votes.has(0))
-}
-
-test "a fitted model can be saved, and made again" {
-  world = invent([9.0, 1.0, 3.0], List.filled(4, Habit.general(0.7, 0.7)), 300, 0)
-  model = world.fit().model
-  again = Model.with_head_starts(model.label_count, model.rules, model.head_starts())
-  expect world.items.all(item => again.label(item, 500) == model.label(item, 500))
-}
-
 // It spots half of the spam, and calls everything else ham. One weight can't suit both votes.
 test "a rule that's much surer of one label does better as two rules in a group" {
   rules = ["says spam", "says ham"].map(name => Rule { name, group: "filter" })
@@ -187,19 +170,6 @@ test "a rule that's much surer of one label does better as two rules in a group"
   model = fit(2, rules, items).model
   expect verdict_on(model, [spam, none]).label() == spam
   expect verdict_on(model, [none, ham]).label() == ham
-}
-
-// Among the items that have votes, ham is really about 400 ahead of spam.
-test "if every rule votes for one label, it takes known answers to show how common that is" {
-  var world = invent([9.0, 1.0], List.filled(5, Habit.keyword(spam, 0.4, 0.03)), 5000, each(0..3))
-  var errors = List<Int>()
-  for answers in [0, 30, 300, 1500] {
-    world.tell(answers)
-    starts = world.fit().model.head_starts()
-    errors.push((Int(starts[ham]) - Int(starts[spam]) - 400).abs())
-  }
-
-  expect errors[0] > 5000 and errors[1] > 5000 and errors[2] < 2000 and errors[3] < 500
 }
 
 test "a rule gets no weight if its label is even more common among the other items with votes" {

@@ -61,6 +61,10 @@ fn vote(
   }
 }
 
+pub fn between(low: F64, high: F64, edit rng: random.Rng) -> F64 {
+  low + (high - low) * rng.float()
+}
+
 // `counts` has each label's items. Within a label the rules are independent, in exactly the
 // proportions of their habits, to the nearest item.
 pub fn exactly(counts: [Int], habits: [Habit]) -> World {

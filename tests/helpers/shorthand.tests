@@ -1,6 +1,6 @@
 // Short ways for any test to write its inputs and read its results.
 
-import roughvote { Item, Label, Model, Rule, Weight }
+import roughvote { Item, Label, Model, Rule, Verdict, Weight }
 
 // Reads votes such as "1 - 2 -", where a dash is an abstention.
 pub fn item(votes: Str, known: Label? = none) -> Item {
@@ -18,6 +18,8 @@ pub fn separate_rules(count: Size) -> List<Rule> {
 }
 
 pub fn weights_of(model: Model) -> List<Weight> { model.rules.map(rule => rule.weight) }
+
+pub fn verdict_on(model: Model, votes: [Label?]) -> Verdict { model.label(Item { votes }, 0) }
 
 // Each rule's count of decisive votes.
 pub fn decisive(model: Model, items: [Item], min_margin: Size = 0) -> List<Size> {
