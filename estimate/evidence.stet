@@ -11,11 +11,14 @@ type Evidence {
   lone_worths: List<List<F64>>,
   // What each ballot counts for in the totals that all the rules share.
   item_worths: List<F64>,
+  // How often each rule voted for each label, with lone votes at their worth.
+  vote_counts: List<List<F64>>,
   poll: ProofOnly<Poll>,
 }
   claim @label_count == @poll.label_count and are_numbers_of(@group_numbers, @poll.rules)
   claim @lone_worths.size == @group_numbers.size
   claim every rule, row in @lone_worths { are_lone_worths_of(row, @poll, rule) }
+  claim are_vote_counts_of(@vote_counts, @poll)
   claim @ballots.size == @poll.items.size and @item_worths.size == @poll.items.size
   claim every index, item in @poll.items { identical(@item_worths[index], @poll.item_worth(item)) }
   claim every index, item in @poll.items {
@@ -59,27 +62,42 @@ fn Evidence.new(
     ballot_is_worth_its_item(ballots, poll, group_numbers, index)
   }
 
-  Evidence { label_count, group_numbers, ballots, lone_worths, item_worths, poll: proof_only(poll) }
+  vote_counts = vote_counts_of(ballots, lone_worths, label_count, proof_only(poll))
+  Evidence {
+    label_count,
+    group_numbers,
+    ballots,
+    lone_worths,
+    item_worths,
+    vote_counts,
+    poll: proof_only(poll),
+  }
 }
 
-// Returns how often each rule voted for each label, with lone votes at their worth.
-fn Evidence.vote_counts(self) -> List<List<F64>> {
-  claim are_vote_counts_of(result, @poll)
+fn vote_counts_of(
+  ballots: [Ballot],
+  lone_worths: [List<F64>],
+  label_count: LabelCount,
+  poll: ProofOnly<Poll>,
+) -> List<List<F64>> {
+  proved require label_count == poll.label_count and lone_worths.size == poll.rules.size
+  proved require every rule, row in lone_worths { are_lone_worths_of(row, poll, rule) }
+  proved require ballots.size == poll.items.size and every index, item in poll.items {
+    are_votes_on(ballots[index].casts, item) and ballots[index].is_lone() == poll.is_lone(item)
+  }
 
-  var counts = List.filled(@group_numbers.size, List.filled(@label_count, 0.0))
-  for index, ballot in @ballots {
-    invariant every rule, row in counts { are_votes_of(row, @poll, rule, index) }
+  claim are_vote_counts_of(result, poll)
+
+  var counts = List.filled(lone_worths.size, List.filled(label_count, 0.0))
+  for index, ballot in ballots {
+    invariant every rule, row in counts { are_votes_of(row, poll, rule, index) }
 
     for at, cast in ballot.casts {
       invariant every rule, row in counts {
-        are_votes_of(row, @poll, rule, index + Int(has_rule(ballot.casts[..at], rule)))
+        are_votes_of(row, poll, rule, index + Int(has_rule(ballot.casts[..at], rule)))
       }
 
-      counts[cast.rule][cast.label] += if ballot.is_lone() {
-        @lone_worths[cast.rule][cast.label]
-      } else {
-        1.0
-      }
+      counts[cast.rule][cast.label] += ballot.vote_worth(cast, lone_worths)
     }
   }
 

@@ -18,6 +18,11 @@ fn Ballot.vouches_for(self, cast: Cast) -> Bool {
     or @casts.any(other => other.group != cast.group and other.label == cast.label)
 }
 
+// What a vote counts for in its own rule's totals.
+fn Ballot.vote_worth(self, cast: Cast, lone_worths: [List<F64>]) -> F64 {
+  if @is_lone() { lone_worths[cast.rule][cast.label] } else { 1.0 }
+}
+
 // Returns what each rule's lone votes for each label are worth. The guess just repeats such a vote,
 // so at full worth enough of them would let a source vouch for itself. Checked votes for one label
 // say nothing of another, which may be so rare that a few votes for it would earn any weight.

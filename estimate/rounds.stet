@@ -17,7 +17,6 @@ fn Evidence.attempt(self, start: Start, max_rounds: RoundLimit) -> Estimate {
     head_starts: List.filled(@label_count, 0),
   }
 
-  vote_counts = @vote_counts()
   var rounds = 1
   loop {
     invariant 1 <= rounds <= max_rounds and belief.about(@poll) == attempt.round(rounds)
@@ -25,7 +24,7 @@ fn Evidence.attempt(self, start: Start, max_rounds: RoundLimit) -> Estimate {
     decreases max_rounds - rounds
 
     tally = @tally(belief)
-    next = tally.belief(@group_numbers, vote_counts, proof_only(belief.about(@poll)))
+    next = @next_belief(tally, proof_only(belief.about(@poll)))
     is_settled =
       are_near(next.strengths, belief.strengths) and are_near(next.head_starts, belief.head_starts)
     prove is_settled == attempt.settles_in(rounds)
@@ -34,12 +33,12 @@ fn Evidence.attempt(self, start: Start, max_rounds: RoundLimit) -> Estimate {
       odds = odds_of(tally.item_counts)
       prove identical(tally.item_counts, attempt.round(rounds).item_counts())
       prove every rule, record in records { identical(record, attempt.record_after(rounds, rule)) }
-      weights = weights_of(records, vote_counts, odds)
+      weights = @weights(records, odds)
       prove every rule, weight in weights { weight == attempt.weights_after(rounds)[rule] }
       return Estimate {
         weights,
         head_starts: above_the_least(next.head_starts),
-        is_borne_out: two_groups_stand_out(@group_numbers, records, vote_counts, odds),
+        is_borne_out: two_groups_stand_out(@group_numbers, records, @vote_counts, odds),
         records,
         rounds,
         is_settled,

@@ -2,30 +2,24 @@
 
 part of estimate
 
-fn Tally.belief(
-  self,
-  group_numbers: [Size],
-  vote_counts: [List<F64>],
-  round: ProofOnly<Round>,
-) -> Belief {
-  proved require @is_of(round, round.poll.items.size)
-  proved require are_numbers_of(group_numbers, round.poll.rules)
-  proved require are_vote_counts_of(vote_counts, round.poll)
+fn Evidence.next_belief(self, tally: Tally, round: ProofOnly<Round>) -> Belief {
+  proved require round.poll == @poll and tally.is_of(round, @poll.items.size)
 
-  claim result.about(round.poll) == round.next()
+  claim result.about(@poll) == round.next()
 
-  prove every rule, group in group_numbers {
-    identical(@records[rule], round.records(rule)) and identical(@others(group), round.others(rule))
+  prove every rule, group in @group_numbers {
+    identical(tally.records[rule], round.records(rule))
+      and identical(tally.others(group), round.others(rule))
   } by {
-    tally_has_the_rules_totals(self, round, rule, group)
+    tally_has_the_rules_totals(tally, round, rule, group)
   }
 
   Belief {
     strengths: List.filled_by(
-      group_numbers.size,
-      rule => @strength(rule, group_numbers[rule], vote_counts[rule]),
+      @group_numbers.size,
+      rule => tally.strength(rule, @group_numbers[rule], @vote_counts[rule]),
     ),
-    head_starts: @item_counts.map(count => weight_of(1.0 + count)),
+    head_starts: tally.item_counts.map(count => weight_of(1.0 + count)),
   }
 }
 

@@ -72,7 +72,7 @@ fn Tally.add(
       lone_worths,
     )
 
-    worth = if ballot.is_lone() { lone_worths[cast.rule][cast.label] } else { 1.0 }
+    worth = ballot.vote_worth(cast, lone_worths)
     @records[cast.rule][label].add(cast.label == label, share * worth)
   }
 

@@ -21,17 +21,17 @@ fn odds_of(counts: [F64]) -> List<F64> {
 }
 
 // Returns how far each rule's vote moves the odds of the label that it's for.
-fn weights_of(records: [Record], vote_counts: [List<F64>], odds: [F64]) -> List<Weight> {
-  proved require odds.size >= 2 and every row in vote_counts { row.size == odds.size }
+fn Evidence.weights(self, records: [Record], odds: [F64]) -> List<Weight> {
+  proved require records.size == @group_numbers.size and odds.size == @label_count
 
   claim result.size == records.size
   claim every rule, weight in result {
-    weight == weight_for(records[rule].wrong, vote_counts[rule], odds)
+    weight == weight_for(records[rule].wrong, @vote_counts[rule], odds)
   }
 
   List.filled_by(
     records.size,
-    rule => matching_weight(records[rule].wrong, vote_counts[rule], odds),
+    rule => matching_weight(records[rule].wrong, @vote_counts[rule], odds),
   )
 }
 

@@ -9,12 +9,15 @@ pub spec fn are_numbers_of(numbers: [Size], rules: [Rule]) -> Bool {
 }
 
 // There's one cast for each vote, and no other.
-spec fn are_casts_of(casts: [Cast], item: Item, group_numbers: [Size]) -> Bool {
-  (every cast in casts {
-    item.vote_of(cast.rule) == cast.label and group_numbers.get(cast.rule) == cast.group
-  })
+spec fn are_votes_on(casts: [Cast], item: Item) -> Bool {
+  (every cast in casts { item.vote_of(cast.rule) == cast.label })
     and (every rule, vote in item.votes { vote is none or has_rule(casts, rule) })
     and are_distinct(casts)
+}
+
+// Each of them also has its rule's group.
+spec fn are_casts_of(casts: [Cast], item: Item, group_numbers: [Size]) -> Bool {
+  are_votes_on(casts, item) and every cast in casts { group_numbers.get(cast.rule) == cast.group }
 }
 
 spec fn has_rule(casts: [Cast], rule: Int) -> Bool {
