@@ -23,6 +23,9 @@ fn Ballot.vote_worth(self, cast: Cast, lone_worths: [List<F64>]) -> F64 {
   if @is_lone() { lone_worths[cast.rule][cast.label] } else { 1.0 }
 }
 
+// Counts one rule's votes for one label.
+data RuleVotes { lone: Int = 0, vouching: Int = 0 }
+
 // Returns what each rule's lone votes for each label are worth. The guess just repeats such a vote,
 // so at full worth enough of them would let a source vouch for itself. Checked votes for one label
 // say nothing of another, which may be so rare that a few votes for it would earn any weight.
@@ -38,59 +41,65 @@ fn lone_worths_of(ballots: [Ballot], rule_count: Size, label_count: LabelCount) 
     }
   }
 
-  var counts = List.filled(rule_count, List.filled(label_count, Checks {}))
+  var counts = List.filled(rule_count, List.filled(label_count, RuleVotes {}))
   for index, ballot in ballots {
     for at, cast in ballot.casts {
       invariant every rule, row in counts {
         row.size == label_count
-          and are_checks_of(row, ballots[..index + Int(has_rule(ballot.casts[..at], rule))], rule)
+          and are_rule_votes_of(
+            row,
+            ballots[..index + Int(has_rule(ballot.casts[..at], rule))],
+            rule,
+          )
       }
 
       if ballot.is_lone() { counts[cast.rule][cast.label].lone += 1 }
-      if ballot.vouches_for(cast) { counts[cast.rule][cast.label].checked += 1 }
+      if ballot.vouches_for(cast) { counts[cast.rule][cast.label].vouching += 1 }
     }
   }
 
-  counts.map(row => row.map(checks => checks.lone_worth()))
+  counts.map(row => row.map(votes => capped_worth(votes.lone, votes.vouching)))
 }
 
-// Returns what each group's lone items are worth, by its number.
+// Counts the items that one group voted on.
+data GroupItems { lone: Int = 0, checked: Int = 0 }
+
+// Returns what each group's lone items are worth, by its number. Together they count for no more
+// than its checked ones.
 fn group_worths_of(ballots: [Ballot], group_count: Size) -> List<F64> {
   proved require every ballot in ballots { is_rising(ballot.groups) }
 
   claim result.size == group_count
   claim every group, worth in result { identical(worth, lone_worth_among(ballots, group)) }
 
-  var counts = List.filled(group_count, Checks {})
+  var counts = List.filled(group_count, GroupItems {})
   for index, ballot in ballots {
-    invariant every group, checks in counts {
-      checks.lone
+    invariant every group, items in counts {
+      items.lone
           == ballots[..index].count(done => done.is_lone() and has_number(done.groups, group))
-        and checks.checked
+        and items.checked
           == ballots[..index].count(done => done.is_checked() and has_number(done.groups, group))
     }
 
     if ballot.known is not none { continue }
     spec earlier = counts
     for at, group in ballot.groups {
-      invariant every other, checks in counts {
+      invariant every other, items in counts {
         is_done = has_number(ballot.groups[..at], other)
-        checks.lone == earlier[other].lone + Int(is_done and ballot.is_lone())
-          and checks.checked == earlier[other].checked + Int(is_done and ballot.is_checked())
+        items.lone == earlier[other].lone + Int(is_done and ballot.is_lone())
+          and items.checked == earlier[other].checked + Int(is_done and ballot.is_checked())
       }
 
       if ballot.is_lone() { counts[group].lone += 1 } else { counts[group].checked += 1 }
     }
   }
 
-  counts.map(checks => checks.lone_worth())
+  counts.map(items => capped_worth(items.lone, items.checked))
 }
 
-data Checks { lone: Int = 0, checked: Int = 0 }
+// How much is left of each of `count` things, if together they may count for only `limit`.
+fn capped_worth(count: Int, limit: Int) -> F64 {
+  claim identical(result, fraction_kept(count, limit))
 
-// Together, the lone votes count for no more than the checked ones.
-fn Checks.lone_worth(self) -> F64 {
-  claim identical(result, fraction_kept(@lone, @checked))
-
-  if @lone <= @checked { 1.0 } else { F64(@checked) / F64(@lone) }
+  if count <= limit { 1.0 } else { F64(limit) / F64(count) }
 }

@@ -260,10 +260,10 @@ spec fn vouching_votes(ballots: [Ballot], rule: Int, label: Int) -> Int {
   ballots.count(ballot => ballot.has_vouching_vote(rule, label))
 }
 
-spec fn are_checks_of(row: [Checks], ballots: [Ballot], rule: Int) -> Bool {
-  every label, checks in row {
-    checks.lone == lone_votes(ballots, rule, label)
-      and checks.checked == vouching_votes(ballots, rule, label)
+spec fn are_rule_votes_of(row: [RuleVotes], ballots: [Ballot], rule: Int) -> Bool {
+  every label, votes in row {
+    votes.lone == lone_votes(ballots, rule, label)
+      and votes.vouching == vouching_votes(ballots, rule, label)
   }
 }
 
