@@ -23,11 +23,10 @@ pub data Estimate {
   records: List<Record>,
   weights: List<Weight>,
   head_starts: List<Weight>,
+  // Each label's odds before any vote, which the weights were measured against.
+  odds: List<F64>,
   rounds: RoundLimit,
   is_settled: Bool,
-  // At least two groups have a rule that's clearly better or worse than chance. With just one, the
-  // guesses only repeat that group's votes, and whatever the others agree on is left unexplained.
-  is_borne_out: Bool,
 }
 
 // The rules are only for the claims, which go by the groups' names and not their numbers.
@@ -44,13 +43,5 @@ internal fn run(
 
   claim result.is_of(Poll.of(label_count, rules, items).kept_attempt(max_rounds), max_rounds)
 
-  // Starting from the known answers lets a dozen overrule a majority that's wrong. But they may be
-  // corrections, which make every good rule look bad, so the votes have to bear the result out.
-  evidence = Evidence.new(label_count, rules, group_numbers, items)
-  if evidence.has_answers_to_start_from() {
-    found = evidence.attempt(:answers, max_rounds)
-    if found.is_borne_out { return found }
-  }
-
-  evidence.attempt(:equals, max_rounds)
+  Evidence.new(label_count, rules, group_numbers, items).kept_attempt(max_rounds)
 }

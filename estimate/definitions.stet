@@ -369,9 +369,13 @@ spec fn smallest(starts: [Weight]) -> Int {
 }
 
 pub spec fn Attempt.weights_after(self, rounds: Int) -> List<Weight> {
-  odds = odds_for(@round(rounds).item_counts())
+  odds = @odds_after(rounds)
   range_list(0, @poll.rules.size)
     .map(rule => weight_for(@record_after(rounds, rule).wrong, @poll.vote_counts(rule), odds))
+}
+
+spec fn Attempt.odds_after(self, rounds: Int) -> List<F64> {
+  odds_for(@round(rounds).item_counts())
 }
 
 spec fn Round.item_counts(self) -> List<F64> {
@@ -456,7 +460,7 @@ spec fn is_beyond_chance(wrong: F64, votes: [F64], odds: [F64]) -> Bool {
 }
 
 spec fn Attempt.stands_out_after(self, rounds: Int, rule: Int) -> Bool {
-  odds = odds_for(@round(rounds).item_counts())
+  odds = @odds_after(rounds)
   is_beyond_chance(@record_after(rounds, rule).wrong, @poll.vote_counts(rule), odds)
 }
 

@@ -5,19 +5,10 @@ part of estimate
 fn Evidence.attempt(self, start: Start, max_rounds: RoundLimit) -> Estimate {
   spec attempt = Attempt { poll: @poll, start }
   claim result.is_of(attempt, max_rounds)
-  claim result.is_borne_out == attempt.is_borne_out_after(attempt.last_round(1, max_rounds))
+  claim result.rounds == attempt.last_round(1, max_rounds)
+  claim identical(result.odds, attempt.odds_after(result.rounds))
 
-  first_records = match start {
-    :answers => @known_records()
-    :equals => List.filled(@group_numbers.size, Record {})
-  }
-
-  var belief = Belief {
-    strengths: first_records.map(record => record.weight(@label_count)),
-    head_starts: List.filled(@label_count, 0),
-  }
-
-  var rounds = 1
+  var belief = @first_belief(start), rounds = 1
   loop {
     invariant 1 <= rounds <= max_rounds and belief.about(@poll) == attempt.round(rounds)
     invariant attempt.last_round(rounds, max_rounds) == attempt.last_round(1, max_rounds)
@@ -38,7 +29,7 @@ fn Evidence.attempt(self, start: Start, max_rounds: RoundLimit) -> Estimate {
       return Estimate {
         weights,
         head_starts: above_the_least(next.head_starts),
-        is_borne_out: two_groups_stand_out(@group_numbers, records, @vote_counts, odds),
+        odds,
         records,
         rounds,
         is_settled,

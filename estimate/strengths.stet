@@ -2,6 +2,10 @@
 
 part of estimate
 
+// A tenth is taken off the odds behind a rule's least strength, so that it's the weight that
+// decides where the rounds end.
+const least_strength_factor = 0.9
+
 fn Evidence.next_belief(self, tally: Tally, round: ProofOnly<Round>) -> Belief {
   proved require round.poll == @poll and tally.is_of(round, @poll.items.size)
 
@@ -52,9 +56,7 @@ fn least_strength(records: [Record], vote_counts: [F64], label_count: LabelCount
   all = combined(records)
   imaginary = Record {}.smoothed(label_count).wrong
   mean_rate = (false_alarm_rates(records, vote_counts) + imaginary) / (all.wrong + imaginary)
-
-  // A tenth is taken off, so that it's the weight that decides where the rounds end.
-  weight_of(0.9 * all.accuracy(label_count) / mean_rate)
+  weight_of(least_strength_factor * all.accuracy(label_count) / mean_rate)
 }
 
 // Adds up how often a rule votes for each label on the other labels' items. Each rate counts once
