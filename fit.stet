@@ -48,7 +48,7 @@ pub fn fit(
     result.accuracies.size == rules.size and every at, rule in result.model.rules {
       record = attempt.record_after(result.rounds, at)
       rule.weight == attempt.weights_after(result.rounds)[at]
-        and identical(result.accuracies[at], record.share_right(label_count))
+        and identical(result.accuracies[at], record.accuracy_spec(label_count))
     }
   }
 

@@ -123,7 +123,7 @@ pub proof fn no_vote_overrules_a_known_answer(
 
   spec record = estimate.marked_record(items, rule, label_count)
   claim if fit(label_count, rules, items, max_rounds) returns fitted {
-    identical(fitted.accuracies[rule], record.share_right(label_count))
+    identical(fitted.accuracies[rule], record.accuracy_spec(label_count))
   }
 
   if fit(label_count, rules, items, max_rounds) returns fitted {

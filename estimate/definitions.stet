@@ -1,5 +1,9 @@
 // What the claims mean by an estimate, in terms of the items and the groups' names. None of this is
-// compiled, and it calls none of the code that it judges.
+// compiled, and it calls none of the code that it judges. So it repeats the method's numbers too.
+//
+// `f_spec` defines the code's `f`. The methods of `Poll`, `Round` and `Attempt` are named for what
+// they define: `Poll.lone_worth` is an entry of `Evidence.lone_worths`, `Round.turnout` is one of
+// `Tally.turnout`, and `Attempt.weights_after` is `Estimate.weights` after so many rounds.
 
 part of estimate
 
@@ -58,7 +62,7 @@ spec fn Round.scores(self, item: Item) -> List<Int> {
 }
 
 // Each 1000 of score doubles a label's odds.
-spec fn chances_of(scores: [Int]) -> List<F64> {
+spec fn probabilities_spec(scores: [Int]) -> List<F64> {
   opaque
 
   claim result.size == scores.size
@@ -78,14 +82,14 @@ spec fn greatest(scores: [Int]) -> Int {
 }
 
 // How far an item counts as having a label. A known answer leaves nothing to the votes.
-spec fn Round.share(self, item: Item, label: Int) -> F64 {
+spec fn Round.guess(self, item: Item, label: Int) -> F64 {
   opaque
 
   if item.known is some(answer) {
     return if label == answer { 1.0 } else { 0.0 }
   }
 
-  chances_of(@scores(item)).get(label) else 0.0
+  probabilities_spec(@scores(item)).get(label) else 0.0
 }
 
 // An item with no known answer is lone if just one group voted on it, and checked if more did.
@@ -115,7 +119,7 @@ spec fn Poll.is_vouching_vote(self, item: Item, rule: Int, label: Int) -> Bool {
 spec fn Poll.lone_worth(self, rule: Int, label: Int) -> F64 {
   opaque
 
-  fraction_kept(
+  capped_worth_spec(
     @items.count(item => @is_lone_vote(item, rule, label)),
     @items.count(item => @is_vouching_vote(item, rule, label)),
   )
@@ -131,14 +135,14 @@ spec fn Poll.item_worth(self, item: Item) -> F64 {
   opaque
 
   if not @is_lone(item) { return 1.0 }
-  fraction_kept(
+  capped_worth_spec(
     @items.count(other => @is_lone(other) and @share_a_group(item, other)),
     @items.count(other => @is_checked(other) and @share_a_group(item, other)),
   )
 }
 
 // How much is left of each of `count` things, if together they may count for only `limit`.
-spec fn fraction_kept(count: Int, limit: Int) -> F64 {
+spec fn capped_worth_spec(count: Int, limit: Int) -> F64 {
   if count > limit { float(limit) / float(count) } else { 1.0 }
 }
 
@@ -163,12 +167,12 @@ spec fn Round.record(self, rule: Int, label: Int, count: Int) -> Record {
   earlier = @record(rule, label, count - 1)
   vote = item.vote_of(rule) else return earlier
   worth = if @poll.is_lone(item) { @poll.lone_worth(rule, vote) } else { 1.0 }
-  earlier.with_vote(vote == label, @share(item, label) * worth)
+  earlier.with_vote(vote == label, @guess(item, label) * worth)
 }
 
 // What one group's vote on an item adds to a label's turnout.
 spec fn Round.presence(self, item: Item, label: Int) -> F64 {
-  @share(item, label) * @poll.item_worth(item).sqrt()
+  @guess(item, label) * @poll.item_worth(item).sqrt()
 }
 
 // How often a rule's own group voted on a label's items.
@@ -190,7 +194,7 @@ spec fn Round.turnout(self, label: Int, count: Int) -> F64 {
 spec fn Round.item_count(self, label: Int, count: Int) -> F64 {
   if count <= 0 or count > @poll.items.size { return 0.0 }
   item = @poll.items[count - 1]
-  @item_count(label, count - 1) + @share(item, label) * @poll.item_worth(item)
+  @item_count(label, count - 1) + @guess(item, label) * @poll.item_worth(item)
 }
 
 // A rule's record for each label, on all the items.
@@ -205,30 +209,33 @@ spec fn Round.others(self, rule: Int) -> List<F64> {
     .map(label => @turnout(label, all) - @own_turnout(rule, label, all))
 }
 
-spec fn strength_for(records: [Record], votes: [F64], others: [F64]) -> Weight {
+spec fn strength_spec(records: [Record], votes: [F64], others: [F64]) -> Weight {
   opaque
 
   // Proving this also shows that the function always has a value, which a `map` of it needs.
   claim result >= 0
 
-  max(weight_for(added_up(records).wrong, votes, odds_for(others)), floor_for(records, votes))
+  max(
+    matching_weight_spec(combined_spec(records).wrong, votes, odds_of_spec(others)),
+    least_strength_spec(records, votes),
+  )
 }
 
 // Nine tenths of a rule's accuracy, over its mean rate of false alarms. An imaginary one's is 1.
-spec fn floor_for(records: [Record], votes: [F64]) -> Weight {
+spec fn least_strength_spec(records: [Record], votes: [F64]) -> Weight {
   opaque
 
-  all = added_up(records)
-  imaginary = Record {}.with_imaginary_votes(records.size).wrong
-  mean = (false_alarms(records, votes) + imaginary) / (all.wrong + imaginary)
-  points_for(0.9 * all.share_right(records.size) / mean)
+  all = combined_spec(records)
+  imaginary = Record {}.smoothed_spec(records.size).wrong
+  mean = (false_alarm_rates_spec(records, votes) + imaginary) / (all.wrong + imaginary)
+  points_for_spec(0.9 * all.accuracy_spec(records.size) / mean)
 }
 
 // Adds up the wrong votes for each label, times their share of the votes on other labels' items.
-spec fn false_alarms(records: [Record], votes: [F64]) -> F64 {
+spec fn false_alarm_rates_spec(records: [Record], votes: [F64]) -> F64 {
   opaque
 
-  all = added_up(records)
+  all = combined_spec(records)
   range_list(0, records.size)
     .map(label => {
       own = records[label]
@@ -238,32 +245,32 @@ spec fn false_alarms(records: [Record], votes: [F64]) -> F64 {
     .sum()
 }
 
-spec fn added_up(records: [Record]) -> Record {
+spec fn combined_spec(records: [Record]) -> Record {
   opaque
 
   Record { right: records.sum(record => record.right), wrong: records.sum(record => record.wrong) }
 }
 
-spec fn Record.with_imaginary_votes(self, label_count: Int) -> Record {
+spec fn Record.smoothed_spec(self, label_count: Int) -> Record {
   halfway = (1.0 + 1.0 / float(label_count)) / 2.0
   @with_vote(true, 4.0 * halfway).with_vote(false, 4.0 * (1.0 - halfway))
 }
 
-pub spec fn Record.share_right(self, label_count: Int) -> F64 {
+pub spec fn Record.accuracy_spec(self, label_count: Int) -> F64 {
   opaque
 
-  all = @with_imaginary_votes(label_count)
+  all = @smoothed_spec(label_count)
   all.right / (all.right + all.wrong)
 }
 
-spec fn Record.points(self, label_count: Int) -> Weight {
+spec fn Record.accuracy_points_spec(self, label_count: Int) -> Weight {
   opaque
 
-  all = @with_imaginary_votes(label_count)
-  points_for(all.right * float(label_count - 1) / all.wrong)
+  all = @smoothed_spec(label_count)
+  points_for_spec(all.right * float(label_count - 1) / all.wrong)
 }
 
-spec fn points_for(odds: F64) -> Weight {
+spec fn points_for_spec(odds: F64) -> Weight {
   opaque
 
   // Proving this also shows that the function always has a value, which a `map` of it needs.
@@ -293,7 +300,7 @@ spec fn Attempt.first_round(self) -> Round {
   Round {
     poll: @poll,
     strengths: range_list(0, @poll.rules.size)
-      .map(rule => @poll.known_record(rule, heeded).points(@poll.label_count)),
+      .map(rule => @poll.known_record(rule, heeded).accuracy_points_spec(@poll.label_count)),
     head_starts: range_list(0, @poll.label_count).map(_ => Weight(0)),
   }
 }
@@ -302,10 +309,10 @@ spec fn Round.next(self) -> Round {
   Round {
     poll: @poll,
     strengths: range_list(0, @poll.rules.size).map(rule => {
-      strength_for(@records(rule), @poll.vote_counts(rule), @others(rule))
+      strength_spec(@records(rule), @poll.vote_counts(rule), @others(rule))
     }),
     head_starts: range_list(0, @poll.label_count)
-      .map(label => { points_for(1.0 + @item_count(label, @poll.items.size)) }),
+      .map(label => { points_for_spec(1.0 + @item_count(label, @poll.items.size)) }),
   }
 }
 
@@ -323,11 +330,11 @@ spec fn Attempt.settles_in(self, number: Int) -> Bool {
 
   before = @round(number)
   after = @round(number + 1)
-  are_within_one(after.strengths, before.strengths)
-    and are_within_one(after.head_starts, before.head_starts)
+  are_within_one_spec(after.strengths, before.strengths)
+    and are_within_one_spec(after.head_starts, before.head_starts)
 }
 
-spec fn are_within_one(a: [Weight], b: [Weight]) -> Bool {
+spec fn are_within_one_spec(a: [Weight], b: [Weight]) -> Bool {
   a.size == b.size and every at in 0..a.size { b[at] - 1 <= a[at] <= b[at] + 1 }
 }
 
@@ -348,15 +355,15 @@ spec fn Attempt.last_round(self, number: Int, max_rounds: Int) -> Int {
 }
 
 pub spec fn Attempt.record_after(self, rounds: Int, rule: Int) -> Record {
-  added_up(@round(rounds).records(rule))
+  combined_spec(@round(rounds).records(rule))
 }
 
 // A model's head starts are those that the next round would have, less the smallest.
 pub spec fn Attempt.head_starts_after(self, rounds: Int) -> List<Weight> {
-  lowered(@round(rounds + 1).head_starts)
+  above_the_least_spec(@round(rounds + 1).head_starts)
 }
 
-spec fn lowered(starts: [Weight]) -> List<Weight> {
+spec fn above_the_least_spec(starts: [Weight]) -> List<Weight> {
   starts.map(start => Weight.of(start - smallest(starts)) else 0)
 }
 
@@ -370,12 +377,13 @@ spec fn smallest(starts: [Weight]) -> Int {
 
 pub spec fn Attempt.weights_after(self, rounds: Int) -> List<Weight> {
   odds = @odds_after(rounds)
-  range_list(0, @poll.rules.size)
-    .map(rule => weight_for(@record_after(rounds, rule).wrong, @poll.vote_counts(rule), odds))
+  range_list(0, @poll.rules.size).map(
+    rule => matching_weight_spec(@record_after(rounds, rule).wrong, @poll.vote_counts(rule), odds)
+  )
 }
 
 spec fn Attempt.odds_after(self, rounds: Int) -> List<F64> {
-  odds_for(@round(rounds).item_counts())
+  odds_of_spec(@round(rounds).item_counts())
 }
 
 spec fn Round.item_counts(self) -> List<F64> {
@@ -383,7 +391,7 @@ spec fn Round.item_counts(self) -> List<F64> {
 }
 
 // Each label's odds against all the others, if each has one more item.
-spec fn odds_for(item_counts: [F64]) -> List<F64> {
+spec fn odds_of_spec(item_counts: [F64]) -> List<F64> {
   opaque
 
   claim result.size == item_counts.size
@@ -406,7 +414,7 @@ spec fn Poll.vote_counts(self, rule: Int) -> List<F64> {
 }
 
 // How many of the votes would be wrong, if each multiplied its label's odds by the factor.
-spec fn misses(votes: [F64], odds: [F64], factor: F64) -> F64 {
+spec fn expected_wrong_spec(votes: [F64], odds: [F64], factor: F64) -> F64 {
   opaque
 
   range_list(0, odds.size)
@@ -414,26 +422,26 @@ spec fn misses(votes: [F64], odds: [F64], factor: F64) -> F64 {
     .sum()
 }
 
-// The weight at which the votes would have as many misses as they did, with the imaginary ones.
-spec fn weight_for(wrong: F64, votes: [F64], odds: [F64]) -> Weight {
+// The weight at which the votes would be wrong as often as they were, with the imaginary ones.
+spec fn matching_weight_spec(wrong: F64, votes: [F64], odds: [F64]) -> Weight {
   opaque
 
   // Proving this also shows that the function always has a value, which a `map` of it needs.
   claim result >= 0
 
-  usual = misses(votes, odds, float(odds.size + 1))
-  if usual == 0.0 { return Record {}.points(odds.size) }
-  imaginary = Record {}.with_imaginary_votes(odds.size).wrong
+  usual = expected_wrong_spec(votes, odds, float(odds.size + 1))
+  if usual == 0.0 { return Record {}.accuracy_points_spec(odds.size) }
+  imaginary = Record {}.smoothed_spec(odds.size).wrong
   halving(votes, odds, (wrong + imaginary) * usual / (usual + imaginary), 0, Weight.max_value())
 }
 
-// Halves the range until it holds just the last weight that has enough misses, or else `low`.
+// Halves the range until it holds just the last weight with enough wrong votes, or else `low`.
 spec fn halving(votes: [F64], odds: [F64], enough: F64, low: Weight, high: Weight) -> Weight {
   decreases high - low
 
   if low >= high { return low }
   middle = high - (high - low) / 2
-  if misses(votes, odds, ((F64(middle) - 0.5) / 1000.0).exp2()) >= enough {
+  if expected_wrong_spec(votes, odds, ((F64(middle) - 0.5) / 1000.0).exp2()) >= enough {
     halving(votes, odds, enough, middle, high)
   } else {
     halving(votes, odds, enough, low, middle - 1)
@@ -441,7 +449,7 @@ spec fn halving(votes: [F64], odds: [F64], enough: F64, low: Weight, high: Weigh
 }
 
 // The variance of how many of the votes would be wrong if they said nothing.
-spec fn blind_variance(votes: [F64], odds: [F64]) -> F64 {
+spec fn variance_by_chance_spec(votes: [F64], odds: [F64]) -> F64 {
   opaque
 
   range_list(0, odds.size)
@@ -451,17 +459,18 @@ spec fn blind_variance(votes: [F64], odds: [F64]) -> F64 {
     .sum()
 }
 
-// The misses are 2.5 standard deviations outside those of votes that multiply the odds by 1 to 2.
-spec fn is_beyond_chance(wrong: F64, votes: [F64], odds: [F64]) -> Bool {
+// `wrong` is 2.5 standard deviations outside what's expected if votes multiply the odds by 1 to 2.
+spec fn stands_out_spec(wrong: F64, votes: [F64], odds: [F64]) -> Bool {
   opaque
 
-  slack = 2.5 * blind_variance(votes, odds).sqrt()
-  wrong > misses(votes, odds, 1.0) + slack or wrong < misses(votes, odds, 2.0) - slack
+  slack = 2.5 * variance_by_chance_spec(votes, odds).sqrt()
+  wrong > expected_wrong_spec(votes, odds, 1.0) + slack
+    or wrong < expected_wrong_spec(votes, odds, 2.0) - slack
 }
 
 spec fn Attempt.stands_out_after(self, rounds: Int, rule: Int) -> Bool {
   odds = @odds_after(rounds)
-  is_beyond_chance(@record_after(rounds, rule).wrong, @poll.vote_counts(rule), odds)
+  stands_out_spec(@record_after(rounds, rule).wrong, @poll.vote_counts(rule), odds)
 }
 
 spec fn Attempt.is_borne_out_after(self, rounds: Int) -> Bool {

@@ -15,7 +15,7 @@ fn Ballot.guess(self, belief: Belief, label_count: LabelCount) -> List<F64> {
     }
   }
 
-  claim if @known is none { identical(result, chances_of(@scores(belief))) }
+  claim if @known is none { identical(result, probabilities_spec(@scores(belief))) }
 
   if @known is some(answer) {
     return List.filled_by(label_count, label => if label == answer { 1.0 } else { 0.0 })
@@ -43,7 +43,7 @@ fn Ballot.guess(self, belief: Belief, label_count: LabelCount) -> List<F64> {
 }
 
 fn probabilities(scores: [Int]) -> List<F64> {
-  claim identical(result, chances_of(scores))
+  claim identical(result, probabilities_spec(scores))
 
   // Odds are taken against the best score, so that they can't overflow.
   best = scores.max() else panic("there are at least two labels")

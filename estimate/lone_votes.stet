@@ -36,7 +36,7 @@ fn lone_worths_of(ballots: [Ballot], rule_count: Size, label_count: LabelCount) 
     row.size == label_count and every label, worth in row {
       identical(
         worth,
-        fraction_kept(lone_votes(ballots, rule, label), vouching_votes(ballots, rule, label)),
+        capped_worth_spec(lone_votes(ballots, rule, label), vouching_votes(ballots, rule, label)),
       )
     }
   }
@@ -99,7 +99,7 @@ fn group_worths_of(ballots: [Ballot], group_count: Size) -> List<F64> {
 
 // How much is left of each of `count` things, if together they may count for only `limit`.
 fn capped_worth(count: Int, limit: Int) -> F64 {
-  claim identical(result, fraction_kept(count, limit))
+  claim identical(result, capped_worth_spec(count, limit))
 
   if count <= limit { 1.0 } else { F64(limit) / F64(count) }
 }

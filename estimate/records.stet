@@ -9,7 +9,7 @@ const imaginary_votes = 4.0
 // How many of a rule's votes were right and wrong. A vote on a guessed item is partly each.
 pub data Record { right: F64 = 0.0, wrong: F64 = 0.0 }
 
-fn Record.add(edit self, is_right: Bool, amount: F64) {
+fn Record.add_vote(edit self, is_right: Bool, amount: F64) {
   if is_right { @right += amount } else { @wrong += amount }
 }
 
@@ -24,23 +24,23 @@ fn Record.smoothed(self, label_count: LabelCount) -> Record {
 }
 
 pub fn Record.accuracy(self, label_count: LabelCount) -> F64 {
-  claim identical(result, @share_right(label_count))
+  claim identical(result, @accuracy_spec(label_count))
 
   record = @smoothed(label_count)
   record.right / (record.right + record.wrong)
 }
 
-// The logarithm of the odds that the rule's vote is right, against any one other label. That's its
-// weight if the labels are equally common.
-fn Record.weight(self, label_count: LabelCount) -> Weight {
-  claim result == @points(label_count)
+// The logarithm of the odds that the rule's vote is right, against any one other label. A rule only
+// gets this as its weight if the labels are equally common, or if none of its votes count.
+fn Record.accuracy_points(self, label_count: LabelCount) -> Weight {
+  claim result == @accuracy_points_spec(label_count)
 
   record = @smoothed(label_count)
-  weight_of(record.right * F64(label_count - 1) / record.wrong)
+  points_for(record.right * F64(label_count - 1) / record.wrong)
 }
 
 fn combined(records: [Record]) -> Record {
-  claim identical(result, added_up(records))
+  claim identical(result, combined_spec(records))
 
   Record { right: records.sum(record => record.right), wrong: records.sum(record => record.wrong) }
 }

@@ -16,8 +16,8 @@ fn Evidence.attempt(self, start: Start, max_rounds: RoundLimit) -> Estimate {
 
     tally = @tally(belief)
     next = @next_belief(tally, proof_only(belief.about(@poll)))
-    is_settled =
-      are_near(next.strengths, belief.strengths) and are_near(next.head_starts, belief.head_starts)
+    is_settled = are_within_one(next.strengths, belief.strengths)
+      and are_within_one(next.head_starts, belief.head_starts)
     prove is_settled == attempt.settles_in(rounds)
     if is_settled or rounds >= max_rounds {
       records = tally.records.map(combined)
@@ -42,10 +42,10 @@ fn Evidence.attempt(self, start: Start, max_rounds: RoundLimit) -> Estimate {
 }
 
 // Rounding can keep a number flipping between two neighbors, so those count as settled.
-fn are_near(next: [Weight], last: [Weight]) -> Bool {
+fn are_within_one(next: [Weight], last: [Weight]) -> Bool {
   proved require next.size == last.size
 
-  claim result == are_within_one(next, last)
+  claim result == are_within_one_spec(next, last)
 
   for at, weight in next {
     if (Int(weight) - Int(last[at])).abs() > 1 { return false }
@@ -55,7 +55,7 @@ fn are_near(next: [Weight], last: [Weight]) -> Bool {
 }
 
 fn above_the_least(head_starts: [Weight]) -> List<Weight> {
-  claim result == lowered(head_starts)
+  claim result == above_the_least_spec(head_starts)
 
   least = head_starts.min() else panic("there are at least two labels")
   head_starts.map(start => start - least)

@@ -53,15 +53,15 @@ fn Evidence.is_borne_out(self, records: [Record], odds: [F64]) -> Bool {
   claim result == any a, a_group in @group_numbers {
     any b, b_group in @group_numbers {
       a_group != b_group
-        and is_beyond_chance(records[a].wrong, @vote_counts[a], odds)
-        and is_beyond_chance(records[b].wrong, @vote_counts[b], odds)
+        and stands_out_spec(records[a].wrong, @vote_counts[a], odds)
+        and stands_out_spec(records[b].wrong, @vote_counts[b], odds)
     }
   }
 
   var found: Size? = none
   for rule, group in @group_numbers {
     invariant every done in 0..rule {
-      if is_beyond_chance(records[done].wrong, @vote_counts[done], odds) {
+      if stands_out_spec(records[done].wrong, @vote_counts[done], odds) {
         found == @group_numbers[done]
       }
     }
@@ -78,7 +78,7 @@ fn Evidence.is_borne_out(self, records: [Record], odds: [F64]) -> Bool {
 fn stands_out(wrong: F64, vote_counts: [F64], odds: [F64]) -> Bool {
   proved require vote_counts.size == odds.size
 
-  claim result == is_beyond_chance(wrong, vote_counts, odds)
+  claim result == stands_out_spec(wrong, vote_counts, odds)
 
   luck = deviations_of_luck * variance_by_chance(vote_counts, odds).sqrt()
   wrong > expected_wrong(vote_counts, odds, 1.0) + luck
@@ -89,7 +89,7 @@ fn stands_out(wrong: F64, vote_counts: [F64], odds: [F64]) -> Bool {
 fn variance_by_chance(vote_counts: [F64], odds: [F64]) -> F64 {
   proved require vote_counts.size == odds.size
 
-  claim identical(result, blind_variance(vote_counts, odds))
+  claim identical(result, variance_by_chance_spec(vote_counts, odds))
 
   variances = List.filled_by(odds.size, label => {
     vote_counts[label] * odds[label] / ((1.0 + odds[label]) * (1.0 + odds[label]))
@@ -107,7 +107,7 @@ fn Evidence.first_belief(self, start: Start) -> Belief {
   }
 
   Belief {
-    strengths: records.map(record => record.weight(@label_count)),
+    strengths: records.map(record => record.accuracy_points(@label_count)),
     head_starts: List.filled(@label_count, 0),
   }
 }
@@ -126,7 +126,7 @@ fn Evidence.known_records(self) -> List<Record> {
         identical(record, @poll.known_record(rule, index + Int(has_rule(ballot.casts[..at], rule))))
       }
 
-      records[cast.rule].add(cast.label == answer, 1.0)
+      records[cast.rule].add_vote(cast.label == answer, 1.0)
     }
   }
 

@@ -23,7 +23,7 @@ fn Evidence.next_belief(self, tally: Tally, round: ProofOnly<Round>) -> Belief {
       @group_numbers.size,
       rule => tally.strength(rule, @group_numbers[rule], @vote_counts[rule]),
     ),
-    head_starts: tally.item_counts.map(count => weight_of(1.0 + count)),
+    head_starts: tally.item_counts.map(count => points_for(1.0 + count)),
   }
 }
 
@@ -34,7 +34,7 @@ fn Tally.strength(self, rule: Size, group: Size, vote_counts: [F64]) -> Weight {
   proved require vote_counts.size == @label_count
   proved require every row in @records { row.size == @label_count }
 
-  claim result == strength_for(@records[rule], vote_counts, @others(group))
+  claim result == strength_spec(@records[rule], vote_counts, @others(group))
 
   others = List.filled_by(@label_count, label => @turnout[label] - @group_turnouts[group][label])
   max(
@@ -51,12 +51,12 @@ fn Tally.strength(self, rule: Size, group: Size, vote_counts: [F64]) -> Weight {
 fn least_strength(records: [Record], vote_counts: [F64], label_count: LabelCount) -> Weight {
   proved require records.size == label_count and vote_counts.size == label_count
 
-  claim result == floor_for(records, vote_counts)
+  claim result == least_strength_spec(records, vote_counts)
 
   all = combined(records)
   imaginary = Record {}.smoothed(label_count).wrong
   mean_rate = (false_alarm_rates(records, vote_counts) + imaginary) / (all.wrong + imaginary)
-  weight_of(least_strength_factor * all.accuracy(label_count) / mean_rate)
+  points_for(least_strength_factor * all.accuracy(label_count) / mean_rate)
 }
 
 // Adds up how often a rule votes for each label on the other labels' items. Each rate counts once
@@ -64,7 +64,7 @@ fn least_strength(records: [Record], vote_counts: [F64], label_count: LabelCount
 fn false_alarm_rates(records: [Record], vote_counts: [F64]) -> F64 {
   proved require vote_counts.size == records.size
 
-  claim identical(result, false_alarms(records, vote_counts))
+  claim identical(result, false_alarm_rates_spec(records, vote_counts))
 
   all = combined(records)
   rates = List.filled_by(records.size, label => {

@@ -34,7 +34,7 @@ fn Evidence.tally(self, belief: Belief) -> Tally {
     spec item = @poll.items[index]
     shares = ballot.guess(belief, @label_count)
     prove shares.size == @label_count
-        and every label, share in shares { identical(share, round.share(item, label)) } by {
+        and every label, share in shares { identical(share, round.guess(item, label)) } by {
       ballot_scores_as_its_item(ballot, item, belief, @poll, @group_numbers)
     }
 
@@ -73,7 +73,7 @@ fn Tally.add(
     )
 
     worth = ballot.vote_worth(cast, lone_worths)
-    @records[cast.rule][label].add(cast.label == label, share * worth)
+    @records[cast.rule][label].add_vote(cast.label == label, share * worth)
   }
 
   // Where a group votes alone shows where the others don't, which is all that one-label rules may

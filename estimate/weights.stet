@@ -4,8 +4,9 @@ part of estimate
 
 const weight_per_doubling = 1000.0
 
-fn weight_of(odds: F64) -> Weight {
-  claim result == points_for(odds)
+// Puts odds on the scale that weights, strengths and head starts share.
+fn points_for(odds: F64) -> Weight {
+  claim result == points_for_spec(odds)
 
   if odds <= 1.0 { return 0 }
   Weight((weight_per_doubling * odds.log2()).round().to_int() else panic("the odds are finite"))
@@ -14,7 +15,7 @@ fn weight_of(odds: F64) -> Weight {
 // Returns each label's odds against all the others. As in the head starts, each has one imaginary
 // item.
 fn odds_of(counts: [F64]) -> List<F64> {
-  claim identical(result, odds_for(counts))
+  claim identical(result, odds_of_spec(counts))
 
   total = counts.sum() + F64(counts.size)
   counts.map(count => (1.0 + count) / (total - (1.0 + count)))
@@ -26,7 +27,7 @@ fn Evidence.weights(self, records: [Record], odds: [F64]) -> List<Weight> {
 
   claim result.size == records.size
   claim every rule, weight in result {
-    weight == weight_for(records[rule].wrong, @vote_counts[rule], odds)
+    weight == matching_weight_spec(records[rule].wrong, @vote_counts[rule], odds)
   }
 
   List.filled_by(
@@ -43,11 +44,11 @@ fn Evidence.weights(self, records: [Record], odds: [F64]) -> List<Weight> {
 fn matching_weight(wrong: F64, vote_counts: [F64], odds: [F64]) -> Weight {
   proved require vote_counts.size == odds.size and odds.size >= 2
 
-  claim result == weight_for(wrong, vote_counts, odds)
+  claim result == matching_weight_spec(wrong, vote_counts, odds)
 
   // A rule with no record multiplies the odds by one more than the number of labels.
   usual = expected_wrong(vote_counts, odds, F64(odds.size + 1))
-  if usual == 0.0 { return Record {}.weight(odds.size) }
+  if usual == 0.0 { return Record {}.accuracy_points(odds.size) }
 
   // The imaginary votes are for the labels that the real ones are for, and have the usual weight.
   // As many of them are wrong as in an accuracy, so rarity can't lift a rule that's never right.
@@ -58,7 +59,8 @@ fn matching_weight(wrong: F64, vote_counts: [F64], odds: [F64]) -> Weight {
   var low: Weight = 0, high = Weight.max_value()
   while low < high {
     // The search of what's left of the range ends where the whole search does.
-    invariant halving(vote_counts, odds, wanted, low, high) == weight_for(wrong, vote_counts, odds)
+    invariant halving(vote_counts, odds, wanted, low, high)
+      == matching_weight_spec(wrong, vote_counts, odds)
     decreases high - low
 
     middle = high - (high - low) / 2
@@ -77,7 +79,7 @@ fn matching_weight(wrong: F64, vote_counts: [F64], odds: [F64]) -> Weight {
 fn expected_wrong(vote_counts: [F64], odds: [F64], factor: F64) -> F64 {
   proved require vote_counts.size == odds.size
 
-  claim identical(result, misses(vote_counts, odds, factor))
+  claim identical(result, expected_wrong_spec(vote_counts, odds, factor))
 
   List.filled_by(odds.size, label => vote_counts[label] / (1.0 + odds[label] * factor)).sum()
 }

@@ -16,7 +16,7 @@ spec fn marks(items: [Item], rule: Int, label: Int) -> Record {
 
 // A rule's record against the known answers. It reads no other rule's vote, and no guess.
 pub spec fn marked_record(items: [Item], rule: Int, label_count: Int) -> Record {
-  added_up(range_list(0, label_count).map(label => marks(items, rule, label)))
+  combined_spec(range_list(0, label_count).map(label => marks(items, rule, label)))
 }
 
 pub proof fn every_round_keeps_the_marks(
@@ -52,7 +52,7 @@ proof fn record_is_the_marks(round: Round, rule: Int, label: Int, count: Int) {
   record_is_the_marks(round, rule, label, count - 1)
   item = round.poll.items[count - 1]
   if item.known is some(answer) {
-    prove identical(round.share(item, label) * 1.0, if answer == label { 1.0 } else { 0.0 })
+    prove identical(round.guess(item, label) * 1.0, if answer == label { 1.0 } else { 0.0 })
   }
 }
 

@@ -372,7 +372,7 @@ proof fn ballot_is_worth_its_item(
 }
 
 spec fn lone_worth_among(ballots: [Ballot], group: Int) -> F64 {
-  fraction_kept(
+  capped_worth_spec(
     ballots.count(ballot => ballot.is_lone() and has_number(ballot.groups, group)),
     ballots.count(ballot => ballot.is_checked() and has_number(ballot.groups, group)),
   )

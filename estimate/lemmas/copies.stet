@@ -278,7 +278,7 @@ proof fn shares_agree(a: Round, a_item: Item, b: Round, b_item: Item, picks: [In
   require b.is_picked_from(a, picks) and b_item.is_picked_from(a_item, picks)
   require a_item.votes.size == a.poll.rules.size
 
-  claim identical(b.share(b_item, label), a.share(a_item, label))
+  claim identical(b.guess(b_item, label), a.guess(a_item, label))
 
   prove every other in 0..a.poll.label_count {
     b.scores(b_item)[other] == a.scores(a_item)[other]

@@ -122,7 +122,7 @@ proof fn adding_counts_one_more_item(
     before,
     evidence.ballots[index],
     label,
-    round.share(round.poll.items[index], label),
+    round.guess(round.poll.items[index], label),
     evidence.lone_worths,
     evidence.item_worths[index],
   )
