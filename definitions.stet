@@ -1,5 +1,5 @@
-// What the claims mean by a score and a right verdict. None of this is compiled, and it calls none
-// of the code that it judges.
+// What the claims mean by a score, a label being given and a right verdict. None of this is
+// compiled, and it calls none of the code that it judges.
 
 part of roughvote
 
@@ -18,6 +18,12 @@ pub spec fn Item.fits(self, rule_count: Int, label_count: Int) -> Bool {
 internal spec fn Item.vote_of(self, rule: Int) -> Label? {
   if 0 <= rule < @votes.size { @votes[rule] } else { none }
 }
+
+spec fn all_abstain(votes: [Label?]) -> Bool {
+  every vote in votes { vote is none }
+}
+
+pub spec fn Item.is_silent(self) -> Bool { all_abstain(@votes) }
 
 // The problem is one that the item really has.
 pub spec fn Item.has_problem(self, problem: Problem, rule_count: Int, label_count: Int) -> Bool {
@@ -183,12 +189,30 @@ spec fn Model.wins_by(self, votes: [Label?], label: Int, margin: Int) -> Bool {
   margin > 0 and @is_backed(votes, label) and @leads_by(votes, label, margin)
 }
 
+// The label is backed, and far enough ahead of every other.
+spec fn Model.is_ahead(self, votes: [Label?], label: Int, min_margin: Int) -> Bool {
+  @is_backed(votes, label) and every other in 0..@label_count {
+    other == label or @score(votes, label) - @score(votes, other) >= max(min_margin, 1)
+  }
+}
+
+spec fn Model.gives_without_bars(self, votes: [Label?], label: Int, min_margin: Int) -> Bool {
+  @is_ahead(votes, label, min_margin) and @has_quorum(votes, label)
+}
+
+// The label would be given without bars, and its lead over every other reaches its bar.
+// `Model.label` claims that it's given just then.
+pub spec fn Model.gives(self, votes: [Label?], label: Int, min_margin: Int) -> Bool {
+  @gives_without_bars(votes, label, min_margin) and every other in 0..@label_count {
+    other == label or @reaches_bar(label, @score(votes, label) - @score(votes, other))
+  }
+}
+
 pub spec fn Model.is_right(self, verdict: Verdict, item: Item, min_margin: Int) -> Bool {
-  is_silent = every vote in item.votes { vote is none }
-  is_contest = item.known is none and not is_silent
+  is_contest = item.known is none and not item.is_silent()
   match verdict {
     :known(label) => item.known == label
-    :no_votes => item.known is none and is_silent
+    :no_votes => item.known is none and item.is_silent()
     :labeled(label, margin) => is_contest
       and @wins_by(item.votes, label, margin)
       and margin >= min_margin

@@ -142,7 +142,7 @@ pub proof fn a_silent_item_changes_no_fit(
   place: Size,
   max_rounds: RoundLimit,
 ) {
-  require every vote in silent.votes { vote is none }
+  require silent.is_silent()
   require place <= items.size and more == items[..place] + [silent] + items[place..]
 
   claim if fit(label_count, rules, items, max_rounds) returns a

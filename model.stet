@@ -170,7 +170,7 @@ fn Model.verdict(self, votes: [Label?], min_margin: Size) -> Verdict {
   proved require votes.size == @rules.size and are_in_range(votes, @label_count)
 
   claim result is not :known(_)
-  claim (result is :no_votes) == every vote in votes { vote is none }
+  claim (result is :no_votes) == all_abstain(votes)
   claim if result is :labeled(label, _) { 0 <= label < @label_count }
   claim every label in 0..@label_count {
     (result.label() == label) == @gives(votes, label, min_margin)
@@ -215,7 +215,7 @@ data Lead { label: Label, margin: Int, is_backed: Bool }
 fn Model.lead(self, votes: [Label?]) -> Lead? {
   proved require votes.size == @rules.size and are_in_range(votes, @label_count)
 
-  claim (result is none) == every vote in votes { vote is none }
+  claim (result is none) == all_abstain(votes)
   claim if result is some(lead) {
     votes.has(lead.label)
       and @leads_by(votes, lead.label, lead.margin)
@@ -298,4 +298,20 @@ fn Model.supports(self, votes: [Label?], label: Label) -> List<Int> {
   }
 
   supports
+}
+
+// Verdicts and decisive votes both go by `gives`. So in a model that's made from weights alone, all
+// that either asks of a label is a large enough lead in weight.
+pub proof fn weights_alone_decide(model: Model, votes: [Label?], label: Label, min_margin: Size) {
+  require model.has_no_starts() and model.has_no_bars() and model.quorum == 1
+  require votes.size == model.rules.size and 0 <= label < model.label_count
+
+  claim model.gives(votes, label, min_margin) == every other in 0..model.label_count {
+    lead = total_score(model.rules, votes, label) - total_score(model.rules, votes, other)
+    other == label or lead >= max(min_margin, 1)
+  }
+
+  a_quorum_of_one_withholds_nothing(model, votes, label)
+  backing_adds_to_the_score(model, votes, label)
+  backing_adds_to_the_score(model, votes, if label == 0 { 1 } else { 0 })
 }

@@ -29,41 +29,6 @@ spec fn Model.is_decisive(self, item: Item, rule: Int, min_margin: Int) -> Bool 
     and not @gives(withdrawn(@rules, item.votes, rule), label, min_margin)
 }
 
-// The label would be given without bars, and its lead over every other reaches its bar.
-// `Model.label` claims that it's given just then.
-pub spec fn Model.gives(self, votes: [Label?], label: Int, min_margin: Int) -> Bool {
-  @gives_without_bars(votes, label, min_margin) and every other in 0..@label_count {
-    other == label or @reaches_bar(label, @score(votes, label) - @score(votes, other))
-  }
-}
-
-spec fn Model.gives_without_bars(self, votes: [Label?], label: Int, min_margin: Int) -> Bool {
-  @is_ahead(votes, label, min_margin) and @has_quorum(votes, label)
-}
-
-// The label is backed, and far enough ahead of every other.
-spec fn Model.is_ahead(self, votes: [Label?], label: Int, min_margin: Int) -> Bool {
-  @is_backed(votes, label) and every other in 0..@label_count {
-    other == label or @score(votes, label) - @score(votes, other) >= max(min_margin, 1)
-  }
-}
-
-// Verdicts and decisive votes both go by `gives`. So in a model that's made from weights alone, all
-// that either asks of a label is a large enough lead in weight.
-pub proof fn weights_alone_decide(model: Model, votes: [Label?], label: Label, min_margin: Size) {
-  require model.has_no_starts() and model.has_no_bars() and model.quorum == 1
-  require votes.size == model.rules.size and 0 <= label < model.label_count
-
-  claim model.gives(votes, label, min_margin) == every other in 0..model.label_count {
-    lead = total_score(model.rules, votes, label) - total_score(model.rules, votes, other)
-    other == label or lead >= max(min_margin, 1)
-  }
-
-  a_quorum_of_one_withholds_nothing(model, votes, label)
-  backing_adds_to_the_score(model, votes, label)
-  backing_adds_to_the_score(model, votes, if label == 0 { 1 } else { 0 })
-}
-
 // The votes, without the rule's, or any in its group that has the same label and weight.
 spec fn withdrawn(rules: [WeightedRule], votes: [Label?], rule: Int) -> List<Label?> {
   require 0 <= rule < rules.size and votes.size == rules.size

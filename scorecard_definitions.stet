@@ -38,10 +38,6 @@ pub spec fn LabelCounts.add_up(self) -> Bool {
 
 spec fn Item.has_answer(self, answer: Int) -> Bool { @known is some(known) and known == answer }
 
-spec fn Item.is_silent(self) -> Bool {
-  every vote in @votes { vote is none }
-}
-
 // The item has an answer, and its votes alone give it the label.
 spec fn Model.is_given(self, item: Item, label: Int, min_margin: Int) -> Bool {
   item.known is not none and 0 <= label < @label_count and @gives(item.votes, label, min_margin)

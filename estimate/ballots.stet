@@ -10,7 +10,7 @@ data Cast { group: Size, label: Label, rule: Size }
 data Ballot { casts: List<Cast>, groups: List<Size>, known: Label? }
 
 fn Ballot.of(item: Item, group_numbers: [Size]) -> Ballot? {
-  claim (result is not none) == has_votes(item)
+  claim (result is none) == item.is_silent()
   claim if result is some(ballot) { ballot.is_of(item, group_numbers) }
 
   var casts = List<Cast>()

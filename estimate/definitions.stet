@@ -11,11 +11,7 @@ part of estimate
 pub spec data Poll { label_count: LabelCount, rules: List<Rule>, items: List<Item> }
 
 pub spec fn Poll.of(label_count: LabelCount, rules: [Rule], items: [Item]) -> Poll {
-  Poll { label_count, rules, items: items.filter(item => has_votes(item)) }
-}
-
-spec fn has_votes(item: Item) -> Bool {
-  any vote in item.votes { vote is not none }
+  Poll { label_count, rules, items: items.filter(item => not item.is_silent()) }
 }
 
 spec fn Poll.group_votes(self, group: Str, item: Item) -> Bool {

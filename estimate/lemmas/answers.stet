@@ -58,7 +58,7 @@ proof fn record_is_the_marks(round: Round, rule: Int, label: Int, count: Int) {
 
 proof fn silent_items_have_no_marks(items: [Item], rule: Int, label: Int) {
   claim identical(
-    marks(items.filter(item => has_votes(item)), rule, label),
+    marks(items.filter(item => not item.is_silent()), rule, label),
     marks(items, rule, label),
   )
 

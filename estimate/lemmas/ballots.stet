@@ -355,7 +355,7 @@ proof fn ballot_is_worth_its_item(
 ) {
   require are_numbers_of(group_numbers, poll.rules) and ballots.size == poll.items.size
   require every at, ballot in ballots { ballot.is_of(poll.items[at], group_numbers) }
-  require 0 <= index < ballots.size and has_votes(poll.items[index])
+  require 0 <= index < ballots.size and not poll.items[index].is_silent()
 
   spec own = ballots[index]
   spec worth = poll.item_worth(poll.items[index])

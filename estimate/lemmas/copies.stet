@@ -163,12 +163,16 @@ proof fn same_items_have_votes(a: [Item], b: [Item], picks: [Int], rule_count: I
   require cover(picks, rule_count) and are_picked_from(b, a, picks)
   require every item in a { item.votes.size == rule_count }
 
-  claim are_picked_from(b.filter(item => has_votes(item)), a.filter(item => has_votes(item)), picks)
+  claim are_picked_from(
+    b.filter(item => not item.is_silent()),
+    a.filter(item => not item.is_silent()),
+    picks,
+  )
 
   if a.is_empty() { return }
   last = a.size - 1
   same_items_have_votes(a[..last], b[..last], picks, rule_count)
-  prove has_votes(b[last]) == has_votes(a[last])
+  prove b[last].is_silent() == a[last].is_silent()
 }
 
 proof fn rounds_agree(a: Attempt, b: Attempt, picks: [Int], number: Int) {
