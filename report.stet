@@ -40,32 +40,68 @@ pub fn Model.report(self, items: [Item], min_margin: Size) -> List<RuleReport> f
     }
 
     if verdict is :labeled(label, margin) {
-      supports = @supports(item.votes, label)
-      support = supports.sum()
-      bar = @bar(label)
-
-      // With a quorum of 1, the test of `support` below finds the last vote without counting.
-      needs_every_backer = @quorum > 1 and @count_backers(item.votes, label) == @quorum
-      spec counted = reports
-      for at, loss in @losses(item.votes, label, supports) {
-        invariant every i, report in reports {
-          report == RuleReport { ..counted[i], decisive: report.decisive }
-            and report.decisive
-              == counted[i].decisive + Int(i < at and @is_decisive(item, i, min_margin))
-        }
-
-        proof decisive_by_loss(self, item, at, label, margin, min_margin)
-
-        // A head start alone can't keep the label.
-        left = margin - loss
-        is_kept = loss != support and is_enough(left, min_margin) and bar.allows(left)
-        breaks_quorum = needs_every_backer and @is_backer(at, item.votes, label)
-        if not is_kept or breaks_quorum { reports[at].decisive += 1 }
-      }
+      @count_decisive(edit reports, item, label, margin, min_margin)
     }
   }
 
   reports
+}
+
+// Counts each vote that this item needs for the label that it got.
+fn Model.count_decisive(
+  self,
+  edit reports: [RuleReport],
+  item: Item,
+  label: Label,
+  margin: Int,
+  min_margin: Size,
+) {
+  proved require reports.size == @rules.size and item.fits(@rules.size, @label_count)
+  proved require @is_right(:labeled(label, margin), item, min_margin)
+
+  claim every at, report in reports {
+    report.is_after_counting((old reports)[at], @is_decisive(item, at, min_margin))
+  }
+
+  supports = @supports(item.votes, label)
+  win = Win {
+    label,
+    margin,
+    support: supports.sum(),
+    min_margin,
+    bar: @bar(label),
+    // With a quorum of 1, the support shows which vote is the last, which saves counting.
+    needs_every_backer: @quorum > 1 and @count_backers(item.votes, label) == @quorum,
+  }
+
+  for at, loss in @losses(item.votes, label, supports) {
+    invariant every i, report in reports {
+      report.is_after_counting((old reports)[i], i < at and @is_decisive(item, i, min_margin))
+    }
+
+    proof decisive_by_loss(self, item, at, label, margin, min_margin)
+    if not @wins_without(win, item.votes, at, loss) { reports[at].decisive += 1 }
+  }
+}
+
+// A label that was given, with what it has and what it needs.
+data Win {
+  label: Label,
+  margin: Int,
+  // What the votes add to its head start.
+  support: Int,
+  min_margin: Size,
+  bar: Bar,
+  needs_every_backer: Bool,
+}
+
+// The label would still be given without the rule's vote, which would lower its score by `loss`.
+fn Model.wins_without(self, win: Win, votes: [Label?], rule: Size, loss: Int) -> Bool {
+  margin = win.margin - loss
+  is_backed = loss != win.support  // A head start alone can't keep the label.
+  is_far_enough_ahead = is_enough(margin, win.min_margin) and win.bar.allows(margin)
+  has_quorum = not (win.needs_every_backer and @is_backer(rule, votes, win.label))
+  is_backed and is_far_enough_ahead and has_quorum
 }
 
 // Returns how far a label's score would fall without each rule's vote. A group that loses its

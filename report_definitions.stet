@@ -29,6 +29,12 @@ spec fn Model.is_decisive(self, item: Item, rule: Int, min_margin: Int) -> Bool 
     and not @gives(withdrawn(@rules, item.votes, rule), label, min_margin)
 }
 
+// This is the earlier report, with one more decisive vote if `is_decisive`.
+spec fn RuleReport.is_after_counting(self, earlier: RuleReport, is_decisive: Bool) -> Bool {
+  self == RuleReport { ..earlier, decisive: @decisive }
+    and @decisive == earlier.decisive + Int(is_decisive)
+}
+
 // The votes, without the rule's, or any in its group that has the same label and weight.
 spec fn withdrawn(rules: [WeightedRule], votes: [Label?], rule: Int) -> List<Label?> {
   require 0 <= rule < rules.size and votes.size == rules.size
