@@ -1,55 +1,156 @@
 # roughvote
 
-A Stet package that combines many unreliable rules of thumb into one label. Each rule votes for a label or abstains. The package estimates how reliable each rule is and how common each label is, from how the rules agree and from a few known answers. It freezes those as whole-number weights and head starts, and declines to label close cases. You can also ask for several rules behind each label. Given answers that it hasn't seen, it tells you how often it's right, and sets the margin that each label needs for the precision that you want.
+This Stet package labels your data from many rough rules of thumb, such as "a message that says prize is spam". You supply each rule's vote for a label, or its abstention, on each item. From how the rules agree, and from any answers that you know, it estimates how far to trust each rule and how common each label is. It then labels new items, and declines to answer the close cases.
 
-## Use it
+To get started, you only need [the example](#run-the-main-job) and [what's proved](#whats-proved-and-whats-only-tested). The rest is there to look up.
 
-Add it to your project with `stet add PATH/TO/THIS/FOLDER me/roughvote`.
+## Run the main job
+
+The main job is to fit a model, calibrate it for the precision that you want, score it, save it, load it and label new items. Start a project, with the path of this folder in place of `PATH/TO/roughvote`:
+
+```sh
+stet new sorter tool empty
+cd sorter
+stet add PATH/TO/roughvote me/roughvote
+```
+
+Put this in src/main.stet:
 
 ```stet
-import me/roughvote { Item, Rule }
+import io
+import json { Json }
+import random
+import me/roughvote { Bar, Item, Label, Model, Quorum, Rule, Weight, WeightedRule }
 
 const ham = 0
 const spam = 1
+const label_names = ["ham", "spam"]
+
+// The first two rules use one list of words, so they share a group.
+const rules: List<Rule> = [
+  Rule { name: "subject", group: "word list" },
+  Rule { name: "body", group: "word list" },
+  Rule { name: "links", group: "links" },
+  Rule { name: "sender", group: "sender" },
+]
 
 fn main() {
-  rules = [
-    Rule { name: "says prize", group: "word list" },
-    Rule { name: "says free", group: "word list" },
-    Rule { name: "has a link", group: "links" },
-    Rule { name: "sender", group: "sender" },
-  ]
+  // 1. Fit. With a quorum of 2, one stray rule can't label an item.
+  fitted = roughvote.fit(label_names.size, rules, made_up_items(seed: 1, has_answers: false))
+  if not fitted.is_settled { Console.print("The fit ran out of rounds.") }
+  uncalibrated = fitted.model.with_quorum(2)
 
-  // Each item has one vote for each rule, in the same order. `none` is an abstention.
-  items = [
-    Item { votes: [spam, spam, spam, spam] },
-    Item { votes: [spam, none, spam, none] },
-    Item { votes: [none, spam, none, ham], known: ham },
-    Item { votes: [none, none, spam, ham] },
-    Item { votes: [none, none, none, ham] },
-  ]
+  // 2. Calibrate, for a precision of 90% on ham and 95% on spam, each on at least 100 items.
+  model = uncalibrated.calibrate(made_up_items(seed: 2, has_answers: true), [90, 95], 100)
 
-  min_margin = 1000
-  model = roughvote.fit(2, rules, items).model  // There are 2 labels.
-  match model.label(Item { votes: [spam, none, spam, none] }, min_margin) {
-    :labeled(label, margin) => Console.print("label {label}, by {margin}")
-    :known(label) => Console.print("label {label}, as given")
-    :too_close(margin) => Console.print("too close, at {margin}")
-    :no_votes => Console.print("every rule abstained")
+  // 3. Score. The bars take the place of a required margin, so that's 0 here and below.
+  card = model.scorecard(made_up_items(seed: 3, has_answers: true), 0)
+  for label, counts in card.labels {
+    (precision, recall) = (show(counts.precision()), show(counts.recall()))
+    Console.print("{label_names[label]}: precision {precision}, recall {recall}")
   }
 
-  for report in model.report(items, min_margin) {
-    Console.print("{report.name}: voted on {report.coverage}, decided {report.decisive}")
+  // 4. Save and load.
+  save(model)
+  loaded = load()
+
+  // 5. Label. An item has one vote for each rule, in the rules' order. `none` is an abstention.
+  for item in [
+    Item { votes: [spam, spam, spam, none] },
+    Item { votes: [ham, none, none, ham] },
+    Item { votes: [none, none, none, spam] },
+    Item { votes: [none, none, none, none] },
+    Item { votes: [spam, spam, spam, none], known: ham },
+  ] {
+    match loaded.label(item, 0) {
+      :labeled(label, margin) => Console.print("{label_names[label]}, by {margin}")
+      :too_close(margin) => Console.print("too close, at {margin}")
+      :no_votes => Console.print("every rule abstained")
+      :known(label) => Console.print("{label_names[label]}, as given")
+    }
   }
+}
+
+// These stand in for your own data. Each rule votes on 70% of them, and is right 85% of the time.
+fn made_up_items(seed: Int, has_answers: Bool) -> List<Item> {
+  var rng = random.new(seed)
+  List.filled_by(2000, _ => {
+    (right, wrong) = if rng.chance(0.3) { (spam, ham) } else { (ham, spam) }
+    votes: List<Label?> = rules.map(_ => {
+      if rng.chance(0.3) { none } else if rng.chance(0.85) { right } else { wrong }
+    })
+
+    Item { votes, known: if has_answers { right } else { none } }
+  })
+}
+
+fn show(share: F64?) -> Text { share.map(value => value.to_fixed(2)) else "unknown" }
+
+data Saved is Json {
+  rules: List<WeightedRule>,
+  head_starts: List<Weight>,
+  bars: List<Bar>,
+  quorum: Quorum = 1,  // A file that was saved without one still loads.
+}
+
+fn save(model: Model) {
+  saved = Saved {
+    rules: model.rules,
+    head_starts: model.head_starts(),
+    bars: model.bars(),
+    quorum: model.quorum,
+  }
+
+  io.save("model.json", json.encode(saved))
+}
+
+fn load() -> Model {
+  saved = json.decode<Saved>(io.read("model.json"))
+  model = Model.with_head_starts(label_names.size, saved.rules, saved.head_starts)
+  model.with_bars(saved.bars).with_quorum(saved.quorum)
 }
 ```
 
-demo/main.stet is a longer program, whose rules read text messages.
+A program can only use the files that its package.stet allows. The first of these commands adds the line `may edit model.json` there, and the second runs the program:
+
+```sh
+stet needs --fix
+stet run
+```
+
+It saves model.json, and prints this:
+
+```text
+ham: precision 0.97, recall 0.81
+spam: precision 0.95, recall 0.56
+spam, by 3638
+ham, by 5649
+too close, at 1431
+every rule abstained
+ham, as given
+```
+
+The whole numbers are margins, and each 1000 roughly doubles the odds against the next best label. The third item is too close because only one rule voted on it. To see rules that read text messages, and a report on each rule, read demo/main.stet.
+
+## What's proved, and what's only tested
+
+These are proved for any numbers of labels, rules and items, on any call that returns:
+
+- An item with a known answer always gets that answer.
+- The rules give no label if they all abstain, or if the margin is below the one that you asked for. They never give a label that none of them voted for.
+- Adding an exact copy of a rule to its group changes no result, and neither does reordering the rules.
+- Every margin, bar and count is exactly as this page describes it.
+- Scored on the items that calibrated it, with the same quorum and a required margin of 0, each label reaches the precision that you asked for, or is never given.
+- Votes that don't fit the rules or the labels are refused, and no others are.
+
+**That the estimates are good is only tested, and only on invented data.** A fit is proved to follow its method, but the method can settle on badly wrong weights. It's also only tested that a saved model loads again, how a bar does on new items, and that no call panics. [The last section](#proofs-and-tests-in-full) has both lists in full.
+
+## Calls
 
 | Call | What it gives |
 |-|-|
 | `fit(label_count, rules, items, max_rounds = 500)` | The `model`, each rule's estimated accuracy in `accuracies`, the `rounds` it took, and `is_settled`, which is false if they ran out first. A fit that starts again, as described below, gets `max_rounds` afresh, and reports only those rounds. |
-| `model.label(item, min_margin)` | One of the four verdicts above. `verdict.label()` is just the label, or none. |
+| `model.label(item, min_margin)` | A verdict, which is `:labeled(label, margin)`, `:too_close(margin)`, `:no_votes` or `:known(label)`. `verdict.label()` is just the label, or none. |
 | `model.report(items, min_margin)` | Each rule's `coverage`, `conflicts` and `decisive` votes. |
 | `model.scorecard(items, min_margin)` | How often the votes alone get the known answers, by label and by rule. |
 | `model.calibrate(items, wanted, min_items)` | The same model with new bars, for a wanted precision for each label. It fails unless there's one for each label, from 0 to 100. |
@@ -65,54 +166,11 @@ To save a fitted model, keep its head starts as well as its rules. Its weights a
 
 Labels are numbered from 0, and there are at least two. A call fails, and says where, if an item has the wrong number of votes or a label that's out of range.
 
-## Fit, calibrate, score and save
+### Calibrating and scoring
 
 Answer some items that you chose at random, and split them into one set to calibrate on and one to score on. **Keep these answers out of the fit.** A model does better on answers that it has seen, so its bars would be too low and its scorecard too good.
 
 **Set the quorum before you calibrate, and save it with the model.** Bars suit the quorum that they were found with, so raising or lowering it afterward can lower the precision.
-
-```stet
-import io
-import json { Json }
-import me/roughvote { Bar, Item, Model, Quorum, Rule, Weight, WeightedRule }
-
-data Saved is Json {
-  rules: List<WeightedRule>,
-  head_starts: List<Weight>,
-  bars: List<Bar>,
-  quorum: Quorum = 1,  // A file that was saved without one still loads.
-}
-
-fn train(rules: [Rule], to_fit: [Item], to_calibrate: [Item], to_score: [Item]) {
-  // With a quorum of 2, one stray keyword can't label an item.
-  fitted = roughvote.fit(2, rules, to_fit).model.with_quorum(2)
-
-  // This asks for 90% precision for ham and 95% for spam, each resting on at least 100 items.
-  model = fitted.calibrate(to_calibrate, [90, 95], 100)
-
-  // The bars take the place of a required margin, so that's 0, both here and when you label.
-  card = model.scorecard(to_score, 0)
-  for label, counts in card.labels {
-    Console.print("{label}: precision {show(counts.precision())}, recall {show(counts.recall())}")
-  }
-
-  saved = Saved {
-    rules: model.rules,
-    head_starts: model.head_starts(),
-    bars: model.bars(),
-    quorum: model.quorum,
-  }
-  io.save("model.json", json.encode(saved))
-}
-
-fn show(share: F64?) -> Text { share.map(value => value.to_fixed(2)) else "unknown" }
-
-fn load() -> Model {
-  saved = json.decode<Saved>(io.read("model.json"))
-  model = Model.with_head_starts(2, saved.rules, saved.head_starts)
-  model.with_bars(saved.bars).with_quorum(saved.quorum)
-}
-```
 
 For each label, `calibrate` takes the answered items whose votes would get it with no bars and a `min_margin` of 0, which leaves out any that are short of the quorum. Its bar is the smallest of their margins that at least `min_items` of them reach, with at least the wanted percentage of those right. If there's no such margin, the label is closed, so look at `model.bars()` afterward. Wanting 0 always gives a bar of 0.
 
@@ -186,7 +244,9 @@ label = if verdict is :no_votes { some(ham) } else { verdict.label() }
 
 Fitting 200,000 items with 40 rules takes from 0.2 s to about 7 s, depending mostly on the rounds. It's usually under a second if the labels are about equally common. With keywords or narrow rules and 1% spam, it can take hundreds of rounds, or run out of them. A fit that starts again can take twice as long. A round's time grows with the votes cast times the labels, and its time and memory with the rules times the labels, whether or not any rule votes for them. Labeling an item takes time in proportion to the rules times the different labels voted for. Scoring or calibrating on those 200,000 items takes about 0.2 s, which is less than a report on them without their answers. Both also keep a little for every label, voted for or not. A quorum above 1 adds about 0.1 s to labeling, reporting, scoring or calibrating on those items.
 
-## What's proved
+## Proofs and tests in full
+
+### What's proved
 
 These hold for any numbers of labels, rules and items, on any call that returns.
 
@@ -228,7 +288,7 @@ These hold for any numbers of labels, rules and items, on any call that returns.
 - `Model.with_head_starts` refuses exactly the lists that don't have one head start for each label, and `with_bars` does the same for bars.
 - `calibrate` needs one wanted precision from 0 to 100 for each label. It accepts any such list, and refuses any other before it looks at the items.
 
-## What's only tested
+### What's only tested
 
 - The quality of the estimates, and that the rounds settle, on invented data whose true labels are known. That includes good rules getting their true weights with rare labels, unused labels and corrections. No real data set has been tried.
 - What depends on the values of floats: that an accuracy is between 0 and 1, that head starts, weights and margins are the logarithms of the odds described above, and that a rule's guessed votes can't move its accuracy further than if they were all right or all wrong.
@@ -236,7 +296,7 @@ These hold for any numbers of labels, rules and items, on any call that returns.
 - That a source that nothing checks changes no head start and no other estimate.
 - That lone votes don't outweigh checked ones.
 - That no call panics, and so that the odds stay finite.
-- The wording of refusals, and the large inputs in test/large.stet.
+- The wording of refusals, this page's example, and the large inputs in test/large.stet.
 
 Labels, reports, scorecards, bars and fits are also tested against plain versions in tests/, which share no code with the package or its claims.
 
