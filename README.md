@@ -2,7 +2,7 @@
 
 This Stet package labels your data from many rough rules of thumb, such as "a message that says prize is spam". You supply each rule's vote for a label, or its abstention, on each item. From how the rules agree, and from any answers that you know, it estimates how far to trust each rule and how common each label is. It then labels new items, and declines to answer the close cases.
 
-To get started, you only need [the example](#run-the-main-job) and [what's proved](#whats-proved-and-whats-only-tested). The rest is there to look up.
+To get started, you only need [the example](#run-the-main-job), [what's proved](#whats-proved-and-whats-only-tested) and [the advice for most users](#advice-for-most-users). Later, you can look up [what to do if a result looks wrong](#if-a-result-looks-wrong), [the calls and their numbers](#reference), and [how long they take](#speed). [METHOD.md](METHOD.md) explains how a fit works.
 
 ## Run the main job
 
@@ -145,83 +145,50 @@ These are proved for any numbers of labels, rules and items, on any call that re
 
 **That the estimates are good is only tested, and only on invented data.** A fit is proved to follow its method, but the method can settle on badly wrong weights. It's also only tested that a saved model loads again, how a bar does on new items, and that no call panics. [The last section](#proofs-and-tests-in-full) has both lists in full.
 
-## Calls
+## Advice for most users
 
-| Call | What it gives |
-|-|-|
-| `fit(label_count, rules, items, max_rounds = 500)` | The `model`, each rule's estimated accuracy in `accuracies`, the `rounds` it took, and `is_settled`, which is false if they ran out first. A fit that starts again, as described below, gets `max_rounds` afresh, and reports only those rounds. |
-| `model.label(item, min_margin)` | A verdict, which is `:labeled(label, margin)`, `:too_close(margin)`, `:no_votes` or `:known(label)`. `verdict.label()` is just the label, or none. |
-| `model.report(items, min_margin)` | Each rule's `coverage`, `conflicts` and `decisive` votes. |
-| `model.scorecard(items, min_margin)` | How often the votes alone get the known answers, by label and by rule. |
-| `model.calibrate(items, wanted, min_items)` | The same model with new bars, for a wanted precision for each label. It fails unless there's one for each label, from 0 to 100. |
-| `model.head_starts()` | Each label's head start. |
-| `model.bars()` | Each label's bar, which is `:at_least(margin)` or `:closed`. They're all `:at_least(0)` until you calibrate or give your own. |
-| `model.with_bars(bars)` | The same model with bars that you chose or saved. It fails unless there's one for each label. |
-| `model.quorum` | How many different rules have to vote for a label. It's 1 until you give another. |
-| `model.with_quorum(quorum)` | The same model, with its bars, and this quorum in place of its own. It's 1 or more, and may be more than the number of rules. |
-| `Model.with_head_starts(label_count, rules, head_starts)` | A model from numbers that you chose, or saved from `model.rules` and `model.head_starts()`. It fails unless there's one head start for each label. |
-| `Model.new(label_count, rules)` | A model from weights alone, whose head starts are all 0. |
+1. **Put rules that share a source in one group,** and give any other rule a group of its own. A fit takes agreement between groups as a sign of being right.
+2. **Aim for three or more independent rules that often vote on the same items.** If each is well better than chance on every label, they get about their true weights, even with a rare label, an unused label or a few corrections.
+3. **Leave a catch-all, such as "always ham", out of the fit.** A [broad rule](#broad-rules) that knows nothing can ruin a model without warning.
+4. **Choose the items to answer at random.** Answers count toward how common each label is, and more than ten that only correct mistakes can mislead a fit.
+5. **Keep one set of answers to calibrate on and another to score on, and keep both out of the fit.** A model does better on answers that it has seen, so its bars would be too low and its scorecard too good.
+6. **Set the quorum before you calibrate, and calibrate again after each fit.** Bars only suit the weights, head starts and quorum that they were found with. Raising or lowering the quorum afterward can lower the precision.
+7. **Save the head starts, bars and quorum along with the rules.** The weights alone would give a rare label far too often.
 
-To save a fitted model, keep its head starts as well as its rules. Its weights alone would give a rare label far too often. If it has bars or a quorum, keep those too.
+## If a result looks wrong
 
-Labels are numbered from 0, and there are at least two. A call fails, and says where, if an item has the wrong number of votes or a label that's out of range.
+A fit can be wrong in any of these ways and still say that it has settled, so judge it by a scorecard. Two rules *meet* when they vote on the same item. A vote is *checked* if another group voted on its item, and *lone* if none did and the answer isn't known.
 
-### Calibrating and scoring
+### Good rules get little or no weight
 
-Answer some items that you chose at random, and split them into one set to calibrate on and one to score on. **Keep these answers out of the fit.** A model does better on answers that it has seen, so its bars would be too low and its scorecard too good.
+- **A broad rule may have wiped them out.** See [Broad rules](#broad-rules).
+- **All the rules may vote for one label.** A weight is measured against the other items that have votes. So the weaker rules can get 0 though they're usually right, and a rule that's the only one gets next to nothing. Known answers don't mend that. A rule for another label does, but only if it really tells the labels apart, so read about broad rules first.
+- **You may have given more than ten corrections.** The votes can't tell good rules beside one that's usually wrong from bad rules beside a good one, so the number of answers decides. More than ten corrections can overrule a good majority if they favor a rule that's usually wrong. If you give that many, give more answers that you chose at random.
 
-**Set the quorum before you calibrate, and save it with the model.** Bars suit the quorum that they were found with, so raising or lowering it afterward can lower the precision.
+### A poor rule gets too much weight
 
-For each label, `calibrate` takes the answered items whose votes would get it with no bars and a `min_margin` of 0, which leaves out any that are short of the quorum. Its bar is the smallest of their margins that at least `min_items` of them reach, with at least the wanted percentage of those right. If there's no such margin, the label is closed, so look at `model.bars()` afterward. Wanting 0 always gives a bar of 0.
+- **It may share its mistakes with another group.** Such rules look better than they are, and so do rules that all vote for the same one label. If they share a source, put them in one group.
+- **You may have too few answers against it.** Among thousands of items, ten answers or fewer don't overrule a majority that's usually wrong, though a dozen can. Even then an answer counts as just one item, so many agreeing guesses can outweigh it. Two groups that agree on 1000 items get over 90%, even if 12 known answers all contradict one of them. Answer more items.
+- **It may seldom meet other rules.** Answer some of its items, or add a rule that meets it, in any of these cases:
+  - A rule that nothing checks keeps its usual weight, which is 1585 with two labels, so it can beat a weak rule that was checked. Lone votes are only held to the checked ones in the same rule's record.
+  - A rule that's the only one for its label can earn weight from its lone votes, though one or two groups contradict it wherever they meet it. That's just how a good keyword looks.
+  - With many labels, a rule with a short record can keep some weight though it's never been right.
 
+### A rare label is missed, or given too often
+
+- **The votes can't always settle how common a label is.** If every rule votes for the same label, a fit takes nearly every item to have it. If there are just a few one-label rules, or they're narrow and seldom meet, a head start can be off by thousands either way. Answers that you chose at random help, but it takes hundreds. With five spam rules and 5000 items, the head start was off by about 10,000 with no answers, 8000 with 30, 1000 with 300 and 200 with 1500.
+- **A label whose rules mostly vote alone looks rarer than it is,** since lone items are scaled down in the head starts. Answered items count in full, and so do those on which groups meet.
+- **A rule has one weight for all its votes.** If its accuracy differs between the labels and one is rare, that weight can be several hundred from what known answers would give. If it's much surer of a rare label than of the others, as in "spam if it says prize, and otherwise ham", the rare label can be missed. Make it two rules in one group, one for each label. But don't split a rule that's equally sure of its labels, since that can make a fit worse.
+
+### The accuracies are off, or a plain majority does as well
+
+Accuracies are rough when rules each vote for one label, and there are few of them or they seldom meet. There the model usually does about as well as a plain majority, and sometimes much worse. A broad rule that knows nothing can still look good. Two rules for different labels, with nothing else to check them, get about 70% however good they are. Known answers help in each case.
+
+### A label is never given, or its precision falls short
+
+- **Calibrating closes a label that can't reach the wanted precision** on enough items, so look at `model.bars()` afterward.
 - **Precision on new items can fall short, most of all when a bar rests on few.** The lowest margin that passes may have passed by luck. On invented data, a bar for 90% was right on 225 of its own 250 items (90%), and on 195 of 247 new ones (79%, up from 69% without it). So use a large `min_items`, ask for a little more than you need, and score on other items.
-- A `min_margin` on top of the bars can lower the precision, even on the items that set them, since it may withhold right labels and keep wrong ones.
-- Bars suit the weights and head starts that they were found with, so calibrate again after each fit.
-
-A scorecard judges each answered item by its votes alone, and has these fields:
-
-| Field | What it counts |
-|-|-|
-| `skipped` | The items without a known answer, which are in no other count. |
-| `labels` | For each label, the `items` with that answer, and how many of those were `right`, `wrong`, `too_close` or had `no_votes`. `given` counts all that got the label, rightly or not. |
-| `mix_ups` | Each `answer` and wrong `label` that occurred together, with its `count`. The commonest comes first, then the lower answer, then the lower label. |
-| `rules` | For each rule, its `name` and its `right` and `wrong` votes, whatever its weight. |
-
-## What the numbers mean
-
-- **Head start.** It's what a label scores before any vote. In a fitted model, each 1000 between two head starts means that one label is about twice as common as the other, among items that have votes. The smallest is 0.
-- **Weight.** It's 1000 × log₂ of how far the rule's vote multiplies its label's odds. With two labels, a rule that's right on 80% of each gets 2000. A rule for a rare label can earn weight though it's wrong more often than right. One whose vote makes its label no likelier gets 0.
-- **Accuracy.** It's the share of the rule's votes that are right.
-- **Score.** It's a label's head start plus what the groups add. Each group adds the weight of its strongest rule that voted for the label. So put rules that share a source in one group, and give any other rule a group of its own.
-- **Margin.** It's the best score minus the next best, over all labels, voted for or not. Each 1000 roughly doubles the odds against the next best label. An item is labeled if its margin reaches both `min_margin` and the leading label's bar, and that label has its quorum, but never on a tie. If no rule whose weight is above 0 voted for the leading label, the item is too close, with margin 0.
-- **Bar.** It's the margin that one label needs. An item that misses it, or whose leading label is closed, is too close, with its real margin. No other label takes its place. A known answer is kept even if its label is closed.
-- **Quorum.** It's how many different rules have to vote for the leading label. An item that's short of it is too close, with the margin that it would have anyway, and no other label takes its place. A rule whose weight is 0 doesn't count, but one does though a stronger rule in its group cast the same vote. **Rules with the same group and weight count once,** whatever their names, so that a copy of a rule can't make up a quorum. A fit can give different rules the same weight, as it does those that nothing checks. To have each count, make their weights differ, even by 1.
-- **Precision** is a label's `right` out of `given`, and **recall** is its `right` out of `items`. Each is from 0 to 1, or none if it's out of nothing.
-- **Coverage** counts the items that a rule voted on, and **conflicts** those of them on which any other rule voted for a different label.
-- **Decisive** counts the items that would lose their label without the rule's vote, even if only because no other vote with weight backs it, or it would be short of the quorum. Votes in its group with the same label and weight are withdrawn with it. Items with known answers don't count.
-
-## How it estimates
-
-Each round guesses the labels of the items without answers from the rules, and scores the rules against the guesses and the answers, until nothing moves. Rules that vote for just one label, such as keywords, are measured against the other groups' votes, so that one label doesn't take over. Three or more independent rules that are well better than chance on every label, and often meet, get about their true weights, even with a rare label, an unused label or a few corrections.
-
-Where only one group votes, the guess just repeats its vote. So a rule's lone votes for a label together count for no more than its votes for that label that another group checked, leaving out any that three other groups contradicted and none backed. Such items are also scaled down in what the rules share, such as how common each label is, so a source that nothing checks has no effect on the others.
-
-Each rule starts from its record on the known answers if there are more than ten, or more than one for every hundred other items on which groups meet. Only answers on items with votes count. So a dozen answers can overrule a majority that's usually wrong. With fewer, the rules start as equals. A fit also starts again that way if the answers led it to a model in which fewer than two groups are clearly better or worse than chance.
-
-The last round's guesses give the accuracies and the head starts. A rule's weight is then the one at which the model, given that vote alone, would expect it to be wrong as often as it was.
-
-- Agreement is taken as a sign of being right. Rules in different groups that make the same mistakes look better than they are, and so do rules that all vote for the same one label.
-- The votes can't tell good rules beside one that's usually wrong from bad rules beside a good one, so the number of answers decides. **Among thousands of items, ten answers or fewer don't overrule a majority, and more than ten corrections can,** if they favor a rule that's usually wrong. So if you give that many corrections, give more answers that you chose at random.
-- Accuracies are rough when rules each vote for one label, and there are few of them or they seldom meet. There the model usually does about as well as a plain majority, and sometimes much worse. A broad rule that knows nothing can still look good. Two rules for different labels, with nothing else to check them, get about 70% however good they are. Known answers help in each case.
-- The votes can't always settle how common a label is. If every rule votes for the same label, a fit takes nearly every item to have it. If there are just a few one-label rules, or they're narrow and seldom meet, a head start can be off by thousands either way. Then a rare label can still be missed, or given too often.
-- Known answers help with that, but it takes hundreds. With five spam rules and 5000 items, the head start was off by about 10,000 with no answers, 8000 with 30, 1000 with 300 and 200 with 1500. Choose the items to answer at random, since they count toward how common each label is.
-- A known answer counts as one item, so many agreeing guesses can outweigh a few answers in a rule's estimate. Two groups that agree on 1000 items get over 90%, even if 12 known answers all contradict one of them.
-- Head starts count lone items only as far as described above, so a label whose rules mostly vote alone looks rarer than it is.
-- A weight is measured against the other items that have votes. So if all the rules vote for one label, the weaker ones can get 0 though they're usually right, and a rule that's the only one gets next to nothing. Known answers don't mend that. A rule for another label does, but only if it really tells the labels apart, so read "Broad rules" below first.
-- A rule has one weight for all its votes. If its accuracy differs between the labels and one is rare, that weight can be several hundred from what known answers would give. If it's much surer of a rare label than of the others, as in "spam if it says prize, and otherwise ham", the rare label can be missed. Make it two rules in one group, one for each label. But don't split a rule that's equally sure of its labels, since that can make a fit worse.
-- A rule that nothing checks keeps its usual weight, which is 1585 with two labels, so it can beat a weak rule that was checked. Lone votes are only held to the checked ones in the same rule's record.
-- A rule that's the only one for its label can earn weight from its lone votes, though one or two groups contradict it wherever they meet it. That's just how a good keyword looks.
-- With many labels, a rule with a short record can keep some weight though it's never been right.
+- **A `min_margin` on top of the bars can lower the precision,** even on the items that set them, since it may withhold right labels and keep wrong ones.
 
 ### Broad rules
 
@@ -240,9 +207,60 @@ label = if verdict is :no_votes { some(ham) } else { verdict.label() }
 
 **To judge a doubtful rule, fit once with it and once without,** and get each model's scorecard on the same answered items, which you kept out of both fits. Compare each label's precision and recall, and keep the rule only if they're better with it. Its own `right` and `wrong` won't tell you, since "always ham" is usually right if ham is common. If you apply a default, count the `no_votes` items as getting it. The four keywords above, with ham as the default, got 93% of the items right. With the catch-all they got 70%, and spam's recall fell to 0.
 
+## Reference
+
+### Calls
+
+Labels are numbered from 0, and there are at least two. A call fails, and says where, if an item has the wrong number of votes or a label that's out of range.
+
+| Call | What it gives |
+|-|-|
+| `fit(label_count, rules, items, max_rounds = 500)` | The `model`, each rule's estimated accuracy in `accuracies`, the `rounds` it took, and `is_settled`, which is false if they ran out first. A fit that [starts again](METHOD.md#where-a-fit-starts) gets `max_rounds` afresh, and reports only those rounds. |
+| `model.label(item, min_margin)` | A verdict, which is `:labeled(label, margin)`, `:too_close(margin)`, `:no_votes` or `:known(label)`. `verdict.label()` is just the label, or none. |
+| `model.report(items, min_margin)` | Each rule's `coverage`, `conflicts` and `decisive` votes. |
+| `model.scorecard(items, min_margin)` | How often the votes alone get the known answers, by label and by rule. |
+| `model.calibrate(items, wanted, min_items)` | The same model with new bars, for a wanted precision for each label. It fails unless there's one for each label, from 0 to 100. |
+| `model.head_starts()` | Each label's head start. |
+| `model.bars()` | Each label's bar, which is `:at_least(margin)` or `:closed`. They're all `:at_least(0)` until you calibrate or give your own. |
+| `model.with_bars(bars)` | The same model with bars that you chose or saved. It fails unless there's one for each label. |
+| `model.quorum` | How many different rules have to vote for a label. It's 1 until you give another. |
+| `model.with_quorum(quorum)` | The same model, with its bars, and this quorum in place of its own. It's 1 or more, and may be more than the number of rules. |
+| `Model.with_head_starts(label_count, rules, head_starts)` | A model from numbers that you chose, or saved from `model.rules` and `model.head_starts()`. It fails unless there's one head start for each label. |
+| `Model.new(label_count, rules)` | A model from weights alone, whose head starts are all 0. |
+
+### What the numbers mean
+
+- **Head start.** It's what a label scores before any vote. In a fitted model, each 1000 between two head starts means that one label is about twice as common as the other, among items that have votes. The smallest is 0.
+- **Weight.** It's 1000 × log₂ of how far the rule's vote multiplies its label's odds. With two labels, a rule that's right on 80% of each gets 2000. A rule for a rare label can earn weight though it's wrong more often than right. One whose vote makes its label no likelier gets 0.
+- **Accuracy.** It's the share of the rule's votes that are right.
+- **Score.** It's a label's head start plus what the groups add. Each group adds the weight of its strongest rule that voted for the label.
+- **Margin.** It's the best score minus the next best, over all labels, voted for or not. Each 1000 roughly doubles the odds against the next best label. An item is labeled if its margin reaches both `min_margin` and the leading label's bar, and that label has its quorum, but never on a tie. If no rule whose weight is above 0 voted for the leading label, the item is too close, with margin 0.
+- **Bar.** It's the margin that one label needs. An item that misses it, or whose leading label is closed, is too close, with its real margin. No other label takes its place. A known answer is kept even if its label is closed.
+- **Quorum.** It's how many different rules have to vote for the leading label. An item that's short of it is too close, with the margin that it would have anyway, and no other label takes its place. A rule whose weight is 0 doesn't count, but one does though a stronger rule in its group cast the same vote. **Rules with the same group and weight count once,** whatever their names, so that a copy of a rule can't make up a quorum. A fit can give different rules the same weight, as it does those that nothing checks. To have each count, make their weights differ, even by 1.
+- **Precision** is a label's `right` out of `given`, and **recall** is its `right` out of `items`. Each is from 0 to 1, or none if it's out of nothing.
+- **Coverage** counts the items that a rule voted on, and **conflicts** those of them on which any other rule voted for a different label.
+- **Decisive** counts the items that would lose their label without the rule's vote, even if only because no other vote with weight backs it, or it would be short of the quorum. Votes in its group with the same label and weight are withdrawn with it. Items with known answers don't count.
+
+### Calibrating and scoring
+
+For each label, `calibrate` takes the answered items whose votes would get it with no bars and a `min_margin` of 0, which leaves out any that are short of the quorum. Its bar is the smallest of their margins that at least `min_items` of them reach, with at least the wanted percentage of those right. If there's no such margin, the label is closed. Wanting 0 always gives a bar of 0.
+
+A scorecard judges each answered item by its votes alone, and has these fields:
+
+| Field | What it counts |
+|-|-|
+| `skipped` | The items without a known answer, which are in no other count. |
+| `labels` | For each label, the `items` with that answer, and how many of those were `right`, `wrong`, `too_close` or had `no_votes`. `given` counts all that got the label, rightly or not. |
+| `mix_ups` | Each `answer` and wrong `label` that occurred together, with its `count`. The commonest comes first, then the lower answer, then the lower label. |
+| `rules` | For each rule, its `name` and its `right` and `wrong` votes, whatever its weight. |
+
 ### Speed
 
-Fitting 200,000 items with 40 rules takes from 0.2 s to about 7 s, depending mostly on the rounds. It's usually under a second if the labels are about equally common. With keywords or narrow rules and 1% spam, it can take hundreds of rounds, or run out of them. A fit that starts again can take twice as long. A round's time grows with the votes cast times the labels, and its time and memory with the rules times the labels, whether or not any rule votes for them. Labeling an item takes time in proportion to the rules times the different labels voted for. Scoring or calibrating on those 200,000 items takes about 0.2 s, which is less than a report on them without their answers. Both also keep a little for every label, voted for or not. A quorum above 1 adds about 0.1 s to labeling, reporting, scoring or calibrating on those items.
+Fitting 200,000 items with 40 rules takes from 0.2 s to about 7 s, depending mostly on the rounds. It's usually under a second if the labels are about equally common. With keywords or narrow rules and 1% spam, it can take hundreds of rounds, or run out of them. A fit that starts again can take twice as long.
+
+Scoring or calibrating on those 200,000 items takes about 0.2 s, which is less than a report on them without their answers. A quorum above 1 adds about 0.1 s to labeling, reporting, scoring or calibrating on them.
+
+A round's time grows with the votes cast times the labels, and its time and memory with the rules times the labels, whether or not any rule votes for them. Labeling an item takes time in proportion to the rules times the different labels voted for. Scoring and calibrating also keep a little for every label, voted for or not.
 
 ## Proofs and tests in full
 
