@@ -2,11 +2,17 @@
 // the rules' strengths, and scoring the rules against those guesses. The last round's totals then
 // give the model's head starts and weights.
 //
+// To follow a fit, read the parts in estimate/ in this order:
+// - evidence.stet prepares the items, with ballots.stet and lone_votes.stet.
+// - start.stet chooses where the rounds start, and whether to keep their result.
+// - rounds.stet repeats guesses.stet, tallies.stet and strengths.stet.
+// - records.stet and weights.stet turn totals into accuracies and weights.
+//
 // A copy of a rule must change no bit of the result. So whatever is added up across rules is a
 // whole number, with one term for each group, and floats are only added up across items and labels.
 //
 // The claims here tie each stage to estimate/definitions.stet, which the rules about copies and
-// known answers are proved from. `stet doc estimate.stet --code` prints the code without them.
+// known answers are proved from. `stet doc FILE --code` prints a part's code without them.
 
 part estimate/evidence, estimate/ballots, estimate/lone_votes
 part estimate/start, estimate/rounds, estimate/guesses, estimate/tallies, estimate/strengths
