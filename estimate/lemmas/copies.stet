@@ -35,7 +35,6 @@ pub proof fn picked_estimates_agree(
 
   same_items_have_votes(a_items, b_items, picks, a_rules.size)
   same_attempt_is_kept(a.poll, b.poll, picks, max_rounds)
-  rounds_agree(a, b, picks, rounds)
   rounds_agree(a, b, picks, rounds + 1)
   both_settle(a, b, picks, rounds)
   prove every at, pick in picks {
