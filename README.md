@@ -6,7 +6,15 @@ To get started, you only need [the example](#run-the-main-job), [what's proved](
 
 ## Run the main job
 
-The main job is to fit a model, calibrate it for the precision that you want, score it, save it, load it and label new items. Start a project, with the path of this folder in place of `PATH/TO/roughvote`:
+The main job has five steps:
+
+1. **Fit** a model to your items. Each rule gets a *weight*, and each label gets a *head start* for how common it is. You can also set a *quorum*, which is how many rules have to vote for a label.
+2. **Calibrate** it on items whose answers you know. Each label gets a *bar*, which is the margin that it has to win by for the precision that you want.
+3. **Score** it on other answered items, to see how often it's right.
+4. **Save** it, and **load** it again.
+5. **Label** new items.
+
+To try it, start a project, with the path of this folder in place of `PATH/TO/roughvote`:
 
 ```sh
 stet new sorter tool empty
@@ -138,10 +146,10 @@ These are proved for any numbers of labels, rules and items, on any call that re
 
 - An item with a known answer always gets that answer.
 - The rules give no label if they all abstain, or if the margin is below the one that you asked for. They never give a label that none of them voted for.
-- Adding an exact copy of a rule to its group changes no result, and neither does reordering the rules.
+- Adding an exact copy of a rule to its group changes no weight, label, margin or count, and neither does reordering the rules.
 - Every margin, bar and count is exactly as this page describes it.
 - Scored on the items that calibrated it, with the same quorum and a required margin of 0, each label reaches the precision that you asked for, or is never given.
-- Votes that don't fit the rules or the labels are refused, and no others are.
+- Items that don't fit the rules or the labels are refused, and no other items are.
 
 **That the estimates are good is only tested, and only on invented data.** A fit is proved to follow its method, but the method can settle on badly wrong weights. It's also only tested that a saved model loads again, how a bar does on new items, and that no call panics. [The last section](#proofs-and-tests-in-full) has both lists in full.
 
